@@ -1,0 +1,105 @@
+// The state that all connections share: the tables, and the text that's waiting for each player.
+// A change runs on a draft, so one that's refused, or panics, leaves everything as it was.
+import shared_state { SharedState, Table, Tx, Visitor }
+import tasks
+import ./command { Name, refusal }
+
+const max_outbox_size = 64 << 10  // A player who falls further behind than this is disconnected.
+const output_added = tasks.Notify.new()
+
+pub shared port Shared = SharedState<Club>
+
+pub type PlayerId = Int
+type RoomId = Int
+
+// What a player has yet to be sent. If `is_last` is set, the connection ends after that.
+pub data Outbox { text: Text = "", is_last: Bool = false }
+
+data Player { name: Name, room: RoomId, outbox: Outbox = Outbox {} }
+
+// What players call a table.
+data Room { name: Name, players: List<PlayerId> = [] }
+
+pub type Club {
+  players: Table<PlayerId, Player> = Table(),
+  rooms: Table<RoomId, Room> = Table(),
+  // A room gives up its name when it fills, so that the next four can use it.
+  open_rooms: Table<Text, RoomId> = Table(),
+  last_id: Int = 0,
+}
+
+fn Club.visit_tables(edit self, edit visitor: Visitor) {
+  @players.visit(edit visitor)
+  @rooms.visit(edit visitor)
+  @open_rooms.visit(edit visitor)
+}
+
+pub fn new() -> SharedState<Club> { shared_state.new(Club {}, Club.visit_tables) }
+
+pub fn Club.join(edit self, edit tx: Tx, name: Name, table_name: Name) -> PlayerId {
+  room_id = @find_or_open_room(table_name)
+  if @names_in(room_id).has(name) { fail refusal("someone at that table has that name") }
+
+  id = @new_id()
+  @players.put(id, Player { name, room: room_id })
+  @rooms.at_to_edit(room_id).players.push(id)
+  names = @names_in(room_id)
+  seated = "{names.size} of 4: {names.join(", ")}"
+  @tell_room(edit tx, room_id, "{name} sits down at table {table_name} ({seated}).\n")
+  if names.size == 4 { @open_rooms.remove(table_name) }
+  id
+}
+
+pub fn Club.leave(edit self, edit tx: Tx, id: PlayerId) {
+  Player { name, room: room_id, .. } = copy @players.at(id)
+  @players.remove(id)
+  @rooms.at_to_edit(room_id).players.retain(other => other != id)
+  @tell_room(edit tx, room_id, "{name} leaves.\n")
+  if @rooms.at(room_id).players.is_empty() {
+    @close_to_newcomers(room_id)
+    @rooms.remove(room_id)
+  }
+}
+
+fn Club.new_id(edit self) -> Int {
+  @last_id += 1
+  @last_id
+}
+
+fn Club.find_or_open_room(edit self, name: Name) -> RoomId {
+  if @open_rooms.get(name) is some(id) { return id }
+  id = @new_id()
+  @rooms.put(id, Room { name })
+  @open_rooms.put(name, id)
+  id
+}
+
+fn Club.close_to_newcomers(edit self, room_id: RoomId) {
+  name = copy @rooms.at(room_id).name
+  if @open_rooms.get(name) == room_id { @open_rooms.remove(name) }
+}
+
+fn Club.names_in(self, room_id: RoomId) -> List<Text> {
+  @rooms.at(room_id).players.map(id => @players.at(id).name)
+}
+
+// Is woken when something is added to this player's outbox.
+pub fn output_signal(id: PlayerId) -> tasks.Notify { output_added.derive(id) }
+
+pub fn Club.has_output(self, id: PlayerId) -> Bool { @players.at(id).outbox != Outbox {} }
+
+pub fn Club.take_outbox(edit self, id: PlayerId) -> Outbox {
+  replace(edit @players.at_to_edit(id).outbox, Outbox {})
+}
+
+pub fn Club.tell(edit self, edit tx: Tx, id: PlayerId, text: Str) {
+  edit outbox = @players.at_to_edit(id).outbox
+  if outbox.is_last { return }
+  outbox.is_last = outbox.text.size + text.size > max_outbox_size
+  outbox.text.add(if outbox.is_last { "You fell too far behind.\n" } else { text })
+  tx.wake_all(output_signal(id))
+}
+
+fn Club.tell_room(edit self, edit tx: Tx, room_id: RoomId, text: Str) {
+  for id in copy @rooms.at(room_id).players { @tell(edit tx, id, text) }
+}

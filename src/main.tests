@@ -1,0 +1,69 @@
+// These tests run the real main on a simulated network and clock.
+import tasks
+import server/scenarios { checkpoint, close, send_sigterm, wait, write_bytes }
+
+const greeting = "Welcome to Follow Suit or Fib. Type join NAME to sit down.\n"
+
+fn with_server(scenario: fn()) {
+  scenarios.run(main, settings: ["--listen", "127.0.0.1:8090"], scenario)
+}
+
+// Sends text on the named connection, which stays open, and returns what arrives within a second.
+fn send(connection: Str, text: Str) -> Text {
+  write_bytes(connection, text, 1s).bytes().utf8_lossy()
+}
+
+fn receive(connection: Str) -> Text { send(connection, "") }
+
+test "players see who comes to their table and who leaves" with scenarios {
+  with_server(() => {
+    expect receive("ann") == greeting
+    expect send("ann", "join ann\r\n") == "ann sits down at table main (1 of 4: ann).\n"
+    _ = send("bob", "join bob\n")
+    _ = send("cy", "join cy attic\n")
+    expect receive("ann") == "bob sits down at table main (2 of 4: ann, bob).\n"
+
+    close("bob")
+    expect receive("ann") == "bob leaves.\n"
+    expect receive("cy") == ""
+    expect write_bytes("ann", "quit\n", 1s).is_closed()
+    expect send("di", "join ann\n") == "{greeting}ann sits down at table main (1 of 4: ann).\n"
+  })
+}
+
+test "a mistake is explained, and the connection stays open" with scenarios {
+  with_server(() => {
+    expect send("ann", "\nhello\n") == "{greeting}Sorry, that isn't a command.\n"
+    _ = send("ann", "join ann\n")
+    expect send("ann", "join bob\n") == "Sorry, you're at a table already.\n"
+    expect send("bob", "join ann\n") == "{greeting}Sorry, someone at that table has that name.\n"
+  })
+}
+
+test "a line that's too long, or a long silence, ends the connection" with scenarios {
+  with_server(() => {
+    expect send("ann", "x".repeat(1025) + "\n") == "{greeting}That line was too long.\n"
+    _ = send("bob", "join bob\n")
+    wait(31m)
+    expect receive("bob") == "You were silent for too long.\n"
+  })
+}
+
+test "when five join at once, four share a table and one starts the next" with scenarios {
+  with_server(() => {
+    names = ["ann", "bob", "cy", "di", "ed"]
+    replies = simulate(only: [], () => tasks.map(names, name => send(name, "join {name}\n")))
+    expect replies.count(reply => reply.contains("(4 of 4")) == 4
+    expect replies.count(reply => reply.contains("(1 of 4")) == 2
+  })
+}
+
+test "a shutdown doesn't wait for an idle player" with scenarios {
+  with_server(() => {
+    _ = send("ann", "join ann\n")
+    since = checkpoint()
+    send_sigterm()
+    expect since.exit_codes() == [0]
+    expect checkpoint().at - since.at < 1000
+  })
+}

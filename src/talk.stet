@@ -1,0 +1,96 @@
+// Handles one connection: it reads each line, and sends what's in the player's outbox.
+import net
+import shared_state
+import tasks
+import server/listener
+import ./club { PlayerId, Shared }
+import ./command { Refusal, refusal }
+
+const max_line_size = 1024
+const greeting = "Welcome to Follow Suit or Fib. Type join NAME to sit down.\n"
+
+pub const options: listener.Options = listener.Options {
+  idle_timeout: 30m,
+  shutdown_timeout: 4s,
+  files_per_connection: 0,
+  memory_per_connection: 128 << 10,
+  limits: tasks.Limits { cpu: :per_slice(10s), memory: 32 << 20 },
+}
+
+// However the connection ends, even in a panic, this is dropped and the player leaves the table.
+unique type Seated { id: PlayerId } cleanup leave(id)
+
+fn leave(id: PlayerId) {
+  shared_state.change(Shared, (state, tx) => state.leave(edit tx, id))
+}
+
+pub fn handle_connection(edit connection: listener.Connection) {
+  connection.send(greeting)
+  player = wait_for_join(edit connection) else return
+  serve_player(edit connection, player.id)
+}
+
+// Returns none if the visitor quits instead.
+fn wait_for_join(edit connection: listener.Connection) -> Seated? {
+  loop {
+    connection.mark_idle()
+    line = connection.read_line(max_line_size).utf8_lossy()
+    if line.is_blank() { continue }
+    {
+      match command.parse(line) {
+        :join(name, table_name) => {
+          id = shared_state.change(Shared, (state, tx) => state.join(edit tx, name, table_name))
+          return Seated { id }
+        }
+        :quit => return none
+      }
+    } catch Refusal(refused) {
+      connection.send(refusal_line(refused))
+    }
+  }
+}
+
+fn serve_player(edit connection: listener.Connection, id: PlayerId) {
+  loop {
+    outbox = shared_state.change(Shared, (state, _) => state.take_outbox(id))
+    connection.send(outbox.text)
+    if outbox.is_last { return }
+
+    connection.mark_idle()
+    bytes = connection.read_line_or(
+      max_line_size,
+      club.output_signal(id),
+      () => shared_state.read(Shared, state => state.has_output(id)),
+    ) else continue
+    line = bytes.utf8_lossy()
+    if line.is_blank() { continue }
+    {
+      match command.parse(line) {
+        :join(_, _) => fail refusal("you're at a table already")
+        :quit => return
+      }
+    } catch Refusal(refused) {
+      reply(id, refusal_line(refused))
+    }
+  }
+}
+
+// A reply goes through the outbox, so that it follows whatever happened before the command.
+fn reply(id: PlayerId, text: Str) {
+  shared_state.change(Shared, (state, tx) => state.tell(edit tx, id, text))
+}
+
+fn refusal_line(refused: Refusal) -> Text { "Sorry, {refused.reason}.\n" }
+
+// The listener calls this whenever a connection ends, unless handle_connection returned normally.
+pub fn send_goodbye(socket: net.Conn, reason: listener.EndReason) {
+  goodbye = match reason {
+    :full => "The server is full.\n"
+    :draining => "The server is shutting down.\n"
+    :idle => "You were silent for too long.\n"
+    :too_long => "That line was too long.\n"
+    :stopped(_) | :closed | :aborted => return
+  }
+
+  _ = Net.write(socket, goodbye)
+}
