@@ -1,0 +1,26 @@
+// Helpers for writing out cards and deals in tests.
+import ./cards { Card, deck_size }
+import ./history { Layout }
+
+pub fn card(name: Str) -> Card { cards.parse(name) else panic("not a card") }
+
+pub fn cards_named(names: Str) -> List<Card> { names.words().map(card) }
+
+pub fn layout_of(hands: [Str]) -> Layout {
+  var layout: Layout = [:played; deck_size]
+  for seat, hand in hands {
+    for held in cards_named(hand) { layout[held] = :hand(seat) }
+  }
+
+  layout
+}
+
+// Seat 1 has one heart, and seat 2 has none.
+pub fn usual_layout() -> Layout {
+  layout_of([
+    "7S 8S QH KH AH 7D 8D 7C",
+    "9S 10S 9H 9D 10D 8C 9C 10C",
+    "JS QS KS JD QD KD JC QC",
+    "AS 7H 8H 10H JH AD KC AC",
+  ])
+}
