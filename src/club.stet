@@ -2,7 +2,8 @@
 // A change runs on a draft, so one that's refused, or panics, leaves everything as it was.
 import shared_state { SharedState, Table, Tx, Visitor }
 import tasks
-import ./command { Name, refusal }
+import ./command { Name }
+import ./refusal { Refusal }
 
 const max_outbox_size = 64 << 10  // A player who falls further behind than this is disconnected.
 const output_added = tasks.Notify.new()
@@ -38,7 +39,7 @@ pub fn new() -> SharedState<Club> { shared_state.new(Club {}, Club.visit_tables)
 
 pub fn Club.join(edit self, edit tx: Tx, name: Name, table_name: Name) -> PlayerId {
   room_id = @find_or_open_room(table_name)
-  if @names_in(room_id).has(name) { fail refusal("someone at that table has that name") }
+  if @names_in(room_id).has(name) { fail Refusal.name_taken }
 
   id = @new_id()
   @players.put(id, Player { name, room: room_id })

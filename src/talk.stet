@@ -4,7 +4,8 @@ import shared_state
 import tasks
 import server/listener
 import ./club { PlayerId, Shared }
-import ./command { Refusal, refusal }
+import ./command
+import ./refusal { Refusal }
 
 const max_line_size = 1024
 const greeting = "Welcome to Follow Suit or Fib. Type join NAME to sit down.\n"
@@ -66,7 +67,7 @@ fn serve_player(edit connection: listener.Connection, id: PlayerId) {
     if line.is_blank() { continue }
     {
       match command.parse(line) {
-        :join(_, _) => fail refusal("you're at a table already")
+        :join(_, _) => fail Refusal.already_seated
         :quit => return
       }
     } catch Refusal(refused) {

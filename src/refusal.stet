@@ -1,0 +1,11 @@
+// Why a command wasn't carried out. No reason depends on a card that the player can't see.
+
+pub table Refusal | reason: Str {
+  unknown_command | "that isn't a command"
+  bad_join        | "type join NAME, or join NAME TABLE"
+  bad_name        | "a name is 1 to 12 letters"
+  name_taken      | "someone at that table has that name"
+  already_seated  | "you're at a table already"
+  not_your_turn   | "it isn't your turn"
+  not_in_hand     | "that card isn't in your hand"
+}

@@ -1,0 +1,36 @@
+// One round of four cards, and who gets its points.
+import ./cards { Card, Suit, rank_of, suit_of }
+import ./history { Seat, seat_count }
+
+// `time` is the play's position in the deal's history.
+pub data Play { seat: Seat, card: Card, time: Size }
+
+pub type Trick { pub readonly plays: List<Play>, pub readonly winner: Seat }
+  where plays.size == seat_count
+
+pub fn Trick.new(take plays: List<Play>, trumps: Suit) -> Trick {
+  require plays.size == seat_count
+
+  Trick { winner: best_play(plays, trumps).seat, plays }
+}
+
+pub fn Trick.led_suit(self) -> Suit { suit_of(@plays[0].card) }
+
+pub fn Trick.points(self) -> Int { 1 + @plays.sum(play => rank_of(play.card).points) }
+
+// The highest trump wins, or failing that the highest card of the suit that was led.
+pub fn beats(card: Card, best: Card, trumps: Suit) -> Bool {
+  if suit_of(card) == suit_of(best) { card > best } else { suit_of(card) == trumps }
+}
+
+// The first of the plays has to be the lead.
+pub fn best_play(plays: [Play], trumps: Suit) -> Play {
+  require not plays.is_empty()
+
+  var best = plays[0]
+  for play in plays {
+    if beats(play.card, best.card, trumps) { best = play }
+  }
+
+  best
+}
