@@ -2,7 +2,9 @@
 // A change runs on a draft, so one that's refused, or panics, leaves everything as it was.
 import shared_state { SharedState, Table, Tx, Visitor }
 import tasks
-import ./command { Name }
+import ./command { Action, Name }
+import ./game { Game }
+import ./history { Seat, seat_count }
 import ./refusal { Refusal }
 
 const max_outbox_size = 64 << 10  // A player who falls further behind than this is disconnected.
@@ -16,15 +18,22 @@ type RoomId = Int
 // What a player has yet to be sent. If `is_last` is set, the connection ends after that.
 pub data Outbox { text: Text = "", is_last: Bool = false }
 
-data Player { name: Name, room: RoomId, outbox: Outbox = Outbox {} }
+fn Outbox.add(edit self, text: Str) {
+  if @is_last { return }
+  @is_last = @text.size + text.size > max_outbox_size
+  @text.add(if @is_last { "You fell too far behind.\n" } else { text })
+}
+
+// `seat` is none until the game starts.
+data Player { name: Name, room: RoomId, seat: Seat? = none, outbox: Outbox = Outbox {} }
 
 // What players call a table.
-data Room { name: Name, players: List<PlayerId> = [] }
+data Room { name: Name, players: List<PlayerId> = [], game: Game? = none }
 
 pub type Club {
   players: Table<PlayerId, Player> = Table(),
   rooms: Table<RoomId, Room> = Table(),
-  // A room gives up its name when it fills, so that the next four can use it.
+  // A room gives up its name when its game starts, so that the next four can use it.
   open_rooms: Table<Text, RoomId> = Table(),
   last_id: Int = 0,
 }
@@ -45,9 +54,9 @@ pub fn Club.join(edit self, edit tx: Tx, name: Name, table_name: Name) -> Player
   @players.put(id, Player { name, room: room_id })
   @rooms.at_to_edit(room_id).players.push(id)
   names = @names_in(room_id)
-  seated = "{names.size} of 4: {names.join(", ")}"
+  seated = "{names.size} of {seat_count}: {names.join(", ")}"
   @tell_room(edit tx, room_id, "{name} sits down at table {table_name} ({seated}).\n")
-  if names.size == 4 { @open_rooms.remove(table_name) }
+  if names.size == seat_count { @start_game(edit tx, room_id) }
   id
 }
 
@@ -59,6 +68,34 @@ pub fn Club.leave(edit self, edit tx: Tx, id: PlayerId) {
   if @rooms.at(room_id).players.is_empty() {
     @close_to_newcomers(room_id)
     @rooms.remove(room_id)
+  }
+}
+
+pub fn Club.act(edit self, edit tx: Tx, id: PlayerId, action: Action) {
+  Player { room: room_id, seat, .. } = @players.at(id)
+  edit game = @rooms.at_to_edit(room_id).game else fail Refusal.not_started
+  game.act(seat else panic("everyone in a game has a seat"), action)
+  @deliver_mail(edit tx, room_id)
+}
+
+fn Club.start_game(edit self, edit tx: Tx, room_id: RoomId) {
+  @close_to_newcomers(room_id)
+  for seat, id in @rooms.at(room_id).players { @players.at_to_edit(id).seat = seat }
+  game = Game(@names_in(room_id))
+  @rooms.at_to_edit(room_id).game = game
+  @deliver_mail(edit tx, room_id)
+}
+
+// Moves what a room's game has said to its players' outboxes. Their connections end with the game.
+fn Club.deliver_mail(edit self, edit tx: Tx, room_id: RoomId) {
+  edit room = @rooms.at_to_edit(room_id)
+  edit game = room.game else return
+  for id in room.players {
+    edit player = @players.at_to_edit(id)
+    seat = player.seat else panic("everyone in a game has a seat")
+    player.outbox.add(game.take_mail(seat))
+    if game.is_over() { player.outbox.is_last = true }
+    tx.wake_all(output_signal(id))
   }
 }
 
@@ -94,10 +131,7 @@ pub fn Club.take_outbox(edit self, id: PlayerId) -> Outbox {
 }
 
 pub fn Club.tell(edit self, edit tx: Tx, id: PlayerId, text: Str) {
-  edit outbox = @players.at_to_edit(id).outbox
-  if outbox.is_last { return }
-  outbox.is_last = outbox.text.size + text.size > max_outbox_size
-  outbox.text.add(if outbox.is_last { "You fell too far behind.\n" } else { text })
+  @players.at_to_edit(id).outbox.add(text)
   tx.wake_all(output_signal(id))
 }
 

@@ -51,10 +51,43 @@ test "a line that's too long, or a long silence, ends the connection" with scena
 
 test "when five join at once, four share a table and one starts the next" with scenarios {
   with_server(() => {
-    names = ["ann", "bob", "cy", "di", "ed"]
-    replies = simulate(only: [], () => tasks.map(names, name => send(name, "join {name}\n")))
+    five = names + ["ed"]
+    replies = simulate(only: [], () => tasks.map(five, name => send(name, "join {name}\n")))
     expect replies.count(reply => reply.contains("(4 of 4")) == 4
     expect replies.count(reply => reply.contains("(1 of 4")) == 2
+  })
+}
+
+const names: List<Text> = ["ann", "bob", "cy", "di"]
+
+// Starts a game, and returns what each player has been sent.
+fn seat_four() -> List<Text> {
+  replies = names.map(name => send(name, "join {name}\n"))
+  List.filled_by(4, seat => replies[seat] + receive(names[seat]))
+}
+
+// The cards in the last hand that a player was prompted with.
+fn last_hand(text: Str) -> List<Text> {
+  line = text.lines().last_where(line => line.starts_with(">")) else ""
+  (line.cut_text("You hold ").1 else "").words().filter(word => word != "|").map(word => copy word)
+}
+
+test "the fourth player starts the game, and a card that's sent twice is played once"
+    with scenarios {
+  with_server(() => {
+    card = last_hand(seat_four()[0])[0]
+    expect send("bob", "{card}\n") == "Sorry, it isn't your turn.\n"
+    expect send("ann", "{card}\n{card}\n")
+      == "ann plays {card}.\nWaiting for bob.\nSorry, it isn't your turn.\n"
+    expect receive("di") == "ann plays {card}.\nWaiting for bob.\n"
+  })
+}
+
+test "there's nothing to play before the game starts" with scenarios {
+  with_server(() => {
+    expect send("ann", "7H\n") == "{greeting}Sorry, type join NAME first.\n"
+    _ = send("ann", "join ann\n")
+    expect send("ann", "7H\n") == "Sorry, the game hasn't started.\n"
   })
 }
 

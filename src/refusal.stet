@@ -6,6 +6,10 @@ pub table Refusal | reason: Str {
   bad_name        | "a name is 1 to 12 letters"
   name_taken      | "someone at that table has that name"
   already_seated  | "you're at a table already"
+  not_seated      | "type join NAME first"
+  not_started     | "the game hasn't started"
+  game_over       | "the game is over"
+  bad_card        | "a card is written like 10H or QS, from 7 up to A"
   not_your_turn   | "it isn't your turn"
   not_in_hand     | "that card isn't in your hand"
 }

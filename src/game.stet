@@ -1,0 +1,107 @@
+// A game of four deals. It carries out the players' actions, and words what each of them is told.
+import ./cards { Card, Suit, suit_of }
+import ./command { Action }
+import ./deal { Deal }
+import ./history { Seat, seat_count, seats }
+import ./refusal { Refusal }
+import ./view
+
+// Each suit is trumps once, and each player leads once.
+const deal_count = 4
+
+pub type Game {
+  names: List<Text>,
+  deal: Deal,
+  deals_finished: Size = 0,
+  earlier_scores: [Int; seat_count] = [0; seat_count],
+  mail: List<Text> = List.filled(seat_count, ""),
+}
+
+pub fn Game.new(take names: List<Text>) -> Game {
+  require names.size == seat_count
+
+  var game = Game { names, deal: shuffled_deal(0) }
+  game.announce_deal()
+  game.prompt()
+  game
+}
+
+fn shuffled_deal(number: Size) -> Deal { Deal(history.shuffled_layout(), Suit.all[number], number) }
+
+pub fn Game.is_over(self) -> Bool { @deals_finished == deal_count }
+
+// Returns what this seat has been told since the last call.
+pub fn Game.take_mail(edit self, seat: Seat) -> Text { replace(edit @mail[seat], "") }
+
+pub fn Game.act(edit self, seat: Seat, action: Action) {
+  if @is_over() { fail Refusal.game_over }
+  match action {
+    :look => return @tell(seat, @overview(seat))
+    :play(card) => @play(seat, card)
+  }
+
+  @advance()
+}
+
+// Moves on to the next decision that a player has to make.
+fn Game.advance(edit self) {
+  if @deal.turn() is none { @finish_deal() }
+  if not @is_over() { @prompt() }
+}
+
+fn Game.play(edit self, seat: Seat, card: Card) {
+  led = suit_of(@deal.open_trick.first()?.card else card)
+  @deal.play(seat, card)
+  excuse = if suit_of(card) == led { "" } else { ", claiming to have no {led.name}" }
+  @tell_all("{@names[seat]} plays {cards.name(card)}{excuse}.")
+  if @deal.open_trick.is_empty() and @deal.tricks.last() is some(trick) {
+    points = trick.points().with_noun("point", "points")
+    @tell_all("{@names[trick.winner]} takes trick {@deal.tricks.size} for {points}.\n")
+  }
+}
+
+fn Game.finish_deal(edit self) {
+  @tell_all("Deal {@deals_finished + 1} is over. {@score_line()}")
+  @deals_finished += 1
+  if @is_over() { return @announce_winners() }
+
+  for seat in seats { @earlier_scores[seat] = @score(seat) }
+  @deal = shuffled_deal(@deals_finished)
+  @announce_deal()
+}
+
+fn Game.score(self, seat: Seat) -> Int { @earlier_scores[seat] + @deal.score(seat) }
+
+fn Game.score_line(self) -> Text {
+  "Scores: {seats.map(seat => "{@names[seat]} {@score(seat)}").join(", ")}."
+}
+
+fn Game.deal_title(self) -> Text {
+  "== Deal {@deals_finished + 1} of {deal_count}: {@deal.trumps.name} are trumps =="
+}
+
+fn Game.overview(self, seat: Seat) -> Text {
+  lines = [@deal_title(), @score_line()] + view.deal_so_far(@deal, @names, seat)
+  lines.join("\n")
+}
+
+fn Game.announce_deal(edit self) {
+  @tell_all("\n{@deal_title()}")
+  for seat in seats { @tell(seat, "You're dealt {view.hand(@deal, seat)}") }
+}
+
+fn Game.announce_winners(edit self) {
+  winners = seats.filter(seat => seats.all(other => @score(other) <= @score(seat)))
+  @tell_all("The game goes to {winners.map(seat => @names[seat]).join(" and ")}!")
+}
+
+fn Game.prompt(edit self) {
+  turn = @deal.turn() else return
+  for seat in seats { @tell(seat, view.prompt(@deal, @names, turn, seat)) }
+}
+
+fn Game.tell(edit self, seat: Seat, line: Str) { @mail[seat].add("{line}\n") }
+
+fn Game.tell_all(edit self, line: Str) {
+  for seat in seats { @tell(seat, line) }
+}

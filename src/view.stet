@@ -1,0 +1,46 @@
+// Describes a deal as one player sees it.
+import ./cards { suit_of }
+import ./deal { Deal }
+import ./history { Seat }
+import ./trick { Play }
+
+pub fn hand(deal: Deal, viewer: Seat) -> Text {
+  held = deal.hand(viewer)
+  if held.is_empty() { return "nothing" }
+  held.chunks_by(suit_of).map(suit => cards.names(suit)).join(" | ")
+}
+
+pub fn prompt(deal: Deal, names: [Text], turn: Seat, viewer: Seat) -> Text {
+  if turn != viewer { return "Waiting for {names[turn]}." }
+  task = match deal.open_trick.first() {
+    some(lead) => "follow {suit_of(lead.card).name}, or fib"
+    none => "lead"
+  }
+
+  "> Your turn to {task}. You hold {hand(deal, viewer)}"
+}
+
+pub fn deal_so_far(deal: Deal, names: [Text], viewer: Seat) -> List<Text> {
+  var lines = List<Text>()
+  for index, trick in deal.tricks {
+    outcome = "{trick.points()} to {names[trick.winner]}"
+    lines.push("Trick {index + 1}: {list_plays(trick.plays, names)} ({outcome})")
+  }
+
+  if not deal.open_trick.is_empty() {
+    lines.push("Trick {deal.tricks.size + 1}: {list_plays(deal.open_trick, names)}")
+  }
+
+  lines.push("You hold {hand(deal, viewer)}")
+  lines
+}
+
+// A star marks each play that didn't follow suit.
+fn list_plays(plays: [Play], names: [Text]) -> Text {
+  plays
+    .map(play => {
+      star = if suit_of(play.card) == suit_of(plays[0].card) { "" } else { "*" }
+      "{names[play.seat]} {cards.name(play.card)}{star}"
+    })
+    .join(", ")
+}
