@@ -4,12 +4,17 @@ import ./history { History, Layout, Move, Seat, hand_size, seat_count }
 import ./refusal { Refusal }
 import ./trick { Play, Trick }
 
+// One card goes face down at `time`, and the receiver hands one back, which may be the same one, as
+// the next move. `trick` is the index of the trick that was being played.
+pub data Pass { from: Seat, to: Seat, time: Size, trick: Size }
+
 // The history is private, since it has everyone's cards.
 pub type Deal {
   pub readonly trumps: Suit,
   history: History,
   pub readonly tricks: List<Trick> = [],
   pub readonly open_trick: List<Play> = [],
+  pub readonly passes: List<Pass> = [],
   leader: Seat,
 }
 
@@ -19,17 +24,32 @@ pub fn Deal.new(dealt: Layout, trumps: Suit, leader: Seat) -> Deal {
 
 pub fn Deal.hand(self, seat: Seat) -> List<Card> { @history.hand(@history.now(), seat) }
 
+// The card that was passed at this time, if the viewer gave or got it.
+pub fn Deal.passed_card(self, time: Size, viewer: Seat) -> Card? {
+  move = try @history.moves.get(time)
+  if move.from == viewer or move.to == :hand(viewer) { @history.moved_cards[time] } else { none }
+}
+
+// The pass whose receiver has yet to hand a card back.
+pub fn Deal.open_pass(self) -> Pass? {
+  pass = try @passes.last()
+  if pass.time + 1 == @history.now() { pass } else { none }
+}
+
+pub fn Deal.has_used_pass(self, seat: Seat) -> Bool { @passes.any(pass => pass.from == seat) }
+
 // Who has to act next, or none after the last trick.
 pub fn Deal.turn(self) -> Seat? {
   if @tricks.size == hand_size { return none }
+  if @open_pass() is some(pass) { return pass.to }
   (@leader + @open_trick.size) % seat_count
 }
 
 // Any card in the hand may be played. Following suit is up to the player's conscience.
 pub fn Deal.play(edit self, seat: Seat, card: Card) {
   time = @history.now()
-  if @turn() != seat { fail Refusal.not_your_turn }
-  if not @history.holds(time, seat, card) { fail Refusal.not_in_hand }
+  @check_can_move(seat, card)
+  if @open_pass() is not none { fail Refusal.must_pass_back }
 
   @history.add(Move { from: seat, to: :played }, card)
   @open_trick.push(Play { seat, card, time })
@@ -38,6 +58,28 @@ pub fn Deal.play(edit self, seat: Seat, card: Card) {
     @leader = finished.winner
     @tricks.push(finished)
   }
+}
+
+// A player may start one pass in a deal, on their turn and before they play.
+pub fn Deal.pass(edit self, seat: Seat, card: Card, to: Seat) {
+  @check_can_move(seat, card)
+  if @open_pass() is not none { fail Refusal.must_pass_back }
+  if to == seat { fail Refusal.pass_to_self }
+  if @has_used_pass(seat) { fail Refusal.pass_used }
+
+  @passes.push(Pass { from: seat, to, time: @history.now(), trick: @tricks.size })
+  @history.add(Move { from: seat, to: :hand(to) }, card)
+}
+
+pub fn Deal.pass_back(edit self, seat: Seat, card: Card) {
+  @check_can_move(seat, card)
+  pass = @open_pass() else fail Refusal.bad_pass
+  @history.add(Move { from: seat, to: :hand(pass.from) }, card)
+}
+
+fn Deal.check_can_move(self, seat: Seat, card: Card) {
+  if @turn() != seat { fail Refusal.not_your_turn }
+  if not @history.holds(@history.now(), seat, card) { fail Refusal.not_in_hand }
 }
 
 pub fn Deal.score(self, seat: Seat) -> Int {

@@ -35,3 +35,29 @@ test "a deal ends after eight tricks, which are worth 48 points" {
   while deal.turn() is some(seat) { deal.play(seat, deal.hand(seat)[0]) }
   expect deal.tricks.size == 8 and deal.scores().sum() == 48
 }
+
+test "a pass waits for a card to come back, and then the passer plays" {
+  var deal = usual_deal()
+  deal.play_in_turn("AH")
+  deal.pass(1, card("9H"), 0)
+  expect deal.play(1, card("9S")) fails :not_your_turn
+  expect deal.play(0, card("KH")) fails :must_pass_back
+  expect deal.pass(0, card("KH"), 2) fails :must_pass_back
+  expect deal.pass_back(0, card("9S")) fails :not_in_hand
+
+  deal.pass_back(0, card("7C"))
+  expect deal.turn() == 1
+  expect deal.hand(0) == cards_named("7S 8S 9H QH KH 7D 8D")
+  expect deal.hand(1) == cards_named("9S 10S 9D 10D 7C 8C 9C 10C")
+}
+
+test "a player starts one pass in a deal, on their own turn, to someone else" {
+  var deal = usual_deal()
+  expect deal.pass(1, card("9H"), 0) fails :not_your_turn
+  expect deal.pass(0, card("AH"), 0) fails :pass_to_self
+  expect deal.pass_back(0, card("AH")) fails :bad_pass
+
+  deal.pass(0, card("AH"), 1)
+  deal.pass_back(1, card("AH"))
+  expect deal.pass(0, card("AH"), 2) fails :pass_used
+}

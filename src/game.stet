@@ -38,6 +38,8 @@ pub fn Game.act(edit self, seat: Seat, action: Action) {
   match action {
     :look => return @tell(seat, @overview(seat))
     :play(card) => @play(seat, card)
+    :pass(card, some(name)) => @pass(seat, card, @seat_of(name))
+    :pass(card, none) => @pass_back(seat, card)
   }
 
   @advance()
@@ -59,6 +61,26 @@ fn Game.play(edit self, seat: Seat, card: Card) {
     @tell_all("{@names[trick.winner]} takes trick {@deal.tricks.size} for {points}.\n")
   }
 }
+
+fn Game.pass(edit self, seat: Seat, card: Card, to: Seat) {
+  @deal.pass(seat, card, to)
+  @announce_pass(seat, card, to)
+}
+
+fn Game.pass_back(edit self, seat: Seat, card: Card) {
+  pass = @deal.open_pass() else fail Refusal.bad_pass
+  @deal.pass_back(seat, card)
+  @announce_pass(seat, card, pass.from)
+}
+
+fn Game.announce_pass(edit self, from: Seat, card: Card, to: Seat) {
+  for viewer in seats {
+    shown = if viewer == from or viewer == to { cards.name(card) } else { "a card" }
+    @tell(viewer, "{@names[from]} passes {shown} face down to {@names[to]}.")
+  }
+}
+
+fn Game.seat_of(self, name: Str) -> Seat { @names.find(name) else fail Refusal.unknown_player }
 
 fn Game.finish_deal(edit self) {
   @tell_all("Deal {@deals_finished + 1} is over. {@score_line()}")

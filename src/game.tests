@@ -51,3 +51,16 @@ test "a game is four deals, and goes to the highest score" {
     expect last_line.contains(names[seat]) == (scores[seat] == scores.max())
   }
 }
+
+test "only the two players in a pass see its cards" {
+  var game = usual_game()
+  expect game.run(["ann pass AH ed"]) fails :unknown_player
+  mail = game.run(["ann pass AH cy"])
+  expect mail[0] == "ann passes AH face down to cy.\nWaiting for cy.\n"
+  expect mail[1] == "ann passes a card face down to cy.\nWaiting for cy.\n"
+  expect mail[2].contains("> Your turn to hand a card back to ann: pass CARD.")
+
+  expect game.run(["cy pass JC"])[3] == "cy passes a card face down to ann.\nWaiting for ann.\n"
+  expect game.run(["cy look"])[2].contains("trick 1, ann passed AH to cy, and got JC back.")
+  expect game.run(["di look"])[3].contains("trick 1, ann passed a card to cy, and got one back.")
+}

@@ -11,5 +11,10 @@ pub table Refusal | reason: Str {
   game_over       | "the game is over"
   bad_card        | "a card is written like 10H or QS, from 7 up to A"
   not_your_turn   | "it isn't your turn"
+  bad_pass        | "type pass CARD NAME, or pass CARD to hand one back"
+  unknown_player  | "nobody at this table has that name"
+  pass_to_self    | "you can't pass to yourself"
+  pass_used       | "you've used your pass for this deal"
+  must_pass_back  | "you have to hand a card back first: pass CARD"
   not_in_hand     | "that card isn't in your hand"
 }

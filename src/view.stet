@@ -1,6 +1,6 @@
 // Describes a deal as one player sees it.
 import ./cards { suit_of }
-import ./deal { Deal }
+import ./deal { Deal, Pass }
 import ./history { Seat }
 import ./trick { Play }
 
@@ -12,9 +12,10 @@ pub fn hand(deal: Deal, viewer: Seat) -> Text {
 
 pub fn prompt(deal: Deal, names: [Text], turn: Seat, viewer: Seat) -> Text {
   if turn != viewer { return "Waiting for {names[turn]}." }
-  task = match deal.open_trick.first() {
-    some(lead) => "follow {suit_of(lead.card).name}, or fib"
-    none => "lead"
+  task = match (deal.open_pass(), deal.open_trick.first()) {
+    (some(pass), _) => "hand a card back to {names[pass.from]}: pass CARD"
+    (none, some(lead)) => "follow {suit_of(lead.card).name}, or fib"
+    (none, none) => "lead"
   }
 
   "> Your turn to {task}. You hold {hand(deal, viewer)}"
@@ -31,8 +32,16 @@ pub fn deal_so_far(deal: Deal, names: [Text], viewer: Seat) -> List<Text> {
     lines.push("Trick {deal.tricks.size + 1}: {list_plays(deal.open_trick, names)}")
   }
 
+  for pass in deal.passes { lines.push(describe_pass(deal, pass, names, viewer)) }
   lines.push("You hold {hand(deal, viewer)}")
   lines
+}
+
+fn describe_pass(deal: Deal, pass: Pass, names: [Text], viewer: Seat) -> Text {
+  given = deal.passed_card(pass.time, viewer).map(cards.name) else "a card"
+  returned = deal.passed_card(pass.time + 1, viewer).map(cards.name) else "one"
+  outcome = if deal.open_pass() == pass { "" } else { ", and got {returned} back" }
+  "Before playing in trick {pass.trick + 1}, {names[pass.from]} passed {given} to {names[pass.to]}{outcome}."
 }
 
 // A star marks each play that didn't follow suit.
