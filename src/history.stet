@@ -58,6 +58,10 @@ pub fn History.hand(self, time: Size, seat: Seat) -> List<Card> {
   cards.deck.filter(card => @holds(time, seat, card))
 }
 
+pub fn History.holds_suit(self, time: Size, seat: Seat, suit: Suit) -> Bool {
+  cards.deck.any(card => suit_of(card) == suit and @holds(time, seat, card))
+}
+
 pub fn History.add(edit self, move: Move, card: Card) {
   require @holds(@now(), move.from, card)
 
@@ -66,6 +70,18 @@ pub fn History.add(edit self, move: Move, card: Card) {
   @moves.push(move)
   @moved_cards.push(card)
   @layouts.push(layout)
+}
+
+// The same history, except that each of these two cards goes where the other one did.
+pub fn History.with_swapped(self, a: Card, b: Card) -> History {
+  var dealt = @layouts[0]
+  dealt.swap(a, b)
+  var swapped = History(dealt)
+  for time, card in @moved_cards {
+    swapped.add(@moves[time], if card == a { b } else if card == b { a } else { card })
+  }
+
+  swapped
 }
 
 pub fn shuffled_layout() -> Layout {

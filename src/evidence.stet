@@ -1,0 +1,44 @@
+// What an accusation puts before the judge, and what it means for a history to fit it.
+import ./cards { Card, Suit, suit_of }
+import ./history { History, Move, Place, Seat }
+
+// Every card is played, and each of the four passes moves two.
+pub const max_moves = 40
+
+pub type Fact =
+  | played_at(Size)
+  // The seat held the card at just those times for which the list has true.
+  | held_by(seat: Seat, times: List<Bool>)
+
+pub data Clue { card: Card, fact: Fact }
+
+// Whether this clue's card could have been in this place at this time.
+pub fn Clue.allows(self, time: Size, place: Place) -> Bool {
+  match @fact {
+    :played_at(played_at) => (place == :played) == (time > played_at)
+    :held_by(seat, times) => (place == :hand(seat)) == (times.get(time) == true)
+  }
+}
+
+pub fn Clue.is_true_of(self, history: History) -> Bool {
+  for time, layout in history.layouts {
+    if not @allows(time, layout[@card]) { return false }
+  }
+
+  true
+}
+
+// The charge is that `accused` held a card of the `led` suit at `time`, when they played another.
+// `moves` is what the whole table saw of the deal, and names no cards.
+pub data Case { moves: List<Move>, accused: Seat, time: Size, led: Suit, clues: List<Clue> }
+  where time < moves.size <= max_moves
+
+pub fn Case.fits(self, history: History) -> Bool {
+  history.moves == @moves and @clues.all(clue => clue.is_true_of(history))
+}
+
+// Whether the history fits the evidence, and has the accused really out of the suit that was led.
+// The other plays in it may be fibs.
+pub fn Case.has_alibi(self, history: History) -> Bool {
+  @fits(history) and not history.holds_suit(@time, @accused, @led)
+}

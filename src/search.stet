@@ -1,0 +1,162 @@
+// Decides whether any honest history fits a case. It's given nothing but the case.
+//
+// Each cited card has to take some trail through the deal's moves, and no two cards can share a
+// move. The search adds the cited cards one at a time, and keeps each different way of using up the
+// moves. The uncited cards then only have to be counted, since any of them will do for any move.
+import arrays
+import ./cards { Card, deck_size, suit_of }
+import ./evidence { Case, max_moves }
+import ./history { History, Layout, Move, Place, Seat, hand_size, seat_count }
+
+pub type Finding =
+  | alibi(History)
+  // Wherever the cited cards went, one of the led suit was in the accused's hand.
+  | cited_card_was_held
+  // Otherwise the hand had at least `needed` uncited cards, and only `spare` are of other suits.
+  | too_few_other_cards(needed: Int, spare: Int)
+
+type CardSet = [Bool; deck_size]
+
+// The moves that some cards account for, and how many of those cards each seat was dealt.
+data Usage {
+  moves: [Bool; max_moves] = [false; max_moves],
+  dealt: [u8; seat_count] = [0; seat_count],
+}
+
+// One card's way through the deal so far. `moves` marks the moves in which it's the card that
+// moved.
+data Trail { start: Place, place: Place, moves: [Bool; max_moves] = [false; max_moves] }
+
+// For each cited card, an index into its trails.
+type Choices = [u16; deck_size]
+
+pub fn find(case: Case) -> Finding {
+  var ways = Map.of_pairs([(Usage {}, [u16(0); deck_size])])
+  var cited: CardSet = [false; deck_size]
+
+  // A card that was last seen in a hand has the most trails, so those wait until the end.
+  for clue in case.clues.sorted_by(clue => clue.fact is :held_by(_, _)) {
+    if cited[clue.card] { continue }
+    ways = add_card(ways, clue.card, trails_of(case, clue.card))
+    cited[clue.card] = true
+  }
+
+  fill_in_uncited(case, ways, cited)
+}
+
+// Whether the card could have been there at that time, if the accused was honest.
+fn is_allowed(case: Case, card: Card, time: Size, place: Place) -> Bool {
+  if time == case.time and place == :hand(case.accused) and suit_of(card) == case.led {
+    return false
+  }
+
+  case.clues.all(clue => clue.card != card or clue.allows(time, place))
+}
+
+fn trails_of(case: Case, card: Card) -> List<Trail> {
+  var trails = history.seats
+    .map(seat => Trail { start: :hand(seat), place: :hand(seat) })
+    .filter(trail => is_allowed(case, card, 0, trail.place))
+  for time, move in case.moves {
+    moved =
+      trails.filter(trail => trail.place == :hand(move.from)).map(trail => trail.after(time, move))
+    trails = (trails + moved).filter(trail => is_allowed(case, card, time + 1, trail.place))
+  }
+
+  trails
+}
+
+fn Trail.after(self, time: Size, move: Move) -> Trail {
+  var moves = @moves
+  moves[time] = true
+  Trail { start: @start, place: move.to, moves }
+}
+
+fn add_card(ways: Map<Usage, Choices>, card: Card, trails: [Trail]) -> Map<Usage, Choices> {
+  var extended = Map<Usage, Choices>()
+  for usage, choices in ways {
+    for index, trail in trails {
+      combined = usage.plus(trail) else continue
+      var chosen = choices
+      chosen[card] = u16(index)
+      extended[combined] = chosen
+    }
+  }
+
+  extended
+}
+
+// Returns none if the trail needs a move that another card has taken.
+fn Usage.plus(self, trail: Trail) -> Usage? {
+  var combined = self
+  for time in 0..max_moves {
+    if @moves[time] and trail.moves[time] { return none }
+    combined.moves[time] = @moves[time] or trail.moves[time]
+  }
+
+  if trail.start is :hand(seat) { combined.dealt[seat] += 1 }
+  combined
+}
+
+fn fill_in_uncited(case: Case, ways: Map<Usage, Choices>, cited: CardSet) -> Finding {
+  spare = cards.deck.count(card => not cited[card] and suit_of(card) != case.led)
+  var fewest: Int? = none
+  for usage, choices in ways {
+    needed = uncited_in_accused_hand(case, usage) else continue
+    if needed <= spare { return :alibi(build_alibi(case, cited, choices)) }
+    fewest = min(needed, fewest else needed)
+  }
+
+  :too_few_other_cards(fewest else return :cited_card_was_held, spare)
+}
+
+// Uncited cards make all the moves that are left. Returns none if some hand would run out of them.
+fn uncited_in_accused_hand(case: Case, usage: Usage) -> Int? {
+  var counts: [Int; seat_count] = arrays.filled_by(seat => hand_size - Int(usage.dealt[seat]))
+  if counts.any(count => count < 0) { return none }
+
+  var answer = 0
+  for time, move in case.moves {
+    if time == case.time { answer = counts[case.accused] }
+    if usage.moves[time] { continue }
+    if counts[move.from] == 0 { return none }
+    counts[move.from] -= 1
+    if move.to is :hand(seat) { counts[seat] += 1 }
+  }
+
+  answer
+}
+
+fn build_alibi(case: Case, cited: CardSet, choices: Choices) -> History {
+  var dealt: Layout = [:played; deck_size]
+  var moved_cards: List<Card?> = List.filled(case.moves.size, none)
+  for card in cards.deck.filter(card => cited[card]) {
+    trail = trails_of(case, card)[choices[card]]
+    dealt[card] = trail.start
+    for time, edit moved in moved_cards {
+      if trail.moves[time] { moved = card }
+    }
+  }
+
+  uncited = cards.deck.filter(card => not cited[card])
+  for card in uncited {
+    seat = history.seats.first_where(seat => dealt.count(place => place == :hand(seat)) < hand_size)
+    dealt[card] = :hand(seat else panic("the hands have room for the whole deck"))
+  }
+
+  var draft = History(dealt)
+  for time, move in case.moves {
+    card = moved_cards[time] else uncited.first_where(card => draft.holds(time, move.from, card))
+    draft.add(move, card else panic("the uncited cards were counted"))
+  }
+
+  // Uncited cards can trade identities, so give the accused's to cards of other suits.
+  holds = uncited.filter(card => draft.holds(case.time, case.accused, card))
+  stand_ins = uncited.filter(card => not holds.has(card) and suit_of(card) != case.led)
+  for index, card in holds.filter(card => suit_of(card) == case.led) {
+    draft = draft.with_swapped(card, stand_ins[index])
+  }
+
+  if not case.has_alibi(draft) { panic("the search found a history that doesn't fit") }
+  draft
+}
