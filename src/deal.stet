@@ -1,7 +1,10 @@
 // The rules of one deal, from the first lead to the last trick.
-import ./cards { Card, Suit }
+import ./accusation { Accusation, Citation, Ruling }
+import ./cards { Card, Suit, suit_of }
+import ./evidence { Case, Clue }
 import ./history { History, Layout, Move, Seat, hand_size, seat_count }
 import ./refusal { Refusal }
+import ./search { Finding }
 import ./trick { Play, Trick }
 
 // One card goes face down at `time`, and the receiver hands one back, which may be the same one, as
@@ -15,6 +18,7 @@ pub type Deal {
   pub readonly tricks: List<Trick> = [],
   pub readonly open_trick: List<Play> = [],
   pub readonly passes: List<Pass> = [],
+  pub readonly rulings: List<Ruling> = [],
   leader: Seat,
 }
 
@@ -82,6 +86,65 @@ fn Deal.check_can_move(self, seat: Seat, card: Card) {
   if not @history.holds(@history.now(), seat, card) { fail Refusal.not_in_hand }
 }
 
+// Judges an accusation, and moves the points. Returns the case that was heard, and what was found.
+pub fn Deal.accuse(edit self, accusation: Accusation) -> (Case, Finding) {
+  Accusation { accuser, accused, trick, .. } = accusation
+  case = @case_for(accusation)
+  if @convicted_in(trick).has(accused) { fail Refusal.already_convicted }
+  if @has_accused(accuser, accused, trick) { fail Refusal.already_accused }
+
+  finding = search.find(case)
+  is_guilty = finding is not :alibi(_)
+  @rulings.push(Ruling { accuser, accused, trick, is_guilty })
+  if is_guilty { @tricks[trick].rewind(@convicted_in(trick), @trumps) }
+  (case, finding)
+}
+
+// The lead and the accused play are part of the charge, so they count as cited.
+pub fn Deal.case_for(self, accusation: Accusation) -> Case {
+  Accusation { accuser, accused, .. } = accusation
+  trick = @tricks.get(accusation.trick) else fail Refusal.trick_not_finished
+  play = trick.play_by(accused)
+  if accused == accuser { fail Refusal.accuse_self }
+  if suit_of(play.card) == trick.led_suit() { fail Refusal.followed_suit }
+  if accusation.citations.is_empty() { fail Refusal.nothing_cited }
+
+  var clues: List<Clue> = [@play_clue(trick.plays[0].card), @play_clue(play.card)]
+  for citation in accusation.citations {
+    for clue in @clues_for(accuser, citation) { clues.push_unique(clue) }
+  }
+
+  Case { moves: @history.moves, accused, time: play.time, led: trick.led_suit(), clues }
+}
+
+fn Deal.clues_for(self, accuser: Seat, citation: Citation) -> List<Clue> {
+  match citation {
+    :play(card) => [@play_clue(card)]
+    :whole_trick(index) => {
+      trick = @tricks.get(index) else fail Refusal.trick_not_finished
+      trick.plays.map(play => @play_clue(play.card))
+    }
+    :held(card) => [evidence.holding_clue(@history, accuser, card) else fail Refusal.never_held]
+  }
+}
+
+fn Deal.play_clue(self, card: Card) -> Clue {
+  evidence.play_clue(@history, card) else fail Refusal.not_played
+}
+
+pub fn Deal.convicted_in(self, trick: Size) -> List<Seat> {
+  @rulings
+    .filter(ruling => ruling.trick == trick and ruling.is_guilty)
+    .map(ruling => ruling.accused)
+}
+
+pub fn Deal.has_accused(self, accuser: Seat, accused: Seat, trick: Size) -> Bool {
+  @rulings.any(
+    ruling => (ruling.accuser, ruling.accused, ruling.trick) == (accuser, accused, trick)
+  )
+}
+
 pub fn Deal.score(self, seat: Seat) -> Int {
-  @tricks.sum(trick => if trick.winner == seat { trick.points() } else { 0 })
+  @tricks.sum(trick => if trick.owner == seat { trick.points() } else { 0 })
+    + @rulings.sum(ruling => ruling.gain(seat))
 }

@@ -61,3 +61,69 @@ test "a player starts one pass in a deal, on their own turn, to someone else" {
   deal.pass_back(1, card("AH"))
   expect deal.pass(0, card("AH"), 2) fails :pass_used
 }
+
+// Accuses a play in the first trick, and returns whether it was proved to be a fib.
+fn Deal.convicts(edit self, accuser: Seat, accused: Seat, played: Str, held: Str = "") -> Bool {
+  citations = cards_named(played).map(card => Citation.play(card))
+    + cards_named(held).map(card => Citation.held(card))
+  @accuse(Accusation { accuser, accused, trick: 0, citations }).1 is not :alibi(_)
+}
+
+test "a proved fib is fined, and its trick goes to the best card that's left" {
+  var deal = usual_deal()
+  deal.play_in_turn("AH 9S JC 7H  9H")
+  expect deal.scores() == [0, 6, 0, 0]
+  expect deal.convicts(3, 1, played: "9H")
+  expect deal.scores() == [6, -3, 0, 3]
+  expect deal.convicts(0, 1, played: "9H") fails :already_convicted
+}
+
+test "a real fib goes free if the proof isn't cited, and only someone else can try again" {
+  var deal = usual_deal()
+  deal.play_in_turn("AH 9S JC 7H  9H")
+  expect not deal.convicts(0, 1, played: "7H", held: "KH QH")
+  expect deal.scores() == [-2, 8, 0, 0]
+  expect deal.convicts(0, 1, played: "9H") fails :already_accused
+  expect deal.convicts(2, 1, played: "9H")
+}
+
+test "a fib that lost its trick is only fined" {
+  var deal = usual_deal()
+  deal.play_in_turn("AH 8C JS 7H  JC 10H 7C 9H")
+  expect deal.convicts(0, 1, played: "9H")
+  expect deal.tricks[0].owner == 2 and deal.scores() == [3, -3, 8, 0]
+}
+
+test "a trick's points move once, even if they go to a second fibber" {
+  var deal = usual_deal()
+  deal.play_in_turn("AH 9S JC AS  7H QH 9H")
+  if each(true, false) {
+    expect deal.convicts(2, 3, played: "7H") and deal.convicts(2, 1, played: "9H")
+    expect deal.scores() == [0, 7, 6, -3]
+  } else {
+    expect deal.convicts(2, 1, played: "9H") and deal.convicts(2, 3, played: "7H")
+    expect deal.scores() == [10, -3, 6, -3]
+  }
+}
+
+test "an accusation has to name a real suspect, and cite what its accuser knows" {
+  var deal = usual_deal()
+  deal.play_in_turn("AH 9S JC")
+  expect deal.convicts(0, 1, played: "JC") fails :trick_not_finished
+  deal.play_in_turn("7H")
+  expect deal.convicts(1, 1, played: "JC") fails :accuse_self
+  expect deal.convicts(0, 3, played: "JC") fails :followed_suit
+  expect deal.convicts(0, 1, played: "") fails :nothing_cited
+  expect deal.convicts(0, 1, played: "9H") fails :not_played
+  expect deal.convicts(0, 1, played: "", held: "9H") fails :never_held
+  expect deal.rulings.is_empty()
+}
+
+test "a player who is handed the telltale card can cite it" {
+  var deal = usual_deal()
+  deal.play_in_turn("AH 9S JC 7H")
+  deal.pass(1, card("9H"), 2)
+  deal.pass_back(2, card("QC"))
+  expect deal.convicts(0, 1, played: "", held: "9H") fails :never_held
+  expect deal.convicts(2, 1, played: "", held: "9H")
+}

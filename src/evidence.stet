@@ -28,6 +28,18 @@ pub fn Clue.is_true_of(self, history: History) -> Bool {
   true
 }
 
+// Returns none if the card hasn't been played.
+pub fn play_clue(truth: History, card: Card) -> Clue? {
+  first_on_table = try truth.layouts.find_where(layout => layout[card] == :played)
+  Clue { card, fact: :played_at(first_on_table - 1) }
+}
+
+// Returns none if the seat has never held the card.
+pub fn holding_clue(truth: History, seat: Seat, card: Card) -> Clue? {
+  times = truth.layouts.map(layout => layout[card] == :hand(seat))
+  if times.has(true) { Clue { card, fact: :held_by(seat, times) } } else { none }
+}
+
 // The charge is that `accused` held a card of the `led` suit at `time`, when they played another.
 // `moves` is what the whole table saw of the deal, and names no cards.
 pub data Case { moves: List<Move>, accused: Seat, time: Size, led: Suit, clues: List<Clue> }

@@ -23,10 +23,8 @@ fn play_time(truth: History, played: Card) -> Size {
 fn accuse(moves: Str, suspect: Str, played: Str, held: Str = "") -> Finding {
   truth = history_of(moves)
   time = play_time(truth, card(suspect))
-  clues = cards_named(played).map(card => Clue { card, fact: :played_at(play_time(truth, card)) })
-    + cards_named(held).map(card => {
-      Clue { card, fact: :held_by(0, truth.layouts.map(layout => layout[card] == :hand(0))) }
-    })
+  clues = cards_named(played).map(card => evidence.play_clue(truth, card) else panic("not played"))
+    + cards_named(held).map(card => evidence.holding_clue(truth, 0, card) else panic("not held"))
 
   find(Case { moves: truth.moves, accused: truth.moves[time].from, time, led: :hearts, clues })
 }

@@ -5,18 +5,34 @@ import ./history { Seat, seat_count }
 // `time` is the play's position in the deal's history.
 pub data Play { seat: Seat, card: Card, time: Size }
 
-pub type Trick { pub readonly plays: List<Play>, pub readonly winner: Seat }
-  where plays.size == seat_count
+// `winner` played the best card. `owner` has the points, and differs once they've been rewound.
+pub type Trick {
+  pub readonly plays: List<Play>,
+  pub readonly winner: Seat,
+  pub readonly owner: Seat,
+} where plays.size == seat_count
 
 pub fn Trick.new(take plays: List<Play>, trumps: Suit) -> Trick {
   require plays.size == seat_count
 
-  Trick { winner: best_play(plays, trumps).seat, plays }
+  winner = best_play(plays, trumps).seat
+  Trick { plays, winner, owner: winner }
 }
 
 pub fn Trick.led_suit(self) -> Suit { suit_of(@plays[0].card) }
 
 pub fn Trick.points(self) -> Int { 1 + @plays.sum(play => rank_of(play.card).points) }
+
+pub fn Trick.play_by(self, seat: Seat) -> Play {
+  @plays.first_where(play => play.seat == seat) else panic("everyone plays in a trick")
+}
+
+// If the winner is one of the fibbers, the points go to the best card of the others. That only
+// happens once, even if the new owner turns out to be a fibber too.
+pub fn Trick.rewind(edit self, fibbers: [Seat], trumps: Suit) {
+  if @owner != @winner or not fibbers.has(@winner) { return }
+  @owner = best_play(@plays.filter(play => not fibbers.has(play.seat)), trumps).seat
+}
 
 // The highest trump wins, or failing that the highest card of the suit that was led.
 pub fn beats(card: Card, best: Card, trumps: Suit) -> Bool {
