@@ -1,5 +1,7 @@
 // Reads the lines that players type.
+import ./accusation { Citation }
 import ./cards { Card }
+import ./history { hand_size }
 import ./refusal { Refusal }
 
 const max_name_size = 12
@@ -10,11 +12,17 @@ pub type Name = Text where 1 <= it.size <= max_name_size and it.bytes.all(c => c
 pub type Command = join(name: Name, table_name: Name) | act(Action) | quit
 
 // What a player can do during a game.
-pub type Action = look | play(Card) | pass(card: Card, to: Name?)
+pub type Action =
+  | look
+  | play(Card)
+  | pass(card: Card, to: Name?)
+  | accuse(name: Name, trick: Size, citations: List<Citation>)
+  | ready
 
 pub fn parse(line: Str) -> Command {
   lowered = line.lower_ascii()
-  match lowered.words().list() {
+  words = lowered.words().list()
+  match words {
     ["join", name] => :join(parse_name(name), "main")
     ["join", name, table_name] => :join(parse_name(name), parse_name(table_name))
     ["join", ..] => fail Refusal.bad_join
@@ -25,6 +33,10 @@ pub fn parse(line: Str) -> Command {
     ["pass", card, name] | ["pass", card, "to", name] =>
       :act(:pass(parse_card(card), parse_name(name)))
     ["pass", ..] => fail Refusal.bad_pass
+    ["accuse", name, trick, ..] =>
+      :act(:accuse(parse_name(name), parse_trick(trick), parse_citations(words[3..])))
+    ["accuse", ..] => fail Refusal.bad_accusation
+    ["ready"] => :act(:ready)
     [word] if cards.parse(word) is some(card) => :act(:play(card))
     else => fail Refusal.unknown_command
   }
@@ -34,6 +46,29 @@ fn parse_name(word: Str) -> Name { Name.of(word) else fail Refusal.bad_name }
 
 fn parse_card(word: Str) -> Card { cards.parse(word) else fail Refusal.bad_card }
 
+// Players count tricks from 1, and this returns an index.
+fn parse_trick(word: Str) -> Size {
+  number = word.to_int() else fail Refusal.bad_accusation
+  if not 1 <= number <= hand_size { fail Refusal.trick_not_finished }
+  number - 1
+}
+
+// Reads a list such as "played 9H 3 held QH", in which a number stands for a whole trick.
+fn parse_citations(words: [Str]) -> List<Citation> {
+  var citations = List<Citation>(), heading: Str = ""
+  for word in words {
+    match (heading, word) {
+      (_, "played" | "held") => heading = word
+      ("played", _) if word.to_int() is not none => citations.push(:whole_trick(parse_trick(word)))
+      ("played", _) => citations.push(:play(parse_card(word)))
+      ("held", _) => citations.push(:held(parse_card(word)))
+      else => fail Refusal.bad_accusation
+    }
+  }
+
+  citations
+}
+
 expect parse("  JOIN Ann ") == :join("ann", "main")
 expect parse("join ann attic") == :join("ann", "attic")
 expect parse("join ann!") fails :bad_name
@@ -41,3 +76,10 @@ expect parse("join abcdefghijklm") fails :bad_name
 expect parse("play 7S") == :act(:play(0)) and parse("7s") == :act(:play(0))
 expect parse("play 6S") fails :bad_card
 expect parse("pass 7S to bob") == :act(:pass(0, "bob")) and parse("pass 7S") == :act(:pass(0, none))
+
+expect parse("accuse bob 2 played 7S 8 held 8S")
+  == :act(:accuse("bob", 1, [:play(0), :whole_trick(7), :held(1)]))
+
+expect parse("accuse bob 2 7S") fails :bad_accusation
+expect parse("accuse bob 0 played 7S") fails :trick_not_finished
+expect parse("accuse bob 1 held 3") fails :bad_card

@@ -1,9 +1,11 @@
 // A game of four deals. It carries out the players' actions, and words what each of them is told.
+import ./accusation { Accusation }
 import ./cards { Card, Suit, suit_of }
 import ./command { Action }
 import ./deal { Deal }
 import ./history { Seat, seat_count, seats }
 import ./refusal { Refusal }
+import ./verdict
 import ./view
 
 // Each suit is trumps once, and each player leads once.
@@ -12,6 +14,8 @@ const deal_count = 4
 pub type Game {
   names: List<Text>,
   deal: Deal,
+  // After the last trick, these players may still want to accuse someone.
+  not_ready: List<Seat> = copy seats,
   deals_finished: Size = 0,
   earlier_scores: [Int; seat_count] = [0; seat_count],
   mail: List<Text> = List.filled(seat_count, ""),
@@ -40,6 +44,9 @@ pub fn Game.act(edit self, seat: Seat, action: Action) {
     :play(card) => @play(seat, card)
     :pass(card, some(name)) => @pass(seat, card, @seat_of(name))
     :pass(card, none) => @pass_back(seat, card)
+    :accuse(name, trick, citations) =>
+      @accuse(Accusation { accuser: seat, accused: @seat_of(name), trick, citations })
+    :ready => @mark_ready(seat)
   }
 
   @advance()
@@ -47,7 +54,7 @@ pub fn Game.act(edit self, seat: Seat, action: Action) {
 
 // Moves on to the next decision that a player has to make.
 fn Game.advance(edit self) {
-  if @deal.turn() is none { @finish_deal() }
+  if @not_ready.is_empty() { @finish_deal() }
   if not @is_over() { @prompt() }
 }
 
@@ -80,6 +87,27 @@ fn Game.announce_pass(edit self, from: Seat, card: Card, to: Seat) {
   }
 }
 
+fn Game.accuse(edit self, accusation: Accusation) {
+  owner_before = @deal.tricks.get(accusation.trick)?.owner
+  (_, finding) = @deal.accuse(accusation)
+  @tell_all(verdict.charge(@deal, @names, accusation))
+  @tell_all(if finding is :alibi(_) { "NOT PROVED." } else { "GUILTY." })
+  trick = @deal.tricks[accusation.trick]
+  if trick.owner != owner_before {
+    points = trick.points().with_noun("point", "points")
+    @tell_all(
+      "Trick {accusation.trick + 1} is rewound, and {@names[trick.owner]} gets its {points}."
+    )
+  }
+
+  @tell_all("{verdict.fine(@deal.rulings[@deal.rulings.size - 1], @names)} {@score_line()}\n")
+}
+
+fn Game.mark_ready(edit self, seat: Seat) {
+  if @deal.turn() is not none { fail Refusal.still_playing }
+  @not_ready.retain(other => other != seat)
+}
+
 fn Game.seat_of(self, name: Str) -> Seat { @names.find(name) else fail Refusal.unknown_player }
 
 fn Game.finish_deal(edit self) {
@@ -89,6 +117,7 @@ fn Game.finish_deal(edit self) {
 
   for seat in seats { @earlier_scores[seat] = @score(seat) }
   @deal = shuffled_deal(@deals_finished)
+  @not_ready = copy seats
   @announce_deal()
 }
 
@@ -118,8 +147,13 @@ fn Game.announce_winners(edit self) {
 }
 
 fn Game.prompt(edit self) {
-  turn = @deal.turn() else return
-  for seat in seats { @tell(seat, view.prompt(@deal, @names, turn, seat)) }
+  for seat in seats {
+    if @deal.turn() is some(turn) {
+      @tell(seat, view.prompt(@deal, @names, turn, seat))
+    } else {
+      @tell(seat, view.last_call(@not_ready, @names, seat))
+    }
+  }
 }
 
 fn Game.tell(edit self, seat: Seat, line: Str) { @mail[seat].add("{line}\n") }

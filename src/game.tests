@@ -16,6 +16,17 @@ fn Game.run(edit self, lines: [Str]) -> List<Text> {
   copy @mail
 }
 
+fn Game.play_out_tricks(edit self) {
+  while @deal.turn() is some(seat) { @act(seat, :play(@deal.hand(seat)[0])) }
+}
+
+// Bob trumps the first trick while he holds 9H.
+fn after_fib() -> Game {
+  var game = usual_game()
+  _ = game.run(["ann AH", "bob 9S", "cy JC", "di 7H"])
+  game
+}
+
 test "a play is announced, and only the next player is shown a hand" {
   var game = usual_game()
   mail = game.run(["ann play AH", "bob 9s"])
@@ -41,7 +52,10 @@ test "look shows the deal so far, to the player who asked" {
 
 test "a game is four deals, and goes to the highest score" {
   var game = Game(names)
-  while game.deal.turn() is some(seat) { game.act(seat, :play(game.deal.hand(seat)[0])) }
+  for _ in 0..4 {
+    game.play_out_tricks()
+    for seat in seats { game.act(seat, :ready) }
+  }
 
   scores = seats.map(seat => game.score(seat))
   expect game.is_over() and scores.sum() == 4 * 48
@@ -63,4 +77,39 @@ test "only the two players in a pass see its cards" {
   expect game.run(["cy pass JC"])[3] == "cy passes a card face down to ann.\nWaiting for ann.\n"
   expect game.run(["cy look"])[2].contains("trick 1, ann passed AH to cy, and got JC back.")
   expect game.run(["di look"])[3].contains("trick 1, ann passed a card to cy, and got one back.")
+}
+
+test "everyone hears a verdict, and look recalls it" {
+  var game = after_fib()
+  mail = game.run(["bob 9H", "di accuse bob 1 played 9H"])
+  expect mail[0] == mail[1] and mail[0] == mail[3]
+  expect mail[0] == """
+
+    !! di accuses bob of playing 9S in trick 1 while holding hearts.
+    GUILTY.
+    Trick 1 is rewound, and ann gets its 6 points.
+    bob pays di a fine of 3. Scores: ann 6, bob -3, cy 0, di 3.
+
+    Waiting for cy.
+
+    """
+
+  expect game.run(["ann accuse cy 1 held KH"])[0].contains("ann pays cy a fine of 2.")
+  overview = game.run(["cy look"])[2]
+  expect overview.contains("di 7H (6 to ann, rewound from bob)\n")
+  expect overview.contains("di proved that bob fibbed in trick 1.\n")
+  expect overview.contains("ann failed to prove that cy fibbed in trick 1.\n")
+}
+
+test "after the last trick, accusations are heard until everyone is ready" {
+  var game = after_fib()
+  expect game.run(["ann ready"]) fails :still_playing
+  game.play_out_tricks()
+  mail = game.run(["ann ready", "bob ready", "bob ready"])
+  expect mail[0] == "Waiting for cy and di.\n"
+  expect mail[2] == "> Last call for accusations. Type look, accuse or ready.\n"
+
+  expect game.run(["cy ready", "di accuse bob 1 played 9H"])[0].contains("GUILTY")
+  expect game.run(["di ready"])[0].contains("== Deal 2 of 4")
+  expect game.run(["ann accuse cy 1 played 1"]) fails :trick_not_finished
 }

@@ -17,6 +17,8 @@ pub table Refusal    | reason: Str {
   pass_used          | "you've used your pass for this deal"
   must_pass_back     | "you have to hand a card back first: pass CARD"
   not_in_hand        | "that card isn't in your hand"
+  still_playing      | "the last trick hasn't been played"
+  bad_accusation     | "type accuse NAME TRICK played CARDS held CARDS"
   trick_not_finished | "there's no finished trick with that number"
   accuse_self        | "you can't accuse yourself"
   followed_suit      | "that player played the suit that was led"

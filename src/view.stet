@@ -1,4 +1,5 @@
 // Describes a deal as one player sees it.
+import ./accusation { Ruling }
 import ./cards { suit_of }
 import ./deal { Deal, Pass }
 import ./history { Seat }
@@ -21,10 +22,19 @@ pub fn prompt(deal: Deal, names: [Text], turn: Seat, viewer: Seat) -> Text {
   "> Your turn to {task}. You hold {hand(deal, viewer)}"
 }
 
+pub fn last_call(not_ready: [Seat], names: [Text], viewer: Seat) -> Text {
+  if not_ready.has(viewer) {
+    return "> Last call for accusations. Type look, accuse or ready."
+  }
+
+  "Waiting for {not_ready.map(seat => names[seat]).join(" and ")}."
+}
+
 pub fn deal_so_far(deal: Deal, names: [Text], viewer: Seat) -> List<Text> {
   var lines = List<Text>()
   for index, trick in deal.tricks {
-    outcome = "{trick.points()} to {names[trick.winner]}"
+    rewound = if trick.owner == trick.winner { "" } else { ", rewound from {names[trick.winner]}" }
+    outcome = "{trick.points()} to {names[trick.owner]}{rewound}"
     lines.push("Trick {index + 1}: {list_plays(trick.plays, names)} ({outcome})")
   }
 
@@ -33,6 +43,7 @@ pub fn deal_so_far(deal: Deal, names: [Text], viewer: Seat) -> List<Text> {
   }
 
   for pass in deal.passes { lines.push(describe_pass(deal, pass, names, viewer)) }
+  for ruling in deal.rulings { lines.push(describe_ruling(ruling, names)) }
   lines.push("You hold {hand(deal, viewer)}")
   lines
 }
@@ -42,6 +53,11 @@ fn describe_pass(deal: Deal, pass: Pass, names: [Text], viewer: Seat) -> Text {
   returned = deal.passed_card(pass.time + 1, viewer).map(cards.name) else "one"
   outcome = if deal.open_pass() == pass { "" } else { ", and got {returned} back" }
   "Before playing in trick {pass.trick + 1}, {names[pass.from]} passed {given} to {names[pass.to]}{outcome}."
+}
+
+fn describe_ruling(ruling: Ruling, names: [Text]) -> Text {
+  outcome = if ruling.is_guilty { "proved" } else { "failed to prove" }
+  "{names[ruling.accuser]} {outcome} that {names[ruling.accused]} fibbed in trick {ruling.trick + 1}."
 }
 
 // A star marks each play that didn't follow suit.
