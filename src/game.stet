@@ -3,6 +3,7 @@ import ./accusation { Accusation }
 import ./cards { Card, Suit, suit_of }
 import ./command { Action }
 import ./deal { Deal }
+import ./explanation
 import ./history { Seat, seat_count, seats }
 import ./refusal { Refusal }
 import ./verdict
@@ -89,9 +90,9 @@ fn Game.announce_pass(edit self, from: Seat, card: Card, to: Seat) {
 
 fn Game.accuse(edit self, accusation: Accusation) {
   owner_before = @deal.tricks.get(accusation.trick)?.owner
-  (_, finding) = @deal.accuse(accusation)
+  (case, finding) = @deal.accuse(accusation)
   @tell_all(verdict.charge(@deal, @names, accusation))
-  @tell_all(if finding is :alibi(_) { "NOT PROVED." } else { "GUILTY." })
+  @tell_all(explanation.of(case, finding, @names))
   trick = @deal.tricks[accusation.trick]
   if trick.owner != owner_before {
     points = trick.points().with_noun("point", "points")

@@ -1,4 +1,4 @@
-import ./examples { usual_layout }
+import ./examples { card, usual_layout }
 
 const names: List<Text> = ["ann", "bob", "cy", "di"]
 
@@ -86,7 +86,9 @@ test "everyone hears a verdict, and look recalls it" {
   expect mail[0] == """
 
     !! di accuses bob of playing 9S in trick 1 while holding hearts.
-    GUILTY.
+    GUILTY. No honest history fits the evidence, of which this much is enough:
+      In trick 2, bob played 9H.
+      With no pass to hide behind, bob must have held 9H in trick 1.
     Trick 1 is rewound, and ann gets its 6 points.
     bob pays di a fine of 3. Scores: ann 6, bob -3, cy 0, di 3.
 
@@ -112,4 +114,55 @@ test "after the last trick, accusations are heard until everyone is ready" {
   expect game.run(["cy ready", "di accuse bob 1 played 9H"])[0].contains("GUILTY")
   expect game.run(["di ready"])[0].contains("== Deal 2 of 4")
   expect game.run(["ann accuse cy 1 played 1"]) fails :trick_not_finished
+}
+
+test "a conviction names just the evidence that it needs" {
+  var game = after_fib()
+  _ = game.run(["bob pass 8C ann", "ann pass 7C", "bob 9H", "cy QC", "di 8H", "ann KH"])
+  expect game.run(["ann accuse bob 1 played 1 2 held QH 7C 7S"])[2].contains("""
+    enough:
+      In trick 2, bob played 9H.
+      ann was dealt 7C, and passed it to bob in trick 2.
+      Whatever else went face down, bob must have held 9H in trick 1.
+    Trick 1 is rewound
+    """)
+}
+
+test "an acquittal tells an honest story, which needn't be the true one" {
+  var game = after_fib()
+  _ = game.run(["bob pass 8C ann", "ann pass 7C", "bob 9H"])
+  expect game.run(["di accuse bob 1 played 9H"])[2].contains("""
+    NOT PROVED. Going only by what was cited, it could have gone like this:
+      In trick 1, bob held 7S 8S 9S 10S JS QS KS AS, with no hearts.
+      bob got 9H from ann in trick 2, and played it in trick 2.
+    di pays bob a fine of 2.
+    """)
+}
+
+test "a conviction by counting gives the count" {
+  var game = usual_game()
+  _ = game.run(["ann 7S", "bob 9S", "cy JS", "di AS", "di AD", "ann 7D", "bob 9D", "cy JD"])
+  _ = game.run(["di AC", "ann 7C", "bob 8C", "cy JC", "di KC", "ann 8D", "bob 9C", "cy QC"])
+  _ = game.run(["di 7H", "ann 8S", "bob 10S", "cy QS", "cy KS", "di 8H", "ann QH", "bob 10C"])
+  _ = game.run(["cy QD", "di 10H", "ann KH", "bob 10D", "cy KD", "di JH", "ann AH", "bob 9H"])
+  expect game.run(["cy accuse bob 5 played 1 2 3 4 6 10S QS 8S QD 10D KD"])[0].contains("""
+      In trick 8, cy played KD.
+      That leaves 4 cards of bob's hand to account for, and the rest of the deck has 3 outside hearts.
+    bob pays cy
+    """)
+}
+
+test "the table hears the same from a real fib as from an honest play with the same evidence" {
+  // In this deal bob has no hearts until cy passes him 9H.
+  var layout = usual_layout()
+  layout.swap(card("9H"), card("QC"))
+  var honest = Game { names, deal: Deal(layout, :spades, 0) }
+  _ = honest.run(["ann AH", "bob 9S", "cy JC", "di 7H", "bob pass 8C cy", "cy pass 9H", "bob 9H"])
+  var fibbed = after_fib()
+  _ = fibbed.run(["bob pass 8C cy", "cy pass QC", "bob 9H"])
+
+  for line in ["di accuse bob 1 played 1 9H held 8H 10H JH", "ann accuse bob 1 held QH KH"] {
+    heard = fibbed.run([line])
+    expect heard[0].contains("NOT PROVED") and heard[0] == honest.run([line])[0]
+  }
 }

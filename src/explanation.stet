@@ -1,0 +1,120 @@
+// Explains a verdict. It's given only the case and what the search made of it, so it can't let slip
+// a card that wasn't cited.
+import ./cards { Card, suit_of }
+import ./evidence { Case }
+import ./history { History, Seat, seat_count }
+import ./search { Finding }
+
+pub fn of(case: Case, finding: Finding, names: [Text]) -> Text {
+  if finding is :alibi(story) {
+    heading = "NOT PROVED. Going only by what was cited, it could have gone like this:"
+    return with_heading(heading, tell_alibi(case, story, names))
+  }
+
+  core = without_spare_clues(case)
+  heading = "GUILTY. No honest history fits the evidence, of which this much is enough:"
+  with_heading(
+    heading,
+    list_plays(core, names) + list_holdings(core, names) + [conclusion(core, names)],
+  )
+}
+
+fn with_heading(heading: Str, lines: [Text]) -> Text { "{heading}\n  {lines.join("\n  ")}" }
+
+// Drops each clue that the conviction can do without. The led suit is kept for longest, since its
+// cards make the shortest proofs.
+fn without_spare_clues(case: Case) -> Case {
+  var core = copy case
+  for clue in case.clues.sorted_by(clue => suit_of(clue.card) == case.led) {
+    smaller = Case { ..core, clues: core.clues.filter(other => other != clue) }
+    if search.find(smaller) is not :alibi(_) { core = smaller }
+  }
+
+  core
+}
+
+fn conclusion(core: Case, names: [Text]) -> Text {
+  accused = names[core.accused]
+  match search.find(core) {
+    :alibi(_) => panic("the clues that were kept still convict")
+    :too_few_other_cards(needed, spare) => {
+      unknown = needed.with_noun("card", "cards")
+      "That leaves {unknown} of {accused}'s hand to account for, and the rest of the deck has {spare} outside {core.led.name}."
+    }
+    :cited_card_was_held => {
+      suspects = cited_in_led_suit(core).map(cards.name).join(" or ")
+      was_in_a_pass = core.moves.any(move => move.to == :hand(core.accused))
+      reason = if was_in_a_pass {
+        "Whatever else went face down"
+      } else {
+        "With no pass to hide behind"
+      }
+
+      "{reason}, {accused} must have held {suspects} in trick {trick_at(core, core.time)}."
+    }
+  }
+}
+
+// One line for each trick that has a cited play.
+fn list_plays(case: Case, names: [Text]) -> List<Text> {
+  plays = case.clues.filter_map(clue => {
+    if clue.fact is :played_at(time) { (time, clue.card) } else { none }
+  })
+
+  plays.sorted().chunks_by(((time, _)) => trick_at(case, time)).map(trick => {
+    told = trick.map(((time, card)) => "{names[case.moves[time].from]} played {cards.name(card)}")
+    "In trick {trick_at(case, trick[0].0)}, {told.join(", ")}."
+  })
+}
+
+fn list_holdings(case: Case, names: [Text]) -> List<Text> {
+  case.clues.filter_map(clue => {
+    :held_by(seat, times) = clue.fact else return none
+    tell_holding(case, seat, clue.card, times, names)
+  })
+}
+
+// How a card came into a hand and left it, given the times at which it was there.
+fn tell_holding(case: Case, seat: Seat, card: Card, times: [Bool], names: [Text]) -> Text {
+  var events = List<Text>()
+  if times[0] { events.push("was dealt {cards.name(card)}") }
+  for time, move in case.moves {
+    if times[time] == times[time + 1] { continue }
+    it_or_name = if events.is_empty() { cards.name(card) } else { "it" }
+    event = match move.to {
+      :played => "played it"
+      :hand(to) if to == seat => "got {it_or_name} from {names[move.from]}"
+      :hand(to) => "passed it to {names[to]}"
+    }
+
+    events.push("{event} in trick {trick_at(case, time)}")
+  }
+
+  if times[case.moves.size] { events.push("still holds it") }
+  "{names[seat]} {events.join(", and ")}."
+}
+
+// The hand that the accused might have had, and how each telltale card might have missed it.
+fn tell_alibi(case: Case, story: History, names: [Text]) -> List<Text> {
+  hand = cards.names(story.hand(case.time, case.accused))
+  var lines: List<Text> = [
+    "In trick {trick_at(case, case.time)}, {names[case.accused]} held {hand}, with no {case.led.name}.",
+  ]
+  for card in cited_in_led_suit(case) {
+    times = story.layouts.map(layout => layout[card] == :hand(case.accused))
+    if times.has(true) {
+      lines.push(tell_holding(case, case.accused, card, times, names))
+    }
+  }
+
+  lines
+}
+
+fn cited_in_led_suit(case: Case) -> List<Card> {
+  cards.deck.filter(card => suit_of(card) == case.led and case.clues.any(clue => clue.card == card))
+}
+
+// The number, from 1, of the trick that was being played at this time.
+fn trick_at(case: Case, time: Size) -> Int {
+  case.moves[..time].count(move => move.to == :played) / seat_count + 1
+}
