@@ -61,13 +61,17 @@ pub fn Club.join(edit self, edit tx: Tx, name: Name, table_name: Name) -> Player
 }
 
 pub fn Club.leave(edit self, edit tx: Tx, id: PlayerId) {
-  Player { name, room: room_id, .. } = copy @players.at(id)
+  Player { name, room: room_id, seat, .. } = copy @players.at(id)
   @players.remove(id)
   @rooms.at_to_edit(room_id).players.retain(other => other != id)
   @tell_room(edit tx, room_id, "{name} leaves.\n")
   if @rooms.at(room_id).players.is_empty() {
     @close_to_newcomers(room_id)
     @rooms.remove(room_id)
+  } else if seat is some(empty_seat) {
+    edit game = @rooms.at_to_edit(room_id).game else panic("only a game gives out seats")
+    game.replace_leaver(empty_seat)
+    @deliver_mail(edit tx, room_id)
   }
 }
 

@@ -1,5 +1,6 @@
 // A game of four deals. It carries out the players' actions, and words what each of them is told.
 import ./accusation { Accusation }
+import ./bot
 import ./cards { Card, Suit, suit_of }
 import ./command { Action }
 import ./deal { Deal }
@@ -12,8 +13,12 @@ import ./view
 // Each suit is trumps once, and each player leads once.
 const deal_count = 4
 
+// Who makes a seat's decisions.
+type Control = person | stand_in
+
 pub type Game {
   names: List<Text>,
+  controls: [Control; seat_count] = [:person; seat_count],
   deal: Deal,
   // After the last trick, these players may still want to accuse someone.
   not_ready: List<Seat> = copy seats,
@@ -27,7 +32,7 @@ pub fn Game.new(take names: List<Text>) -> Game {
 
   var game = Game { names, deal: shuffled_deal(0) }
   game.announce_deal()
-  game.prompt()
+  game.advance()
   game
 }
 
@@ -40,8 +45,20 @@ pub fn Game.take_mail(edit self, seat: Seat) -> Text { replace(edit @mail[seat],
 
 pub fn Game.act(edit self, seat: Seat, action: Action) {
   if @is_over() { fail Refusal.game_over }
+  @carry_out(seat, action)
+  if action != :look { @advance() }
+}
+
+pub fn Game.replace_leaver(edit self, seat: Seat) {
+  if @is_over() { return }
+  @controls[seat] = :stand_in
+  @tell_all("An honest stand-in takes over for {@names[seat]}.")
+  @advance()
+}
+
+fn Game.carry_out(edit self, seat: Seat, action: Action) {
   match action {
-    :look => return @tell(seat, @overview(seat))
+    :look => @tell(seat, @overview(seat))
     :play(card) => @play(seat, card)
     :pass(card, some(name)) => @pass(seat, card, @seat_of(name))
     :pass(card, none) => @pass_back(seat, card)
@@ -49,15 +66,27 @@ pub fn Game.act(edit self, seat: Seat, action: Action) {
       @accuse(Accusation { accuser: seat, accused: @seat_of(name), trick, citations })
     :ready => @mark_ready(seat)
   }
-
-  @advance()
 }
 
-// Moves on to the next decision that a player has to make.
+// Moves on to the next decision that a person has to make.
 fn Game.advance(edit self) {
-  if @not_ready.is_empty() { @finish_deal() }
-  if not @is_over() { @prompt() }
+  while not @is_over() {
+    if not @awaited_people().is_empty() { return @prompt() }
+    if @awaited().first() is some(seat) {
+      @carry_out(seat, bot.honest_action(@deal, seat)) catch Refusal(_) {
+        panic("the server only chooses legal moves")
+      }
+    } else {
+      @finish_deal()
+    }
+  }
 }
+
+fn Game.awaited(self) -> List<Seat> {
+  if @deal.turn() is some(seat) { [seat] } else { copy @not_ready }
+}
+
+fn Game.awaited_people(self) -> List<Seat> { @awaited().filter(seat => @controls[seat] == :person) }
 
 fn Game.play(edit self, seat: Seat, card: Card) {
   led = suit_of(@deal.open_trick.first()?.card else card)
@@ -152,12 +181,14 @@ fn Game.prompt(edit self) {
     if @deal.turn() is some(turn) {
       @tell(seat, view.prompt(@deal, @names, turn, seat))
     } else {
-      @tell(seat, view.last_call(@not_ready, @names, seat))
+      @tell(seat, view.last_call(@awaited_people(), @names, seat))
     }
   }
 }
 
-fn Game.tell(edit self, seat: Seat, line: Str) { @mail[seat].add("{line}\n") }
+fn Game.tell(edit self, seat: Seat, line: Str) {
+  if @controls[seat] == :person { @mail[seat].add("{line}\n") }
+}
 
 fn Game.tell_all(edit self, line: Str) {
   for seat in seats { @tell(seat, line) }

@@ -166,3 +166,14 @@ test "the table hears the same from a real fib as from an honest play with the s
     expect heard[0].contains("NOT PROVED") and heard[0] == honest.run([line])[0]
   }
 }
+
+test "a stand-in answers a pass that was waiting for the leaver, and doesn't hold up the last call" {
+  var game = usual_game()
+  _ = game.run(["ann pass AH cy"])
+  game.replace_leaver(2)
+  expect game.mail[0].contains("takes over for cy.\ncy passes JD face down to ann.\n> Your turn")
+
+  game.play_out_tricks()
+  expect game.run(["ann ready", "bob ready"])[0] == "Waiting for di.\n"
+  expect game.run(["di ready"])[0].contains("== Deal 2 of 4")
+}

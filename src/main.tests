@@ -83,6 +83,16 @@ test "the fourth player starts the game, and a card that's sent twice is played 
   })
 }
 
+test "the game goes on when a player's connection drops on their turn" with scenarios {
+  with_server(() => {
+    _ = seat_four()
+    close("ann")
+    heard = receive("bob")
+    expect heard.starts_with("ann leaves.\nAn honest stand-in takes over for ann.\nann plays ")
+    expect last_hand(heard).size == 8
+  })
+}
+
 test "there's nothing to play before the game starts" with scenarios {
   with_server(() => {
     expect send("ann", "7H\n") == "{greeting}Sorry, type join NAME first.\n"

@@ -22,12 +22,12 @@ pub fn prompt(deal: Deal, names: [Text], turn: Seat, viewer: Seat) -> Text {
   "> Your turn to {task}. You hold {hand(deal, viewer)}"
 }
 
-pub fn last_call(not_ready: [Seat], names: [Text], viewer: Seat) -> Text {
-  if not_ready.has(viewer) {
+pub fn last_call(awaited: [Seat], names: [Text], viewer: Seat) -> Text {
+  if awaited.has(viewer) {
     return "> Last call for accusations. Type look, accuse or ready."
   }
 
-  "Waiting for {not_ready.map(seat => names[seat]).join(" and ")}."
+  "Waiting for {awaited.map(seat => names[seat]).join(" and ")}."
 }
 
 pub fn deal_so_far(deal: Deal, names: [Text], viewer: Seat) -> List<Text> {
