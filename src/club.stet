@@ -13,7 +13,7 @@ const output_added = tasks.Notify.new()
 pub shared port Shared = SharedState<Club>
 
 pub type PlayerId = Int
-type RoomId = Int
+pub type RoomId = Int
 
 // What a player has yet to be sent. If `is_last` is set, the connection ends after that.
 pub data Outbox { text: Text = "", is_last: Bool = false }
@@ -79,6 +79,17 @@ pub fn Club.act(edit self, edit tx: Tx, id: PlayerId, action: Action) {
   Player { room: room_id, seat, .. } = @players.at(id)
   edit game = @rooms.at_to_edit(room_id).game else fail Refusal.not_started
   game.act(seat else panic("everyone in a game has a seat"), action)
+  @deliver_mail(edit tx, room_id)
+}
+
+pub fn Club.overdue_rooms(self, now: MonotonicTime) -> List<RoomId> {
+  @rooms.keys_where((_, room) => room.game is some(game) and not game.overdue(now).is_empty())
+}
+
+pub fn Club.move_for_overdue(edit self, edit tx: Tx, room_id: RoomId, now: MonotonicTime) {
+  edit room = @rooms.get_to_edit(room_id) else return
+  edit game = room.game else return
+  game.move_for_overdue(now)
   @deliver_mail(edit tx, room_id)
 }
 

@@ -13,12 +13,18 @@ import ./view
 // Each suit is trumps once, and each player leads once.
 const deal_count = 4
 
+const turn_time = 2m
+const turn_time_when_away = 10s
+
 // Who makes a seat's decisions.
 type Control = person | stand_in
 
 pub type Game {
   names: List<Text>,
   controls: [Control; seat_count] = [:person; seat_count],
+  // A player is away from when they run out of time until their next command.
+  is_away: [Bool; seat_count] = [false; seat_count],
+  waiting_since: MonotonicTime,
   deal: Deal,
   // After the last trick, these players may still want to accuse someone.
   not_ready: List<Seat> = copy seats,
@@ -30,7 +36,7 @@ pub type Game {
 pub fn Game.new(take names: List<Text>) -> Game {
   require names.size == seat_count
 
-  var game = Game { names, deal: shuffled_deal(0) }
+  var game = Game { names, waiting_since: Clock.monotonic(), deal: shuffled_deal(0) }
   game.announce_deal()
   game.advance()
   game
@@ -46,7 +52,30 @@ pub fn Game.take_mail(edit self, seat: Seat) -> Text { replace(edit @mail[seat],
 pub fn Game.act(edit self, seat: Seat, action: Action) {
   if @is_over() { fail Refusal.game_over }
   @carry_out(seat, action)
+  @is_away[seat] = false
   if action != :look { @advance() }
+}
+
+// A player who is alone with the server holds nobody up, so they have no time limit.
+pub fn Game.overdue(self, now: MonotonicTime) -> List<Seat> {
+  if @is_over() or @controls.count(control => control == :person) < 2 { return [] }
+  @awaited_people().filter(seat => {
+    now - @waiting_since >= if @is_away[seat] { turn_time_when_away } else { turn_time }
+  })
+}
+
+pub fn Game.move_for_overdue(edit self, now: MonotonicTime) {
+  for seat in @overdue(now) {
+    @is_away[seat] = true
+    @tell_all("{@names[seat]} is out of time, so the server makes an honest move.")
+    @act_for(seat, bot.honest_action(@deal, seat))
+  }
+
+  @advance()
+}
+
+fn Game.act_for(edit self, seat: Seat, action: Action) {
+  @carry_out(seat, action) catch Refusal(_) { panic("the server only chooses legal moves") }
 }
 
 pub fn Game.replace_leaver(edit self, seat: Seat) {
@@ -66,6 +95,9 @@ fn Game.carry_out(edit self, seat: Seat, action: Action) {
       @accuse(Accusation { accuser: seat, accused: @seat_of(name), trick, citations })
     :ready => @mark_ready(seat)
   }
+
+  // Nothing that can be repeated without end restarts the clock.
+  if action is not :look | :ready { @waiting_since = Clock.monotonic() }
 }
 
 // Moves on to the next decision that a person has to make.
@@ -73,9 +105,7 @@ fn Game.advance(edit self) {
   while not @is_over() {
     if not @awaited_people().is_empty() { return @prompt() }
     if @awaited().first() is some(seat) {
-      @carry_out(seat, bot.honest_action(@deal, seat)) catch Refusal(_) {
-        panic("the server only chooses legal moves")
-      }
+      @act_for(seat, bot.honest_action(@deal, seat))
     } else {
       @finish_deal()
     }
@@ -148,6 +178,7 @@ fn Game.finish_deal(edit self) {
   for seat in seats { @earlier_scores[seat] = @score(seat) }
   @deal = shuffled_deal(@deals_finished)
   @not_ready = copy seats
+  @waiting_since = Clock.monotonic()
   @announce_deal()
 }
 

@@ -1,8 +1,13 @@
+import tasks
 import ./examples { card, usual_layout }
 
 const names: List<Text> = ["ann", "bob", "cy", "di"]
 
-fn usual_game() -> Game { Game { names, deal: Deal(usual_layout(), :spades, 0) } }
+fn game_from(dealt: history.Layout) -> Game {
+  Game { names, waiting_since: Clock.monotonic(), deal: Deal(dealt, :spades, 0) }
+}
+
+fn usual_game() -> Game { game_from(usual_layout()) }
 
 // Carries out lines such as "ann play AH", and returns what the last of them tells each seat.
 fn Game.run(edit self, lines: [Str]) -> List<Text> {
@@ -156,7 +161,7 @@ test "the table hears the same from a real fib as from an honest play with the s
   // In this deal bob has no hearts until cy passes him 9H.
   var layout = usual_layout()
   layout.swap(card("9H"), card("QC"))
-  var honest = Game { names, deal: Deal(layout, :spades, 0) }
+  var honest = game_from(layout)
   _ = honest.run(["ann AH", "bob 9S", "cy JC", "di 7H", "bob pass 8C cy", "cy pass 9H", "bob 9H"])
   var fibbed = after_fib()
   _ = fibbed.run(["bob pass 8C cy", "cy pass QC", "bob 9H"])
@@ -176,4 +181,34 @@ test "a stand-in answers a pass that was waiting for the leaver, and doesn't hol
   game.play_out_tricks()
   expect game.run(["ann ready", "bob ready"])[0] == "Waiting for di.\n"
   expect game.run(["di ready"])[0].contains("== Deal 2 of 4")
+}
+
+test "a player who ran out of time gets less of it, until they type something" {
+  var game = usual_game()
+  expect game.overdue(Clock.monotonic() + 119s).is_empty()
+  game.move_for_overdue(Clock.monotonic() + 2m)
+  expect game.mail[1].starts_with(
+    "ann is out of time, so the server makes an honest move.\nann plays AH."
+  )
+
+  _ = game.run(["bob 9H", "cy JC", "di 7H"])
+  expect game.overdue(Clock.monotonic() + 10s) == [0]
+  _ = game.run(["ann look"])
+  expect game.overdue(Clock.monotonic() + 119s).is_empty()
+}
+
+test "the last call can't be dragged out by looking, or by saying ready again" {
+  var game = usual_game()
+  game.play_out_tricks()
+  _ = tasks.sleep(1m)
+  _ = game.run(["ann ready", "ann ready", "bob look"])
+  expect game.overdue(Clock.monotonic() + 1m) == [1, 2, 3]
+  game.move_for_overdue(Clock.monotonic() + 1m)
+  expect game.deals_finished == 1 and game.overdue(Clock.monotonic() + 9s).is_empty()
+}
+
+test "the last person at a table has no time limit" {
+  var game = usual_game()
+  for seat in 1..4 { game.replace_leaver(seat) }
+  expect game.overdue(Clock.monotonic() + 24h).is_empty()
 }

@@ -93,6 +93,18 @@ test "the game goes on when a player's connection drops on their turn" with scen
   })
 }
 
+test "a deal ends even if nobody types anything" with scenarios {
+  with_server(() => {
+    _ = seat_four()
+    wait(100s)
+    expect receive("bob") == ""
+    wait(20s)
+    expect receive("bob").starts_with("ann is out of time")
+    for _ in 0..2 { wait(8m) }
+    expect receive("bob").contains("Deal 1 is over.")
+  })
+}
+
 test "there's nothing to play before the game starts" with scenarios {
   with_server(() => {
     expect send("ann", "7H\n") == "{greeting}Sorry, type join NAME first.\n"

@@ -1,0 +1,18 @@
+// Keeps every table moving when one of its players doesn't.
+import shared_state
+import tasks
+import ./club { Shared }
+
+pub fn run() {
+  while tasks.sleep(1s) == :woke {
+    now = Clock.monotonic()
+    for room_id in shared_state.read(Shared, state => state.overdue_rooms(now)) {
+      // A bug at one table mustn't stop the server.
+      tasks.isolated(f: () => {
+        shared_state.change(Shared, (state, tx) => state.move_for_overdue(edit tx, room_id, now))
+      }) catch _ {
+        Log.line("couldn't move for a player at table {room_id}")
+      }
+    }
+  }
+}
