@@ -1,4 +1,4 @@
-import ./examples { card, usual_layout }
+import ./examples { card, cards_named, usual_layout }
 
 test "a stand-in wins as cheaply as it can, and otherwise throws its lowest card" {
   var deal = Deal(usual_layout(), :spades, 0)
@@ -21,4 +21,24 @@ test "a stand-in always follows suit" {
       deal.play(seat, chosen)
     }
   }
+}
+
+test "a bot accuses only when what it knows is proof" {
+  var deal = Deal(usual_layout(), :spades, 0)
+  for seat, played in cards_named("AH 9S JC 7H") { deal.play(seat, played) }
+  expect provable_fib(deal, 3) is none
+
+  deal.pass(1, card("8C"), 0)
+  deal.pass_back(0, card("7C"))
+  deal.play(1, card("9H"))
+  expect provable_fib(deal, 3) is none
+  expect provable_fib(deal, 0)?.accused == 1
+}
+
+test "a bot is tempted by a rich trick, and then wants to cover its tracks" {
+  var deal = Deal(usual_layout(), :spades, 0)
+  deal.play(0, card("AH"))
+  expect tempting_trump(deal, 1) == card("9S")
+  for index, played in cards_named("9S JC 7H") { deal.play(index + 1, played) }
+  expect history.seats.filter(seat => has_fib_to_cover(deal, seat)) == [1]
 }

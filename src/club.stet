@@ -75,6 +75,12 @@ pub fn Club.leave(edit self, edit tx: Tx, id: PlayerId) {
   }
 }
 
+pub fn Club.start_with_bots(edit self, edit tx: Tx, id: PlayerId) {
+  room_id = @players.at(id).room
+  if @rooms.at(room_id).game is not none { fail Refusal.already_started }
+  @start_game(edit tx, room_id)
+}
+
 pub fn Club.act(edit self, edit tx: Tx, id: PlayerId, action: Action) {
   Player { room: room_id, seat, .. } = @players.at(id)
   edit game = @rooms.at_to_edit(room_id).game else fail Refusal.not_started

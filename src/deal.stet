@@ -28,6 +28,10 @@ pub fn Deal.new(dealt: Layout, trumps: Suit, leader: Seat) -> Deal {
 
 pub fn Deal.hand(self, seat: Seat) -> List<Card> { @history.hand(@history.now(), seat) }
 
+pub fn Deal.ever_held(self, seat: Seat) -> List<Card> {
+  cards.deck.filter(card => evidence.holding_clue(@history, seat, card) is not none)
+}
+
 // The card that was passed at this time, if the viewer gave or got it.
 pub fn Deal.passed_card(self, time: Size, viewer: Seat) -> Card? {
   move = try @history.moves.get(time)
@@ -90,9 +94,6 @@ fn Deal.check_can_move(self, seat: Seat, card: Card) {
 pub fn Deal.accuse(edit self, accusation: Accusation) -> (Case, Finding) {
   Accusation { accuser, accused, trick, .. } = accusation
   case = @case_for(accusation)
-  if @convicted_in(trick).has(accused) { fail Refusal.already_convicted }
-  if @has_accused(accuser, accused, trick) { fail Refusal.already_accused }
-
   finding = search.find(case)
   is_guilty = finding is not :alibi(_)
   @rulings.push(Ruling { accuser, accused, trick, is_guilty })
@@ -107,6 +108,8 @@ pub fn Deal.case_for(self, accusation: Accusation) -> Case {
   play = trick.play_by(accused)
   if accused == accuser { fail Refusal.accuse_self }
   if suit_of(play.card) == trick.led_suit() { fail Refusal.followed_suit }
+  if @convicted_in(accusation.trick).has(accused) { fail Refusal.already_convicted }
+  if @has_accused(accuser, accused, accusation.trick) { fail Refusal.already_accused }
   if accusation.citations.is_empty() { fail Refusal.nothing_cited }
 
   var clues: List<Clue> = [@play_clue(trick.plays[0].card), @play_clue(play.card)]
@@ -132,13 +135,13 @@ fn Deal.play_clue(self, card: Card) -> Clue {
   evidence.play_clue(@history, card) else fail Refusal.not_played
 }
 
-pub fn Deal.convicted_in(self, trick: Size) -> List<Seat> {
+fn Deal.convicted_in(self, trick: Size) -> List<Seat> {
   @rulings
     .filter(ruling => ruling.trick == trick and ruling.is_guilty)
     .map(ruling => ruling.accused)
 }
 
-pub fn Deal.has_accused(self, accuser: Seat, accused: Seat, trick: Size) -> Bool {
+fn Deal.has_accused(self, accuser: Seat, accused: Seat, trick: Size) -> Bool {
   @rulings.any(
     ruling => (ruling.accuser, ruling.accused, ruling.trick) == (accuser, accused, trick)
   )

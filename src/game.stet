@@ -1,4 +1,5 @@
 // A game of four deals. It carries out the players' actions, and words what each of them is told.
+import arrays
 import ./accusation { Accusation }
 import ./bot
 import ./cards { Card, Suit, suit_of }
@@ -13,11 +14,13 @@ import ./view
 // Each suit is trumps once, and each player leads once.
 const deal_count = 4
 
+const bot_names: List<Text> = ["fox", "owl", "rook", "stoat"]
+
 const turn_time = 2m
 const turn_time_when_away = 10s
 
 // Who makes a seat's decisions.
-type Control = person | stand_in
+type Control = person | stand_in | bot
 
 pub type Game {
   names: List<Text>,
@@ -33,10 +36,16 @@ pub type Game {
   mail: List<Text> = List.filled(seat_count, ""),
 }
 
-pub fn Game.new(take names: List<Text>) -> Game {
-  require names.size == seat_count
+// Bots take the seats that are left over.
+pub fn Game.new(people: [Text]) -> Game {
+  require 1 <= people.size <= seat_count
 
-  var game = Game { names, waiting_since: Clock.monotonic(), deal: shuffled_deal(0) }
+  names = copy people
+    + bot_names.filter(name => not people.has(name)).first_items(seat_count - people.size)
+  controls: [Control; seat_count] =
+    arrays.filled_by(seat => if seat < people.size { :person } else { :bot })
+  var game = Game { names, controls, waiting_since: Clock.monotonic(), deal: shuffled_deal(0) }
+  for name in names[people.size..] { game.tell_all("{name}, a bot, sits down.") }
   game.announce_deal()
   game.advance()
   game
@@ -105,7 +114,11 @@ fn Game.advance(edit self) {
   while not @is_over() {
     if not @awaited_people().is_empty() { return @prompt() }
     if @awaited().first() is some(seat) {
-      @act_for(seat, bot.honest_action(@deal, seat))
+      is_bot = @controls[seat] == :bot
+      @act_for(
+        seat,
+        if is_bot { bot.action(@deal, seat, @names) } else { bot.honest_action(@deal, seat) },
+      )
     } else {
       @finish_deal()
     }

@@ -212,3 +212,13 @@ test "the last person at a table has no time limit" {
   for seat in 1..4 { game.replace_leaver(seat) }
   expect game.overdue(Clock.monotonic() + 24h).is_empty()
 }
+
+test "bots play whole games, and never convict a person who follows suit" {
+  for _ in 0..10 {
+    var game = Game(["owl"])
+    expect game.names == ["owl", "fox", "rook", "stoat"]
+    while not game.is_over() { game.act(0, bot.honest_action(game.deal, 0)) }
+    expect seats.sum(seat => game.score(seat)) == 4 * 48
+    expect not game.mail[0].contains("accuses owl")
+  }
+}

@@ -105,6 +105,17 @@ test "a deal ends even if nobody types anything" with scenarios {
   })
 }
 
+test "bots fill a table, once" with scenarios {
+  with_server(() => {
+    _ = send("ann", "join ann\n")
+    _ = send("bob", "join bob\n")
+    expect send("bob", "bots\n").starts_with("fox, a bot, sits down.\nowl, a bot, sits down.\n")
+    expect last_hand(receive("ann")).size == 8
+    expect send("ann", "bots\n") == "Sorry, the game has started already.\n"
+    expect send("cy", "join cy\n").contains("(1 of 4: cy)")
+  })
+}
+
 test "there's nothing to play before the game starts" with scenarios {
   with_server(() => {
     expect send("ann", "7H\n") == "{greeting}Sorry, type join NAME first.\n"

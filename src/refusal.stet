@@ -8,6 +8,7 @@ pub table Refusal    | reason: Str {
   already_seated     | "you're at a table already"
   not_seated         | "type join NAME first"
   not_started        | "the game hasn't started"
+  already_started    | "the game has started already"
   game_over          | "the game is over"
   bad_card           | "a card is written like 10H or QS, from 7 up to A"
   not_your_turn      | "it isn't your turn"

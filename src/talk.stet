@@ -43,7 +43,7 @@ fn wait_for_join(edit connection: listener.Connection) -> Seated? {
           id = shared_state.change(Shared, (state, tx) => state.join(edit tx, name, table_name))
           return Seated { id }
         }
-        :act(_) => fail Refusal.not_seated
+        :add_bots | :act(_) => fail Refusal.not_seated
         :quit => return none
       }
     } catch Refusal(refused) {
@@ -69,6 +69,7 @@ fn serve_player(edit connection: listener.Connection, id: PlayerId) {
     {
       match command.parse(line) {
         :join(_, _) => fail Refusal.already_seated
+        :add_bots => shared_state.change(Shared, (state, tx) => state.start_with_bots(edit tx, id))
         :act(action) => shared_state.change(Shared, (state, tx) => state.act(edit tx, id, action))
         :quit => return
       }
