@@ -147,6 +147,18 @@ fn Deal.has_accused(self, accuser: Seat, accused: Seat, trick: Size) -> Bool {
   )
 }
 
+// Who really fibbed in this trick, and hasn't been convicted. This is secret until the deal is
+// over.
+pub fn Deal.unproved_fibbers(self, index: Size) -> List<Seat> {
+  trick = @tricks[index]
+  fibs = trick.plays.filter(play => {
+    suit_of(play.card) != trick.led_suit()
+      and @history.holds_suit(play.time, play.seat, trick.led_suit())
+  })
+
+  fibs.map(play => play.seat).filter(seat => not @convicted_in(index).has(seat))
+}
+
 pub fn Deal.score(self, seat: Seat) -> Int {
   @tricks.sum(trick => if trick.owner == seat { trick.points() } else { 0 })
     + @rulings.sum(ruling => ruling.gain(seat))

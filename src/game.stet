@@ -185,6 +185,12 @@ fn Game.seat_of(self, name: Str) -> Seat { @names.find(name) else fail Refusal.u
 
 fn Game.finish_deal(edit self) {
   @tell_all("Deal {@deals_finished + 1} is over. {@score_line()}")
+  for index in 0..@deal.tricks.size {
+    for seat in @deal.unproved_fibbers(index) {
+      @tell_all("Now it can be told: {@names[seat]} got away with a fib in trick {index + 1}.")
+    }
+  }
+
   @deals_finished += 1
   if @is_over() { return @announce_winners() }
 

@@ -222,3 +222,15 @@ test "bots play whole games, and never convict a person who follows suit" {
     expect not game.mail[0].contains("accuses owl")
   }
 }
+
+test "the fibs that got away are told when the deal is over, and not before" {
+  var game = after_fib()
+  game.play_out_tricks()
+  is_caught = each(true, false)
+  if is_caught { _ = game.run(["di accuse bob 1 played 9H"]) }
+  expect not game.run(["ann ready", "bob ready", "cy ready", "ann look"])[0].contains("got away")
+
+  heard = game.run(["di ready"])[0]
+  expect heard.contains("bob got away with a fib in trick 1.") == not is_caught
+  expect not heard.contains("cy got away with a fib in trick 1.")
+}
