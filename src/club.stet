@@ -56,7 +56,12 @@ pub fn Club.join(edit self, edit tx: Tx, name: Name, table_name: Name) -> Player
   names = @names_in(room_id)
   seated = "{names.size} of {seat_count}: {names.join(", ")}"
   @tell_room(edit tx, room_id, "{name} sits down at table {table_name} ({seated}).\n")
-  if names.size == seat_count { @start_game(edit tx, room_id) }
+  if names.size == seat_count {
+    @start_game(edit tx, room_id)
+  } else {
+    @tell(edit tx, id, "Wait for the others, or type bots to start now.\n")
+  }
+
   id
 }
 

@@ -9,7 +9,7 @@ const max_name_size = 12
 // Everyone sees a name, so it's kept too plain to pass for one of the server's messages.
 pub type Name = Text where 1 <= it.size <= max_name_size and it.bytes.all(c => c is 'a'..='z')
 
-pub type Command = join(name: Name, table_name: Name) | add_bots | act(Action) | quit
+pub type Command = join(name: Name, table_name: Name) | add_bots | act(Action) | help | quit
 
 // What a player can do during a game.
 pub type Action =
@@ -27,6 +27,7 @@ pub fn parse(line: Str) -> Command {
     ["join", name, table_name] => :join(parse_name(name), parse_name(table_name))
     ["join", ..] => fail Refusal.bad_join
     ["bots"] => :add_bots
+    ["help"] => :help
     ["quit"] => :quit
     ["look"] => :act(:look)
     ["play", card] => :act(:play(parse_card(card)))

@@ -1,8 +1,14 @@
 // These tests run the real main on a simulated network and clock.
 import tasks
 import server/scenarios { checkpoint, close, send_sigterm, wait, write_bytes }
+import ./help
 
-const greeting = "Welcome to Follow Suit or Fib. Type join NAME to sit down.\n"
+const greeting = "Welcome to Follow Suit or Fib. Type join NAME to sit down, or help.\n"
+const first_to_sit = """
+  ann sits down at table main (1 of 4: ann).
+  Wait for the others, or type bots to start now.
+
+  """
 
 fn with_server(scenario: fn()) {
   scenarios.run(main, settings: ["--listen", "127.0.0.1:8090"], scenario)
@@ -18,7 +24,7 @@ fn receive(connection: Str) -> Text { send(connection, "") }
 test "players see who comes to their table and who leaves" with scenarios {
   with_server(() => {
     expect receive("ann") == greeting
-    expect send("ann", "join ann\r\n") == "ann sits down at table main (1 of 4: ann).\n"
+    expect send("ann", "join ann\r\n") == first_to_sit
     _ = send("bob", "join bob\n")
     _ = send("cy", "join cy attic\n")
     expect receive("ann") == "bob sits down at table main (2 of 4: ann, bob).\n"
@@ -27,16 +33,25 @@ test "players see who comes to their table and who leaves" with scenarios {
     expect receive("ann") == "bob leaves.\n"
     expect receive("cy") == ""
     expect write_bytes("ann", "quit\n", 1s).is_closed()
-    expect send("di", "join ann\n") == "{greeting}ann sits down at table main (1 of 4: ann).\n"
+    expect send("di", "join ann\n") == "{greeting}{first_to_sit}"
   })
 }
 
 test "a mistake is explained, and the connection stays open" with scenarios {
   with_server(() => {
-    expect send("ann", "\nhello\n") == "{greeting}Sorry, that isn't a command.\n"
+    expect send("ann", "\nhello\n")
+      == "{greeting}Sorry, that isn't a command, but help lists them.\n"
     _ = send("ann", "join ann\n")
     expect send("ann", "join bob\n") == "Sorry, you're at a table already.\n"
     expect send("bob", "join ann\n") == "{greeting}Sorry, someone at that table has that name.\n"
+  })
+}
+
+test "help is there before and after joining" with scenarios {
+  with_server(() => {
+    expect send("ann", "help\n") == "{greeting}{help.text()}"
+    _ = send("ann", "join ann\n")
+    expect send("ann", "help\n") == help.text()
   })
 }
 

@@ -1,7 +1,7 @@
 // Why a command wasn't carried out. No reason depends on a card that the player can't see.
 
 pub table Refusal    | reason: Str {
-  unknown_command    | "that isn't a command"
+  unknown_command    | "that isn't a command, but help lists them"
   bad_join           | "type join NAME, or join NAME TABLE"
   bad_name           | "a name is 1 to 12 letters"
   name_taken         | "someone at that table has that name"

@@ -5,10 +5,11 @@ import tasks
 import server/listener
 import ./club { PlayerId, Shared }
 import ./command
+import ./help
 import ./refusal { Refusal }
 
 const max_line_size = 1024
-const greeting = "Welcome to Follow Suit or Fib. Type join NAME to sit down.\n"
+const greeting = "Welcome to Follow Suit or Fib. Type join NAME to sit down, or help.\n"
 
 pub const options: listener.Options = listener.Options {
   idle_timeout: 30m,
@@ -44,6 +45,7 @@ fn wait_for_join(edit connection: listener.Connection) -> Seated? {
           return Seated { id }
         }
         :add_bots | :act(_) => fail Refusal.not_seated
+        :help => connection.send(help.text())
         :quit => return none
       }
     } catch Refusal(refused) {
@@ -71,6 +73,7 @@ fn serve_player(edit connection: listener.Connection, id: PlayerId) {
         :join(_, _) => fail Refusal.already_seated
         :add_bots => shared_state.change(Shared, (state, tx) => state.start_with_bots(edit tx, id))
         :act(action) => shared_state.change(Shared, (state, tx) => state.act(edit tx, id, action))
+        :help => reply(id, help.text())
         :quit => return
       }
     } catch Refusal(refused) {
