@@ -38,7 +38,7 @@ test "a play is announced, and only the next player is shown a hand" {
   announcement = "bob plays 9S, claiming to have no hearts.\n"
   expect mail[0] == "{announcement}Waiting for cy.\n"
   expect mail[2]
-    == "{announcement}> Your turn to follow hearts, or fib. You hold JS QS KS | JD QD KD | JC QC\n"
+    == "{announcement}> Your turn to follow hearts, or fib (spades are trumps). You hold JS QS KS | JD QD KD | JC QC\n"
 }
 
 test "look shows the deal so far, to the player who asked" {
@@ -50,6 +50,7 @@ test "look shows the deal so far, to the player who asked" {
     Scores: ann 0, bob 6, cy 0, di 0.
     Trick 1: ann AH, bob 9S*, cy JC*, di 7H (6 to bob)
     Trick 2: bob 9D
+    Earlier you held AH
     You hold 7S 8S | QH KH | 7D 8D | 7C
 
     """
@@ -77,7 +78,7 @@ test "only the two players in a pass see its cards" {
   mail = game.run(["ann pass AH cy"])
   expect mail[0] == "ann passes AH face down to cy.\nWaiting for cy.\n"
   expect mail[1] == "ann passes a card face down to cy.\nWaiting for cy.\n"
-  expect mail[2].contains("> Your turn to hand a card back to ann: pass CARD.")
+  expect mail[2].contains("> Your turn to hand ann a card with pass CARD (")
 
   expect game.run(["cy pass JC"])[3] == "cy passes a card face down to ann.\nWaiting for ann.\n"
   expect game.run(["cy look"])[2].contains("trick 1, ann passed AH to cy, and got JC back.")

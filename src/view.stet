@@ -14,12 +14,12 @@ pub fn hand(deal: Deal, viewer: Seat) -> Text {
 pub fn prompt(deal: Deal, names: [Text], turn: Seat, viewer: Seat) -> Text {
   if turn != viewer { return "Waiting for {names[turn]}." }
   task = match (deal.open_pass(), deal.open_trick.first()) {
-    (some(pass), _) => "hand a card back to {names[pass.from]}: pass CARD"
+    (some(pass), _) => "hand {names[pass.from]} a card with pass CARD"
     (none, some(lead)) => "follow {suit_of(lead.card).name}, or fib"
     (none, none) => "lead"
   }
 
-  "> Your turn to {task}. You hold {hand(deal, viewer)}"
+  "> Your turn to {task} ({deal.trumps.name} are trumps). You hold {hand(deal, viewer)}"
 }
 
 pub fn last_call(awaited: [Seat], names: [Text], viewer: Seat) -> Text {
@@ -44,6 +44,8 @@ pub fn deal_so_far(deal: Deal, names: [Text], viewer: Seat) -> List<Text> {
 
   for pass in deal.passes { lines.push(describe_pass(deal, pass, names, viewer)) }
   for ruling in deal.rulings { lines.push(describe_ruling(ruling, names)) }
+  gone = deal.ever_held(viewer).filter(card => not deal.hand(viewer).has(card))
+  if not gone.is_empty() { lines.push("Earlier you held {cards.names(gone)}") }
   lines.push("You hold {hand(deal, viewer)}")
   lines
 }
