@@ -1,5 +1,5 @@
 // What an accusation puts before the judge, and what it means for a history to fit it.
-import ./cards { Card, Suit, suit_of }
+import ./cards { Card, Suit, deck_size, suit_of }
 import ./history { History, Move, Place, Seat }
 
 // Every card is played, and each of the four passes moves two.
@@ -20,7 +20,13 @@ pub fn Clue.allows(self, time: Size, place: Place) -> Bool {
   }
 }
 
+pub spec fn Clue.holds_in(self, story: History) -> Bool {
+  every time, layout in story.layouts { @allows(time, layout[@card]) }
+}
+
 pub fn Clue.is_true_of(self, history: History) -> Bool {
+  claim result == @holds_in(history)
+
   for time, layout in history.layouts {
     if not @allows(time, layout[@card]) { return false }
   }
@@ -51,6 +57,16 @@ pub fn Case.fits(self, history: History) -> Bool {
 
 // Whether the history fits the evidence, and has the accused really out of the suit that was led.
 // The other plays in it may be fibs.
+pub spec fn Case.is_alibi(self, story: History) -> Bool {
+  story.moves == @moves
+    and (every clue in @clues { clue.holds_in(story) })
+    and every card in 0..deck_size {
+      suit_of(card) != @led or story.layouts[@time][card] != :hand(@accused)
+    }
+}
+
 pub fn Case.has_alibi(self, history: History) -> Bool {
+  claim result == @is_alibi(history)
+
   @fits(history) and not history.holds_suit(@time, @accused, @led)
 }

@@ -59,6 +59,13 @@ pub fn History.hand(self, time: Size, seat: Seat) -> List<Card> {
 }
 
 pub fn History.holds_suit(self, time: Size, seat: Seat, suit: Suit) -> Bool {
+  claim if time < @layouts.size {
+    result == any card in 0..deck_size {
+      suit_of(card) == suit and @layouts[time][card] == :hand(seat)
+    }
+  }
+
+  prove every card in 0..deck_size { cards.deck[card] == card }
   cards.deck.any(card => suit_of(card) == suit and @holds(time, seat, card))
 }
 

@@ -3,6 +3,8 @@
 // Each cited card has to take some trail through the deal's moves, and no two cards can share a
 // move. The search adds the cited cards one at a time, and keeps each different way of using up the
 // moves. The uncited cards then only have to be counted, since any of them will do for any move.
+part proofs/search
+
 import arrays
 import ./cards { Card, deck_size, suit_of }
 import ./evidence { Case, max_moves }
@@ -31,14 +33,35 @@ data Trail { start: Place, place: Place, moves: [Bool; max_moves] = [false; max_
 type Choices = [u16; deck_size]
 
 pub fn find(case: Case) -> Finding {
+  // Nobody is convicted while any history at all fits the evidence and has them honest.
+  claim if result is not :alibi(_) {
+    every story: History { not case.is_alibi(story) }
+  }
+
+  // And nobody is let off without one.
+  claim if result is :alibi(story) { case.is_alibi(story) }
+
   var ways = Map.of_pairs([(Usage {}, [u16(0); deck_size])])
   var cited: CardSet = [false; deck_size]
+  prove every story: History { ways.has(usage_in(story, cited)) } by {
+    nothing_is_used_at_first(story)
+  }
 
   // A card that was last seen in a hand has the most trails, so those wait until the end.
   for clue in case.clues.sorted_by(clue => clue.fact is :held_by(_, _)) {
+    invariant every story: History {
+      if case.is_alibi(story) { ways.has(usage_in(story, cited)) }
+    }
+
     if cited[clue.card] { continue }
+    spec cited_before = cited
     ways = add_card(ways, clue.card, trails_of(case, clue.card))
     cited[clue.card] = true
+    prove every story: History {
+      if case.is_alibi(story) { ways.has(usage_in(story, cited)) }
+    } by {
+      citing_adds_its_trail(story, cited_before, cited, clue.card)
+    }
   }
 
   fill_in_uncited(case, ways, cited)
@@ -54,13 +77,34 @@ fn is_allowed(case: Case, card: Card, time: Size, place: Place) -> Bool {
 }
 
 fn trails_of(case: Case, card: Card) -> List<Trail> {
+  claim every story: History {
+    if case.is_alibi(story) { result.has(trail_in(story, card, case.moves.size)) }
+  }
+
   var trails = history.seats
     .map(seat => Trail { start: :hand(seat), place: :hand(seat) })
     .filter(trail => is_allowed(case, card, 0, trail.place))
+  prove every story: History {
+    if case.is_alibi(story) { trails.has(trail_in(story, card, 0)) }
+  } by {
+    trail_starts(story, card)
+    alibi_is_allowed(case, story, card, 0)
+  }
+
   for time, move in case.moves {
+    invariant every story: History {
+      if case.is_alibi(story) { trails.has(trail_in(story, card, time)) }
+    }
+
     moved =
       trails.filter(trail => trail.place == :hand(move.from)).map(trail => trail.after(time, move))
     trails = (trails + moved).filter(trail => is_allowed(case, card, time + 1, trail.place))
+    prove every story: History {
+      if case.is_alibi(story) { trails.has(trail_in(story, card, time + 1)) }
+    } by {
+      trail_goes_on(story, card, time)
+      alibi_is_allowed(case, story, card, time + 1)
+    }
   }
 
   trails
@@ -73,6 +117,12 @@ fn Trail.after(self, time: Size, move: Move) -> Trail {
 }
 
 fn add_card(ways: Map<Usage, Choices>, card: Card, trails: [Trail]) -> Map<Usage, Choices> {
+  claim every usage, _ in ways {
+    every trail in trails {
+      if usage.plus(trail) is some(combined) { result.has(combined) }
+    }
+  }
+
   var extended = Map<Usage, Choices>()
   for usage, choices in ways {
     for index, trail in trails {
@@ -86,23 +136,60 @@ fn add_card(ways: Map<Usage, Choices>, card: Card, trails: [Trail]) -> Map<Usage
   extended
 }
 
-// Returns none if the trail needs a move that another card has taken.
+// Returns none if the trail needs a move that another card has taken, or a ninth card in a hand.
 fn Usage.plus(self, trail: Trail) -> Usage? {
+  claim never panics
+  claim (result is none)
+    == ((trail.start is :hand(seat) and @dealt[seat] >= hand_size)
+      or any time in 0..max_moves { @moves[time] and trail.moves[time] })
+  claim if result is some(sum) {
+    every time in 0..max_moves { sum.moves[time] == (@moves[time] or trail.moves[time]) }
+  }
+
+  claim if result is some(sum) {
+    every seat in 0..seat_count {
+      sum.dealt[seat] == @dealt[seat] + Int(trail.start == :hand(seat))
+    }
+  }
+
   var combined = self
   for time in 0..max_moves {
     if @moves[time] and trail.moves[time] { return none }
     combined.moves[time] = @moves[time] or trail.moves[time]
   }
 
-  if trail.start is :hand(seat) { combined.dealt[seat] += 1 }
+  if trail.start is :hand(seat) {
+    if @dealt[seat] >= hand_size { return none }
+    combined.dealt[seat] = @dealt[seat] + 1
+  }
+
   combined
 }
 
 fn fill_in_uncited(case: Case, ways: Map<Usage, Choices>, cited: CardSet) -> Finding {
+  claim if result is :alibi(story) { case.is_alibi(story) }
+  claim every story: History {
+    if case.is_alibi(story) and ways.has(usage_in(story, cited)) { result is :alibi(_) }
+  }
+
   spare = cards.deck.count(card => not cited[card] and suit_of(card) != case.led)
+  prove every story: History {
+    if case.is_alibi(story) {
+      uncited_count(story.layouts[case.time], cited, case.accused) <= spare
+    }
+  } by {
+    an_honest_hand_has_spare_cards(case, story, cited)
+  }
+
   var fewest: Int? = none
   for usage, choices in ways {
-    needed = uncited_in_accused_hand(case, usage) else continue
+    invariant every story: History {
+      if case.is_alibi(story) and ways.has(usage_in(story, cited)) {
+        _rest.has(usage_in(story, cited))
+      }
+    }
+
+    needed = uncited_in_accused_hand(case, usage, proof_only(cited)) else continue
     if needed <= spare { return :alibi(build_alibi(case, cited, choices)) }
     fewest = min(needed, fewest else needed)
   }
@@ -111,12 +198,42 @@ fn fill_in_uncited(case: Case, ways: Map<Usage, Choices>, cited: CardSet) -> Fin
 }
 
 // Uncited cards make all the moves that are left. Returns none if some hand would run out of them.
-fn uncited_in_accused_hand(case: Case, usage: Usage) -> Int? {
+fn uncited_in_accused_hand(case: Case, usage: Usage, cited: ProofOnly<CardSet>) -> Int? {
+  claim every story: History {
+    if is_way_of(story, case, cited, usage) {
+      result == uncited_count(story.layouts[case.time], cited, case.accused)
+    }
+  }
+
   var counts: [Int; seat_count] = arrays.filled_by(seat => hand_size - Int(usage.dealt[seat]))
-  if counts.any(count => count < 0) { return none }
+  prove every story: History {
+    every seat in 0..seat_count {
+      if is_way_of(story, case, cited, usage) {
+        counts[seat] == uncited_count(story.layouts[0], cited, seat)
+      }
+    }
+  } by {
+    hands_start_full(story, cited, seat)
+  }
 
   var answer = 0
   for time, move in case.moves {
+    invariant every story: History {
+      if is_way_of(story, case, cited, usage) {
+        (every seat in 0..seat_count {
+          counts[seat] == uncited_count(story.layouts[time], cited, seat)
+        })
+          and (time <= case.time
+            or answer == uncited_count(story.layouts[case.time], cited, case.accused))
+      }
+    }
+
+    prove every story: History {
+      if is_way_of(story, case, cited, usage) { shifts_one_card(story, cited, time) }
+    } by {
+      a_move_shifts_one_card(story, cited, time)
+    }
+
     if time == case.time { answer = counts[case.accused] }
     if usage.moves[time] { continue }
     if counts[move.from] == 0 { return none }
@@ -128,6 +245,8 @@ fn uncited_in_accused_hand(case: Case, usage: Usage) -> Int? {
 }
 
 fn build_alibi(case: Case, cited: CardSet, choices: Choices) -> History {
+  claim case.is_alibi(result)
+
   var dealt: Layout = [:played; deck_size]
   var moved_cards: List<Card?> = List.filled(case.moves.size, none)
   for card in cards.deck.filter(card => cited[card]) {

@@ -1,0 +1,165 @@
+// Why the search misses no honest history. Take any such history. Each cited card's trail in it is
+// among those that the search lists, so the moves that those cards use up are among the ways that
+// it keeps, and that way leaves enough uncited cards for the accused's hand.
+part of search
+
+// The trail that a card takes through a history, up to some time.
+spec fn trail_in(story: History, card: Card, until: Int) -> Trail {
+  Trail {
+    start: story.layouts[0][card],
+    place: story.layouts.get(until).map(layout => layout[card]) else :played,
+    moves: arrays.filled_by(time => time < until and story.moved_cards.get(time) == card),
+  }
+}
+
+// What the cited cards use up in a history.
+spec fn usage_in(story: History, cited: CardSet) -> Usage {
+  Usage {
+    moves: arrays.filled_by(time => story.moved_cards.get(time) is some(card) and cited[card]),
+    dealt: [
+      u8(cited_count(story.layouts[0], cited, 0)),
+      u8(cited_count(story.layouts[0], cited, 1)),
+      u8(cited_count(story.layouts[0], cited, 2)),
+      u8(cited_count(story.layouts[0], cited, 3)),
+    ],
+  }
+}
+
+spec fn cited_count(layout: Layout, cited: CardSet, seat: Int) -> Int {
+  claim 0 <= result <= deck_size
+
+  range_list(0, deck_size).count(card => cited[card] and is_in_hand(layout[card], seat))
+}
+
+spec fn uncited_count(layout: Layout, cited: CardSet, seat: Int) -> Int {
+  claim result >= 0
+
+  range_list(0, deck_size).count(card => not cited[card] and is_in_hand(layout[card], seat))
+}
+
+spec fn is_way_of(story: History, case: Case, cited: CardSet, usage: Usage) -> Bool {
+  story.moves == case.moves and usage == usage_in(story, cited)
+}
+
+spec fn is_in_hand(place: Place, seat: Int) -> Bool { place is :hand(holder) and holder == seat }
+
+proof fn alibi_is_allowed(case: Case, story: History, card: Card, time: Size) {
+  require case.is_alibi(story), time <= case.moves.size
+  claim is_allowed(case, card, time, story.layouts[time][card])
+
+  prove cards.deck[card] == card
+}
+
+proof fn trail_starts(story: History, card: Card) {
+  claim story.layouts[0][card] is :hand(seat)
+    and history.seats[seat] == seat
+    and trail_in(story, card, 0) == Trail { start: :hand(seat), place: :hand(seat) }
+}
+
+proof fn trail_goes_on(story: History, card: Card, time: Size) {
+  require time < story.moves.size <= max_moves
+  claim trail_in(story, card, time + 1).place == story.layouts[time + 1][card]
+  claim if story.moved_cards[time] == card {
+    trail_in(story, card, time).place == :hand(story.moves[time].from)
+      and trail_in(story, card, time + 1)
+        == trail_in(story, card, time).after(time, story.moves[time])
+  } else {
+    trail_in(story, card, time + 1) == trail_in(story, card, time)
+  }
+}
+
+proof fn nothing_is_used_at_first(story: History) {
+  claim usage_in(story, [false; deck_size]) == Usage {}
+}
+
+proof fn citing_counts_one_more(
+  layout: Layout,
+  cited: CardSet,
+  more: CardSet,
+  card: Card,
+  seat: Int,
+) {
+  require not cited[card],
+    every other in 0..deck_size { more[other] == (cited[other] or other == card) }
+  claim cited_count(layout, more, seat)
+    == cited_count(layout, cited, seat) + Int(is_in_hand(layout[card], seat))
+
+  count_differs_at(
+    range_list(0, deck_size),
+    card,
+    other => more[other] and is_in_hand(layout[other], seat),
+    other => cited[other] and is_in_hand(layout[other], seat),
+  )
+}
+
+proof fn citing_adds_its_trail(story: History, cited: CardSet, more: CardSet, card: Card) {
+  require not cited[card],
+    every other in 0..deck_size { more[other] == (cited[other] or other == card) }
+  claim usage_in(story, cited).plus(trail_in(story, card, story.moves.size))
+    == usage_in(story, more)
+
+  prove every seat in 0..seat_count {
+    cited_count(story.layouts[0], more, seat)
+      == cited_count(story.layouts[0], cited, seat) + Int(is_in_hand(story.layouts[0][card], seat))
+  } by {
+    citing_counts_one_more(story.layouts[0], cited, more, card, seat)
+  }
+
+  if story.layouts[0][card] is :hand(seat) { hands_start_full(story, more, seat) }
+}
+
+proof fn hands_start_full(story: History, cited: CardSet, seat: Seat) {
+  claim cited_count(story.layouts[0], cited, seat) + uncited_count(story.layouts[0], cited, seat)
+    == hand_size
+
+  prove history.seats[seat] == seat
+  prove story.layouts[0].count(place => place == :hand(seat)) == hand_size
+
+  counts_add_up(story.layouts[0], cited, seat, deck_size)
+}
+
+proof fn counts_add_up(layout: Layout, cited: CardSet, seat: Seat, size: Size) {
+  require size <= deck_size
+  claim layout[..size].count(place => place == :hand(seat))
+    == range_list(0, size).count(card => cited[card] and is_in_hand(layout[card], seat))
+      + range_list(0, size).count(card => not cited[card] and is_in_hand(layout[card], seat))
+
+  if size > 0 { counts_add_up(layout, cited, seat, size - 1) }
+}
+
+// A move by an uncited card takes one from a hand that has one, and a cited card's changes no
+// count.
+spec fn shifts_one_card(story: History, cited: CardSet, time: Size) -> Bool {
+  time < story.moves.size and every seat in 0..seat_count { shifts_for(story, cited, time, seat) }
+}
+
+spec fn shifts_for(story: History, cited: CardSet, time: Size, seat: Int) -> Bool {
+  move = story.moves.get(time) else return false
+  before = uncited_count(story.layouts[time], cited, seat)
+  after = uncited_count(story.layouts[time + 1], cited, seat)
+  if cited[story.moved_cards[time]] { return after == before }
+  after == before - Int(move.from == seat) + Int(is_in_hand(move.to, seat))
+    and (move.from != seat or before > 0)
+}
+
+proof fn a_move_shifts_one_card(story: History, cited: CardSet, time: Size) {
+  require time < story.moves.size
+  claim shifts_one_card(story, cited, time)
+
+  prove every seat in 0..seat_count { shifts_for(story, cited, time, seat) } by {
+    count_differs_at(
+      range_list(0, deck_size),
+      story.moved_cards[time],
+      card => not cited[card] and is_in_hand(story.layouts[time + 1][card], seat),
+      card => not cited[card] and is_in_hand(story.layouts[time][card], seat),
+    )
+  }
+}
+
+proof fn an_honest_hand_has_spare_cards(case: Case, story: History, cited: CardSet) {
+  require case.is_alibi(story)
+  claim uncited_count(story.layouts[case.time], cited, case.accused)
+    <= cards.deck.count(card => not cited[card] and suit_of(card) != case.led)
+
+  prove cards.deck == range_list(0, deck_size)
+}
