@@ -1,6 +1,6 @@
 // The rules of one deal, from the first lead to the last trick.
 import ./accusation { Accusation, Citation, Ruling }
-import ./cards { Card, Suit, suit_of }
+import ./cards { Card, Suit, deck_size, suit_of }
 import ./evidence { Case, Clue }
 import ./history { History, Layout, Move, Seat, hand_size, seat_count }
 import ./refusal { Refusal }
@@ -20,6 +20,35 @@ pub type Deal {
   pub readonly passes: List<Pass> = [],
   pub readonly rulings: List<Ruling> = [],
   leader: Seat,
+}
+  claim every play in @open_trick { is_recorded(@history, play) }
+  claim every trick in @tricks {
+    every play in trick.plays { is_recorded(@history, play) }
+  }
+  // An honest player is never convicted.
+  claim every ruling in @rulings {
+    if ruling.is_guilty {
+      ruling.trick < @tricks.size and has_fibbed(@history, @tricks[ruling.trick], ruling.accused)
+    }
+  }
+
+spec fn is_recorded(truth: History, play: Play) -> Bool {
+  play.time < truth.moves.size
+    and truth.moves[play.time] == Move { from: play.seat, to: :played }
+    and truth.moved_cards[play.time] == play.card
+}
+
+// Whether the seat really played another suit in this trick, while holding the one that was led.
+spec fn has_fibbed(truth: History, trick: Trick, seat: Seat) -> Bool {
+  any play in trick.plays {
+    play.seat == seat
+      and suit_of(play.card) != suit_of(trick.plays[0].card)
+      and play.time < truth.layouts.size
+      and any card in 0..deck_size {
+        suit_of(card) == suit_of(trick.plays[0].card)
+          and truth.layouts[play.time][card] == :hand(seat)
+      }
+  }
 }
 
 pub fn Deal.new(dealt: Layout, trumps: Suit, leader: Seat) -> Deal {
@@ -92,10 +121,24 @@ fn Deal.check_can_move(self, seat: Seat, card: Card) {
 
 // Judges an accusation, and moves the points. Returns the case that was heard, and what was found.
 pub fn Deal.accuse(edit self, accusation: Accusation) -> (Case, Finding) {
+  claim if fails { self == old self }
+  claim if succeeds { result.0 == (old self).case_for(accusation) }
+
+  // The verdict is guilty just when no honest history fits the case.
+  claim if succeeds {
+    @rulings.last() is some(ruling)
+      and @rulings == old @rulings + [ruling]
+      and (ruling.accuser, ruling.accused, ruling.trick)
+        == (accusation.accuser, accusation.accused, accusation.trick)
+      and ruling.is_guilty == every story: History { not result.0.is_alibi(story) }
+  }
+
   Accusation { accuser, accused, trick, .. } = accusation
   case = @case_for(accusation)
   finding = search.find(case)
   is_guilty = finding is not :alibi(_)
+  prove if is_guilty { not case.is_alibi(@history) }
+  prove if is_guilty { has_fibbed(@history, @tricks[trick], accused) }
   @rulings.push(Ruling { accuser, accused, trick, is_guilty })
   if is_guilty { @tricks[trick].rewind(@convicted_in(trick), @trumps) }
   (case, finding)
@@ -103,6 +146,27 @@ pub fn Deal.accuse(edit self, accusation: Accusation) -> (Case, Finding) {
 
 // The lead and the accused play are part of the charge, so they count as cited.
 pub fn Deal.case_for(self, accusation: Accusation) -> Case {
+  claim if succeeds {
+    accusation.trick < @tricks.size
+      and is_charge(result, @tricks[accusation.trick], accusation.accused)
+  }
+
+  claim if succeeds {
+    result.moves == @history.moves and accusation.accuser != accusation.accused
+  }
+
+  // The case has nothing false in it, and nothing that wasn't cited.
+  claim if succeeds {
+    every clue in result.clues { clue.holds_in(@history) }
+  }
+
+  claim if succeeds {
+    every clue in result.clues {
+      @is_part_of_charge(accusation, clue)
+        or any citation in accusation.citations { @is_cited_by(accusation.accuser, citation, clue) }
+    }
+  }
+
   Accusation { accuser, accused, .. } = accusation
   trick = @tricks.get(accusation.trick) else fail Refusal.trick_not_finished
   play = trick.play_by(accused)
@@ -120,7 +184,36 @@ pub fn Deal.case_for(self, accusation: Accusation) -> Case {
   Case { moves: @history.moves, accused, time: play.time, led: trick.led_suit(), clues }
 }
 
+spec fn is_charge(case: Case, trick: Trick, accused: Seat) -> Bool {
+  case.accused == accused and case.led == suit_of(trick.plays[0].card) and any play in trick.plays {
+    play.seat == accused and play.time == case.time and suit_of(play.card) != case.led
+  }
+}
+
+spec fn Deal.is_part_of_charge(self, accusation: Accusation, clue: Clue) -> Bool {
+  trick = @tricks.get(accusation.trick) else return false
+  clue.fact is :played_at(_) and any index, play in trick.plays {
+    play.card == clue.card and (index == 0 or play.seat == accusation.accused)
+  }
+}
+
+spec fn Deal.is_cited_by(self, accuser: Seat, citation: Citation, clue: Clue) -> Bool {
+  match (citation, clue.fact) {
+    (:play(card), :played_at(_)) => card == clue.card
+    (:whole_trick(index), :played_at(_)) => index < @tricks.size
+      and any play in @tricks[index].plays { play.card == clue.card }
+    (:held(card), :held_by(seat, _)) => card == clue.card and seat == accuser
+    else => false
+  }
+}
+
 fn Deal.clues_for(self, accuser: Seat, citation: Citation) -> List<Clue> {
+  claim if succeeds {
+    every clue in result {
+      clue.holds_in(@history) and @is_cited_by(accuser, citation, clue)
+    }
+  }
+
   match citation {
     :play(card) => [@play_clue(card)]
     :whole_trick(index) => {

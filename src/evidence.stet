@@ -36,12 +36,25 @@ pub fn Clue.is_true_of(self, history: History) -> Bool {
 
 // Returns none if the card hasn't been played.
 pub fn play_clue(truth: History, card: Card) -> Clue? {
+  claim if result is some(clue) {
+    clue.card == card and clue.fact is :played_at(_) and clue.holds_in(truth)
+  }
+
+  proof history.played_cards_stay_played(truth, card)
   first_on_table = try truth.layouts.find_where(layout => layout[card] == :played)
   Clue { card, fact: :played_at(first_on_table - 1) }
 }
 
 // Returns none if the seat has never held the card.
 pub fn holding_clue(truth: History, seat: Seat, card: Card) -> Clue? {
+  claim (result is not none) == any layout in truth.layouts { layout[card] == :hand(seat) }
+  claim if result is some(clue) {
+    clue.card == card
+      and clue.fact is :held_by(holder, _)
+      and holder == seat
+      and clue.holds_in(truth)
+  }
+
   times = truth.layouts.map(layout => layout[card] == :hand(seat))
   if times.has(true) { Clue { card, fact: :held_by(seat, times) } } else { none }
 }

@@ -91,6 +91,29 @@ pub fn History.with_swapped(self, a: Card, b: Card) -> History {
   swapped
 }
 
+pub proof fn played_cards_stay_played(history: History, card: Card) {
+  claim every early in 0..history.layouts.size {
+    every late in early..history.layouts.size {
+      if history.layouts[early][card] == :played { history.layouts[late][card] == :played }
+    }
+  }
+
+  prove every early in 0..history.layouts.size {
+    every late in early..history.layouts.size {
+      if history.layouts[early][card] == :played { history.layouts[late][card] == :played }
+    }
+  } by {
+    stays_played(history, card, early, late)
+  }
+}
+
+proof fn stays_played(history: History, card: Card, early: Size, late: Size) {
+  require early <= late < history.layouts.size, history.layouts[early][card] == :played
+  claim history.layouts[late][card] == :played
+
+  if early < late { stays_played(history, card, early, late - 1) }
+}
+
 pub fn shuffled_layout() -> Layout {
   var layout: Layout = arrays.filled_by(card => :hand(card / hand_size))
   for card in 1..deck_size { layout.swap(card, Random.below(card + 1)) }
