@@ -31,6 +31,23 @@ pub type Deal {
       ruling.trick < @tricks.size and has_fibbed(@history, @tricks[ruling.trick], ruling.accused)
     }
   }
+  // A trick's points only leave its winner if the winner was convicted in it.
+  claim every index, trick in @tricks {
+    trick.owner == trick.winner or any ruling in @rulings {
+      ruling.is_guilty and ruling.trick == index and ruling.accused == trick.winner
+    }
+  }
+  claim every ruling in @rulings { ruling.accuser != ruling.accused }
+  claim every method { moves_points_at_most_once(old @tricks, @tricks) }
+
+// A finished trick stays as it was, except that its points may leave its winner for good.
+spec fn moves_points_at_most_once(before: [Trick], after: [Trick]) -> Bool {
+  before.size <= after.size and every index, trick in before {
+    after[index].plays == trick.plays
+      and after[index].winner == trick.winner
+      and (trick.owner == trick.winner or after[index].owner == trick.owner)
+  }
+}
 
 spec fn is_recorded(truth: History, play: Play) -> Bool {
   play.time < truth.moves.size
@@ -255,4 +272,10 @@ pub fn Deal.unproved_fibbers(self, index: Size) -> List<Seat> {
 pub fn Deal.score(self, seat: Seat) -> Int {
   @tricks.sum(trick => if trick.owner == seat { trick.points() } else { 0 })
     + @rulings.sum(ruling => ruling.gain(seat))
+}
+
+// Whatever is rewound or fined, the scores add up to what the tricks were worth.
+pub proof fn no_point_is_made_or_lost(deal: Deal) {
+  claim deal.score(0) + deal.score(1) + deal.score(2) + deal.score(3)
+    == deal.tricks.sum(trick => trick.points())
 }
