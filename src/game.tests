@@ -1,7 +1,9 @@
+import random
 import tasks
 import ./examples { card, usual_layout }
 
 const names: List<Text> = ["ann", "bob", "cy", "di"]
+const punctuation = ascii_set(",.*")
 
 fn game_from(dealt: history.Layout) -> Game {
   Game { names, waiting_since: Clock.monotonic(), deal: Deal(dealt, :spades, 0) }
@@ -234,4 +236,28 @@ test "the fibs that got away are told when the deal is over, and not before" {
   heard = game.run(["di ready"])[0]
   expect heard.contains("bob got away with a fib in trick 1.") == not is_caught
   expect not heard.contains("cy got away with a fib in trick 1.")
+}
+
+test "nobody is shown a card that they haven't held, until it's played" (seed: u32) {
+  var rng = random.new(seed), game = Game(names)
+  var public = List<Card>()
+  while game.deal.turn() is some(seat) {
+    chosen = rng.choice(game.deal.hand(seat)) else panic("an empty hand")
+    if game.deal.open_pass() is not none {
+      game.act(seat, :pass(chosen, none))
+    } else if not game.deal.has_used_pass(seat) and rng.chance(0.3) {
+      game.act(seat, :pass(chosen, names[(seat + rng.between(1, 3)) % 4]))
+    } else {
+      game.act(seat, :play(chosen))
+      public.push(chosen)
+    }
+
+    for viewer in seats {
+      game.act(viewer, :look)
+      known = public + game.deal.ever_held(viewer)
+      for word in game.take_mail(viewer).words() {
+        if cards.parse(word.trim_chars(punctuation)) is some(shown) { expect known.has(shown) }
+      }
+    }
+  }
 }

@@ -131,6 +131,44 @@ test "bots fill a table, once" with scenarios {
   })
 }
 
+// Everyone plays the first card that they hold, so there are plenty of fibs.
+fn play_first_cards() {
+  var heard = seat_four()
+  for _ in 0..32 {
+    seat = heard.find_where(text => not last_hand(text).is_empty()) else panic("nobody's turn")
+    reply = send(names[seat], "{last_hand(heard[seat])[0]}\n")
+    heard =
+      List.filled_by(4, other => if other == seat { copy reply } else { receive(names[other]) })
+  }
+}
+
+test "when everyone accuses every play at once, each fib is punished once" with scenarios {
+  with_server(() => {
+    play_first_cards()
+    accusations = names
+      .flat_map(
+        name => List.filled_by(8, index => "accuse {name} {index + 1} played 1 2 3 4 5 6 7 8\n")
+      )
+      .join("")
+    replies = simulate(only: [], () => tasks.map(names, name => send(name, accusations)))
+    for name in names[1..] { _ = send(name, "ready\n") }
+    heard = replies[0] + send("ann", "look\nready\n")
+
+    expect heard.contains("GUILTY")
+      and heard.contains("Deal 1 is over")
+      and not heard.contains("got away")
+    for trick in 1..=8 {
+      expect heard.count("Trick {trick} is rewound") <= 1
+      for name in names {
+        expect heard.count("proved that {name} fibbed in trick {trick}.") <= 1
+      }
+    }
+
+    scores = (heard.lines().last_where(line => line.starts_with("Deal 1 is over")) else "").words()
+    expect scores.filter_map(word => word.trim_chars(ascii_set(",.")).to_int())[1..].sum() == 48
+  })
+}
+
 test "there's nothing to play before the game starts" with scenarios {
   with_server(() => {
     expect send("ann", "7H\n") == "{greeting}Sorry, type join NAME first.\n"
