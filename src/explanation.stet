@@ -21,11 +21,12 @@ pub fn of(case: Case, finding: Finding, names: [Text]) -> Text {
 
 fn with_heading(heading: Str, lines: [Text]) -> Text { "{heading}\n  {lines.join("\n  ")}" }
 
-// Drops each clue that the conviction can do without. The led suit is kept for longest, since its
-// cards make the shortest proofs.
+// Drops each clue that the conviction can do without. Cards of the led suit make the shortest
+// proofs, and are usually enough, so they're tried alone first and are the last to be dropped.
 fn without_spare_clues(case: Case) -> Case {
-  var core = copy case
-  for clue in case.clues.sorted_by(clue => suit_of(clue.card) == case.led) {
+  var core = Case { ..case, clues: case.clues.filter(clue => suit_of(clue.card) == case.led) }
+  if search.find(core) is :alibi(_) { core = copy case }
+  for clue in core.clues.sorted_by(clue => suit_of(clue.card) == case.led) {
     smaller = Case { ..core, clues: core.clues.filter(other => other != clue) }
     if search.find(smaller) is not :alibi(_) { core = smaller }
   }
