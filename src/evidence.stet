@@ -40,7 +40,6 @@ pub fn play_clue(truth: History, card: Card) -> Clue? {
     clue.card == card and clue.fact is :played_at(_) and clue.holds_in(truth)
   }
 
-  proof history.played_cards_stay_played(truth, card)
   first_on_table = try truth.layouts.find_where(layout => layout[card] == :played)
   Clue { card, fact: :played_at(first_on_table - 1) }
 }

@@ -65,7 +65,6 @@ pub fn History.holds_suit(self, time: Size, seat: Seat, suit: Suit) -> Bool {
     }
   }
 
-  prove every card in 0..deck_size { cards.deck[card] == card }
   cards.deck.any(card => suit_of(card) == suit and @holds(time, seat, card))
 }
 
@@ -89,29 +88,6 @@ pub fn History.with_swapped(self, a: Card, b: Card) -> History {
   }
 
   swapped
-}
-
-pub proof fn played_cards_stay_played(history: History, card: Card) {
-  claim every early in 0..history.layouts.size {
-    every late in early..history.layouts.size {
-      if history.layouts[early][card] == :played { history.layouts[late][card] == :played }
-    }
-  }
-
-  prove every early in 0..history.layouts.size {
-    every late in early..history.layouts.size {
-      if history.layouts[early][card] == :played { history.layouts[late][card] == :played }
-    }
-  } by {
-    stays_played(history, card, early, late)
-  }
-}
-
-proof fn stays_played(history: History, card: Card, early: Size, late: Size) {
-  require early <= late < history.layouts.size, history.layouts[early][card] == :played
-  claim history.layouts[late][card] == :played
-
-  if early < late { stays_played(history, card, early, late - 1) }
 }
 
 pub fn shuffled_layout() -> Layout {

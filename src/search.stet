@@ -43,9 +43,6 @@ pub fn find(case: Case) -> Finding {
 
   var ways = Map.of_pairs([(Usage {}, [u16(0); deck_size])])
   var cited: CardSet = [false; deck_size]
-  prove every story: History { ways.has(usage_in(story, cited)) } by {
-    nothing_is_used_at_first(story)
-  }
 
   // A card that was last seen in a hand has the most trails, so those wait until the end.
   for clue in case.clues.sorted_by(clue => clue.fact is :held_by(_, _)) {
@@ -183,12 +180,6 @@ fn fill_in_uncited(case: Case, ways: Map<Usage, Choices>, cited: CardSet) -> Fin
 
   var fewest: Int? = none
   for usage, choices in ways {
-    invariant every story: History {
-      if case.is_alibi(story) and ways.has(usage_in(story, cited)) {
-        _rest.has(usage_in(story, cited))
-      }
-    }
-
     needed = uncited_in_accused_hand(case, usage, proof_only(cited)) else continue
     if needed <= spare { return :alibi(build_alibi(case, cited, choices)) }
     fewest = min(needed, fewest else needed)

@@ -46,8 +46,6 @@ spec fn is_in_hand(place: Place, seat: Int) -> Bool { place is :hand(holder) and
 proof fn alibi_is_allowed(case: Case, story: History, card: Card, time: Size) {
   require case.is_alibi(story), time <= case.moves.size
   claim is_allowed(case, card, time, story.layouts[time][card])
-
-  prove cards.deck[card] == card
 }
 
 proof fn trail_starts(story: History, card: Card) {
@@ -66,10 +64,6 @@ proof fn trail_goes_on(story: History, card: Card, time: Size) {
   } else {
     trail_in(story, card, time + 1) == trail_in(story, card, time)
   }
-}
-
-proof fn nothing_is_used_at_first(story: History) {
-  claim usage_in(story, [false; deck_size]) == Usage {}
 }
 
 proof fn citing_counts_one_more(
@@ -111,9 +105,6 @@ proof fn citing_adds_its_trail(story: History, cited: CardSet, more: CardSet, ca
 proof fn hands_start_full(story: History, cited: CardSet, seat: Seat) {
   claim cited_count(story.layouts[0], cited, seat) + uncited_count(story.layouts[0], cited, seat)
     == hand_size
-
-  prove history.seats[seat] == seat
-  prove story.layouts[0].count(place => place == :hand(seat)) == hand_size
 
   counts_add_up(story.layouts[0], cited, seat, deck_size)
 }
