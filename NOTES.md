@@ -13,3 +13,18 @@
 5. I can only play or pass a card that I hold, and only cite a play that happened or a card that I've held.
 6. Nobody is shown my cards, or a card that was passed face down between two others, unless I play or cite it.
 7. A player who leaves or falls silent can't hold up the table for good.
+
+## Other rules
+- The led card and the accused play always count as cited, and so does the order of plays and passes, without their cards. The accuser has to cite at least one thing.
+- A play can be cited if it came before the accusation, even if it came after the accused play.
+- Citing a held card tells the judge just when the accuser held it, and the verdict may tell the table.
+- Only a play in a finished trick that didn't follow suit can be accused, and never your own. Each player can accuse it once, until someone proves it. A refused accusation costs nothing.
+- The card that's handed back in a pass may be the one that was passed. Handing one back doesn't use up your own pass.
+- Scores can go below zero, and a tie shares the win.
+- The first to sit down leads the first deal, and the lead moves on by one seat each deal.
+- When a deal is over, everyone is told which fibs got away.
+- After 2 minutes the server makes an honest move for a player, and then after 10 seconds each turn until they use a game command. The only person at a table has no such limit.
+- A stand-in plays honestly for anyone who leaves. Nobody can rejoin a game.
+- A bot sees only what a person in its seat would. It accuses only with proof, and doesn't always notice.
+- A name is 1 to 12 letters, in any case. A table's name is free again once its game starts.
+- A connection ends with its game, after 30 minutes of silence, on a line of more than 1024 bytes, or if it falls 64 KB behind in reading.
