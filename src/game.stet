@@ -105,7 +105,7 @@ fn Game.carry_out(edit self, seat: Seat, action: Action) {
     :ready => @mark_ready(seat)
   }
 
-  // Nothing that can be repeated without end restarts the clock.
+  // Looking doesn't restart the clock, and everyone shares the time for a last call.
   if action is not :look | :ready { @waiting_since = Clock.monotonic() }
 }
 
@@ -178,6 +178,7 @@ fn Game.accuse(edit self, accusation: Accusation) {
 
 fn Game.mark_ready(edit self, seat: Seat) {
   if @deal.turn() is not none { fail Refusal.still_playing }
+  if not @not_ready.has(seat) { fail Refusal.already_ready }
   @not_ready.retain(other => other != seat)
 }
 

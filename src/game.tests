@@ -115,10 +115,11 @@ test "after the last trick, accusations are heard until everyone is ready" {
   var game = after_fib()
   expect game.run(["ann ready"]) fails :still_playing
   game.play_out_tricks()
-  mail = game.run(["ann ready", "bob ready", "bob ready"])
+  mail = game.run(["ann ready", "bob ready"])
   expect mail[0] == "Waiting for cy and di.\n"
   expect mail[2] == "> Last call for accusations. Type look, accuse or ready.\n"
 
+  expect game.run(["bob ready"]) fails :already_ready
   expect game.run(["cy ready", "di accuse bob 1 played 9H"])[0].contains("GUILTY")
   expect game.run(["di ready"])[0].contains("== Deal 2 of 4")
   expect game.run(["ann accuse cy 1 played 1"]) fails :trick_not_finished
@@ -127,7 +128,8 @@ test "after the last trick, accusations are heard until everyone is ready" {
 test "a conviction names just the evidence that it needs" {
   var game = after_fib()
   _ = game.run(["bob pass 8C ann", "ann pass 7C", "bob 9H", "cy QC", "di 8H", "ann KH"])
-  expect game.run(["ann accuse bob 1 played 1 2 held QH 7C 7S"])[2].contains("""
+  cited = each("played 9H held 7C", "played 1 2 held QH 7C 7S")
+  expect game.run(["ann accuse bob 1 {cited}"])[2].contains("""
     enough:
       In trick 2, bob played 9H.
       ann was dealt 7C, and passed it to bob in trick 2.
@@ -200,11 +202,11 @@ test "a player who ran out of time gets less of it, until they type something" {
   expect game.overdue(Clock.monotonic() + 119s).is_empty()
 }
 
-test "the last call can't be dragged out by looking, or by saying ready again" {
+test "the last call can't be dragged out by looking, or by others getting ready" {
   var game = usual_game()
   game.play_out_tricks()
   _ = tasks.sleep(1m)
-  _ = game.run(["ann ready", "ann ready", "bob look"])
+  _ = game.run(["ann ready", "bob look"])
   expect game.overdue(Clock.monotonic() + 1m) == [1, 2, 3]
   game.move_for_overdue(Clock.monotonic() + 1m)
   expect game.deals_finished == 1 and game.overdue(Clock.monotonic() + 9s).is_empty()

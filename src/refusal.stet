@@ -19,6 +19,7 @@ pub table Refusal    | reason: Str {
   must_pass_back     | "you have to hand a card back first: pass CARD"
   not_in_hand        | "that card isn't in your hand"
   still_playing      | "the last trick hasn't been played"
+  already_ready      | "you're ready already"
   bad_accusation     | "type accuse NAME TRICK played CARDS held CARDS"
   trick_not_finished | "there's no finished trick with that number"
   accuse_self        | "you can't accuse yourself"
