@@ -1,5 +1,4 @@
 // A game of four deals. It carries out the players' actions, and words what each of them is told.
-import arrays
 import ./accusation { Accusation }
 import ./bot
 import ./cards { Card, Suit, suit_of }
@@ -42,8 +41,8 @@ pub fn Game.new(people: [Text]) -> Game {
 
   names = copy people
     + bot_names.filter(name => not people.has(name)).first_items(seat_count - people.size)
-  controls: [Control; seat_count] =
-    arrays.filled_by(seat => if seat < people.size { :person } else { :bot })
+  var controls: [Control; seat_count] = [:person; seat_count]
+  for seat in people.size..seat_count { controls[seat] = :bot }
   var game = Game { names, controls, waiting_since: Clock.monotonic(), deal: shuffled_deal(0) }
   for name in names[people.size..] { game.tell_all("{name}, a bot, sits down.") }
   game.announce_deal()

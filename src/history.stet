@@ -1,6 +1,5 @@
 // Where every card has been during one deal. The server keeps the true history, and any other value
 // of the type is a way that a deal could have gone.
-import arrays
 import ./cards { Card, Suit, deck_size, suit_of }
 
 pub const seat_count = 4
@@ -91,7 +90,8 @@ pub fn History.with_swapped(self, a: Card, b: Card) -> History {
 }
 
 pub fn shuffled_layout() -> Layout {
-  var layout: Layout = arrays.filled_by(card => :hand(card / hand_size))
+  var layout: Layout = [:played; deck_size]
+  for card in cards.deck { layout[card] = :hand(card / hand_size) }
   for card in 1..deck_size { layout.swap(card, Random.below(card + 1)) }
   layout
 }

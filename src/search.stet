@@ -5,7 +5,6 @@
 // moves. The uncited cards then only have to be counted, since any of them will do for any move.
 part proofs/search
 
-import arrays
 import ./cards { Card, deck_size, suit_of }
 import ./evidence { Case, max_moves }
 import ./history { History, Layout, Move, Place, Seat, hand_size, seat_count }
@@ -196,7 +195,8 @@ fn uncited_in_accused_hand(case: Case, usage: Usage, cited: ProofOnly<CardSet>) 
     }
   }
 
-  var counts: [Int; seat_count] = arrays.filled_by(seat => hand_size - Int(usage.dealt[seat]))
+  var counts: [Int; seat_count] = [hand_size; seat_count]
+  for seat in 0..seat_count { counts[seat] -= Int(usage.dealt[seat]) }
   prove every story: History {
     every seat in 0..seat_count {
       if is_way_of(story, case, cited, usage) {

@@ -8,14 +8,14 @@ spec fn trail_in(story: History, card: Card, until: Int) -> Trail {
   Trail {
     start: story.layouts[0][card],
     place: story.layouts.get(until).map(layout => layout[card]) else :played,
-    moves: arrays.filled_by(time => time < until and story.moved_cards.get(time) == card),
+    moves: moves_of_card(story, card, until),
   }
 }
 
 // What the cited cards use up in a history.
 spec fn usage_in(story: History, cited: CardSet) -> Usage {
   Usage {
-    moves: arrays.filled_by(time => story.moved_cards.get(time) is some(card) and cited[card]),
+    moves: moves_of_cited(story, cited),
     dealt: [
       u8(cited_count(story.layouts[0], cited, 0)),
       u8(cited_count(story.layouts[0], cited, 1)),
@@ -23,6 +23,32 @@ spec fn usage_in(story: History, cited: CardSet) -> Usage {
       u8(cited_count(story.layouts[0], cited, 3)),
     ],
   }
+}
+
+spec fn moves_of_card(story: History, card: Card, until: Int) -> [Bool; max_moves] {
+  claim every time in 0..max_moves {
+    result[time] == (time < until and story.moved_cards.get(time) == card)
+  }
+
+  var marks = [false; max_moves]
+  for time in 0..max_moves {
+    marks[time] = time < until and story.moved_cards.get(time) == card
+  }
+
+  marks
+}
+
+spec fn moves_of_cited(story: History, cited: CardSet) -> [Bool; max_moves] {
+  claim every time in 0..max_moves {
+    result[time] == (story.moved_cards.get(time) is some(card) and cited[card])
+  }
+
+  var marks = [false; max_moves]
+  for time in 0..max_moves {
+    marks[time] = story.moved_cards.get(time) is some(card) and cited[card]
+  }
+
+  marks
 }
 
 spec fn cited_count(layout: Layout, cited: CardSet, seat: Int) -> Int {
