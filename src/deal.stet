@@ -25,6 +25,12 @@ pub type Deal {
   claim every trick in @tricks {
     every play in trick.plays { is_recorded(@history, play) }
   }
+  // Everyone plays once in a trick, going round from the leader. The strongest card wins it, and
+  // its player leads the next.
+  claim @open_trick.size < seat_count and goes_round_from(@leader, @open_trick)
+  claim every trick in @tricks { goes_round_from(trick.plays[0].seat, trick.plays) }
+  claim every trick in @tricks { trick.goes_to(trick.winner, [], @trumps) }
+  claim if @tricks.last() is some(trick) { @leader == trick.winner }
   // An honest player is never convicted.
   claim every ruling in @rulings {
     if ruling.is_guilty {
@@ -49,6 +55,10 @@ spec fn moves_points_at_most_once(before: [Trick], after: [Trick]) -> Bool {
   }
 }
 
+spec fn goes_round_from(leader: Seat, plays: [Play]) -> Bool {
+  every index, play in plays { play.seat == (leader + index) % seat_count }
+}
+
 spec fn is_recorded(truth: History, play: Play) -> Bool {
   play.time < truth.moves.size
     and truth.moves[play.time] == Move { from: play.seat, to: :played }
@@ -69,6 +79,8 @@ spec fn has_fibbed(truth: History, trick: Trick, seat: Seat) -> Bool {
 }
 
 pub fn Deal.new(dealt: Layout, trumps: Suit, leader: Seat) -> Deal {
+  claim result.trumps == trumps and result.turn() == leader
+
   Deal { trumps, history: History(dealt), leader }
 }
 

@@ -14,9 +14,27 @@ pub type Trick {
 
 pub fn Trick.new(take plays: List<Play>, trumps: Suit) -> Trick {
   require plays.size == seat_count
+  claim result.plays == old plays and result.owner == result.winner
+  claim result.goes_to(result.winner, [], trumps)
 
   winner = best_play(plays, trumps).seat
   Trick { plays, winner, owner: winner }
+}
+
+// Whether the seat played the strongest card, leaving aside the fibbers' cards.
+pub spec fn Trick.goes_to(self, seat: Seat, fibbers: [Seat], trumps: Suit) -> Bool {
+  led = suit_of(@plays[0].card)
+  not fibbers.has(seat) and any best in @plays {
+    best.seat == seat and every play in @plays {
+      fibbers.has(play.seat) or strength(play.card, led, trumps) <= strength(best.card, led, trumps)
+    }
+  }
+}
+
+// Any trump is above any card of the suit that was led, and the other suits count for nothing.
+spec fn strength(card: Card, led: Suit, trumps: Suit) -> Int {
+  if suit_of(card) == trumps { return 200 + Int(rank_of(card)) }
+  if suit_of(card) == led { 100 + Int(rank_of(card)) } else { 0 }
 }
 
 pub fn Trick.led_suit(self) -> Suit { suit_of(@plays[0].card) }
@@ -42,9 +60,19 @@ pub fn beats(card: Card, best: Card, trumps: Suit) -> Bool {
 // The first of the plays has to be the lead.
 pub fn best_play(plays: [Play], trumps: Suit) -> Play {
   require not plays.is_empty()
+  spec led = suit_of(plays[0].card)
+  claim plays.has(result)
+  claim every play in plays {
+    strength(play.card, led, trumps) <= strength(result.card, led, trumps)
+  }
 
   var best = plays[0]
-  for play in plays {
+  for index, play in plays {
+    invariant plays.has(best) and strength(best.card, led, trumps) > 0
+    invariant every earlier in plays[..index] {
+      strength(earlier.card, led, trumps) <= strength(best.card, led, trumps)
+    }
+
     if beats(play.card, best.card, trumps) { best = play }
   }
 
