@@ -37,14 +37,29 @@ pub type Deal {
       ruling.trick < @tricks.size and has_fibbed(@history, @tricks[ruling.trick], ruling.accused)
     }
   }
-  // A trick's points only leave its winner if the winner was convicted in it.
+  // A trick's points leave its winner if the winner was convicted in it, and only then.
   claim every index, trick in @tricks {
-    trick.owner == trick.winner or any ruling in @rulings {
-      ruling.is_guilty and ruling.trick == index and ruling.accused == trick.winner
+    (trick.owner != trick.winner) == is_convicted(@rulings, index, trick.winner)
+  }
+  // Nobody is fined twice for one fib, or for accusing one play.
+  claim every later, ruling in @rulings {
+    every earlier in @rulings[..later] {
+      if earlier.trick == ruling.trick and earlier.accused == ruling.accused {
+        not earlier.is_guilty and earlier.accuser != ruling.accuser
+      }
     }
   }
   claim every ruling in @rulings { ruling.accuser != ruling.accused }
   claim every method { moves_points_at_most_once(old @tricks, @tricks) }
+  claim every method except [accuse] {
+    @rulings == old @rulings and (old @tricks).is_prefix_of(@tricks)
+  }
+
+spec fn is_convicted(rulings: [Ruling], trick: Size, seat: Seat) -> Bool {
+  any ruling in rulings {
+    ruling.is_guilty and ruling.trick == trick and ruling.accused == seat
+  }
+}
 
 // A finished trick stays as it was, except that its points may leave its winner for good.
 spec fn moves_points_at_most_once(before: [Trick], after: [Trick]) -> Bool {
@@ -80,6 +95,7 @@ spec fn has_fibbed(truth: History, trick: Trick, seat: Seat) -> Bool {
 
 pub fn Deal.new(dealt: Layout, trumps: Suit, leader: Seat) -> Deal {
   claim result.trumps == trumps and result.turn() == leader
+  claim result.tricks.is_empty() and result.rulings.is_empty()
 
   Deal { trumps, history: History(dealt), leader }
 }
@@ -162,6 +178,29 @@ pub fn Deal.accuse(edit self, accusation: Accusation) -> (Case, Finding) {
       and ruling.is_guilty == every story: History { not result.0.is_alibi(story) }
   }
 
+  // A convicted winner's trick goes to the strongest card of those who haven't been convicted in
+  // it. No other trick changes hands.
+  claim @tricks.size == (old @tricks).size and every index, trick in @tricks {
+    if succeeds
+        and result.1 is not :alibi(_)
+        and (index, trick.winner) == (accusation.trick, accusation.accused) {
+      trick.goes_to(trick.owner, convicted_in(@rulings, index), @trumps)
+    } else {
+      trick == (old @tricks)[index]
+    }
+  }
+
+  claim if succeeds { @rulings.last()?.is_guilty == (result.1 is not :alibi(_)) }
+
+  // A fibber pays the accuser 3, and an accuser who fails pays the accused 2. Nobody else pays.
+  claim every seat: Seat {
+    if succeeds {
+      to_accuser = if result.1 is :alibi(_) { -2 } else { 3 }
+      @fines_gained(seat) - (old self).fines_gained(seat)
+        == to_accuser * (Int(seat == accusation.accuser) - Int(seat == accusation.accused))
+    }
+  }
+
   Accusation { accuser, accused, trick, .. } = accusation
   case = @case_for(accusation)
   finding = search.find(case)
@@ -169,7 +208,10 @@ pub fn Deal.accuse(edit self, accusation: Accusation) -> (Case, Finding) {
   prove if is_guilty { not case.is_alibi(@history) }
   prove if is_guilty { has_fibbed(@history, @tricks[trick], accused) }
   @rulings.push(Ruling { accuser, accused, trick, is_guilty })
-  if is_guilty { @tricks[trick].rewind(@convicted_in(trick), @trumps) }
+  if is_guilty {
+    @tricks[trick].rewind(convicted_in(@rulings, trick), @trumps)
+  }
+
   (case, finding)
 }
 
@@ -201,7 +243,7 @@ pub fn Deal.case_for(self, accusation: Accusation) -> Case {
   play = trick.play_by(accused)
   if accused == accuser { fail Refusal.accuse_self }
   if suit_of(play.card) == trick.led_suit() { fail Refusal.followed_suit }
-  if @convicted_in(accusation.trick).has(accused) { fail Refusal.already_convicted }
+  if convicted_in(@rulings, accusation.trick).has(accused) { fail Refusal.already_convicted }
   if @has_accused(accuser, accused, accusation.trick) { fail Refusal.already_accused }
   if accusation.citations.is_empty() { fail Refusal.nothing_cited }
 
@@ -257,10 +299,10 @@ fn Deal.play_clue(self, card: Card) -> Clue {
   evidence.play_clue(@history, card) else fail Refusal.not_played
 }
 
-fn Deal.convicted_in(self, trick: Size) -> List<Seat> {
-  @rulings
-    .filter(ruling => ruling.trick == trick and ruling.is_guilty)
-    .map(ruling => ruling.accused)
+fn convicted_in(rulings: [Ruling], trick: Size) -> List<Seat> {
+  claim every seat: Seat { result.has(seat) == is_convicted(rulings, trick, seat) }
+
+  rulings.filter(ruling => ruling.trick == trick and ruling.is_guilty).map(ruling => ruling.accused)
 }
 
 fn Deal.has_accused(self, accuser: Seat, accused: Seat, trick: Size) -> Bool {
@@ -278,12 +320,20 @@ pub fn Deal.unproved_fibbers(self, index: Size) -> List<Seat> {
       and @history.holds_suit(play.time, play.seat, trick.led_suit())
   })
 
-  fibs.map(play => play.seat).filter(seat => not @convicted_in(index).has(seat))
+  fibs.map(play => play.seat).filter(seat => not convicted_in(@rulings, index).has(seat))
 }
+
+spec fn Deal.fines_gained(self, seat: Seat) -> Int { @rulings.sum(ruling => ruling.gain(seat)) }
 
 pub fn Deal.score(self, seat: Seat) -> Int {
   @tricks.sum(trick => if trick.owner == seat { trick.points() } else { 0 })
     + @rulings.sum(ruling => ruling.gain(seat))
+}
+
+pub proof fn a_score_is_tricks_owned_and_fines(deal: Deal, seat: Seat) {
+  claim deal.score(seat)
+    == deal.tricks.filter(trick => trick.owner == seat).sum(trick => trick.points())
+      + deal.fines_gained(seat)
 }
 
 // Whatever is rewound or fined, the scores add up to what the tricks were worth.

@@ -48,6 +48,14 @@ pub fn Trick.play_by(self, seat: Seat) -> Play {
 // If the winner is one of the fibbers, the points go to the best card of the others. That only
 // happens once, even if the new owner turns out to be a fibber too.
 pub fn Trick.rewind(edit self, fibbers: [Seat], trumps: Suit) {
+  proved require not fibbers.has(@plays[0].seat)
+  claim @plays == old @plays and @winner == old @winner
+  claim if old @owner == @winner and fibbers.has(@winner) {
+    @goes_to(@owner, fibbers, trumps)
+  } else {
+    @owner == old @owner
+  }
+
   if @owner != @winner or not fibbers.has(@winner) { return }
   @owner = best_play(@plays.filter(play => not fibbers.has(play.seat)), trumps).seat
 }
