@@ -169,6 +169,14 @@ pub fn Deal.accuse(edit self, accusation: Accusation) -> (Case, Finding) {
   claim if fails { self == old self }
   claim if succeeds { result.0 == (old self).case_for(accusation) }
 
+  claim succeeds == (old self).is_in_order(accusation)
+
+  // An accusation succeeds just when what it cites rules out honest play.
+  claim if succeeds {
+    (result.1 is not :alibi(_))
+      == every story: History { not (old self).clears_accused(accusation, story) }
+  }
+
   // The verdict is guilty just when no honest history fits the case.
   claim if succeeds {
     @rulings.last() is some(ruling)
@@ -238,6 +246,13 @@ pub fn Deal.case_for(self, accusation: Accusation) -> Case {
     }
   }
 
+  // Nothing that was cited is left out, so the case allows just the histories that the words do.
+  claim if succeeds {
+    every story: History { result.is_alibi(story) == @clears_accused(accusation, story) }
+  }
+
+  claim succeeds == @is_in_order(accusation)
+
   Accusation { accuser, accused, .. } = accusation
   trick = @tricks.get(accusation.trick) else fail Refusal.trick_not_finished
   play = trick.play_by(accused)
@@ -247,12 +262,99 @@ pub fn Deal.case_for(self, accusation: Accusation) -> Case {
   if @has_accused(accuser, accused, accusation.trick) { fail Refusal.already_accused }
   if accusation.citations.is_empty() { fail Refusal.nothing_cited }
 
+  prove @history.layouts[trick.plays[0].time + 1][trick.plays[0].card] == :played
+  prove @history.layouts[play.time + 1][play.card] == :played
   var clues: List<Clue> = [@play_clue(trick.plays[0].card), @play_clue(play.card)]
-  for citation in accusation.citations {
-    for clue in @clues_for(accuser, citation) { clues.push_unique(clue) }
+  for index, citation in accusation.citations {
+    invariant every earlier in accusation.citations[..index] { @can_cite(accuser, earlier) }
+    invariant every story: History {
+      if story.moves == @history.moves {
+        (every clue in clues { clue.holds_in(story) })
+          == (@agrees_on_play(story, trick.plays[0].card)
+            and @agrees_on_play(story, play.card)
+            and every earlier in accusation.citations[..index] {
+              @agrees_on_citation(story, accuser, earlier)
+            })
+      }
+    }
+
+    add_new_clues(edit clues, @clues_for(accuser, citation))
   }
 
   Case { moves: @history.moves, accused, time: play.time, led: trick.led_suit(), clues }
+}
+
+fn add_new_clues(edit clues: List<Clue>, more: [Clue]) {
+  claim every clue in clues { (old clues).has(clue) or more.has(clue) }
+  claim every story: History {
+    (every clue in clues { clue.holds_in(story) })
+      == ((every clue in old clues { clue.holds_in(story) })
+        and every clue in more { clue.holds_in(story) })
+  }
+
+  for index, clue in more {
+    invariant every kept in clues { (old clues).has(kept) or more.has(kept) }
+    invariant every kept in old clues { clues.has(kept) }
+    invariant every kept in more[..index] { clues.has(kept) }
+
+    clues.push_unique(clue)
+  }
+}
+
+// Whether the story is an honest history that fits what the accuser said. It has the real deal's
+// moves, it agrees about the lead, the accused play and every citation, and in it the accused is
+// out of the suit.
+spec fn Deal.clears_accused(self, accusation: Accusation, story: History) -> Bool {
+  trick = @tricks.get(accusation.trick) else return false
+  lead = trick.plays[0].card
+  play = trick.plays.first_where(play => play.seat == accusation.accused) else return false
+  story.moves == @history.moves
+    and @agrees_on_play(story, lead)
+    and @agrees_on_play(story, play.card)
+    and (every citation in accusation.citations {
+      @agrees_on_citation(story, accusation.accuser, citation)
+    })
+    and play.time < story.layouts.size
+    and every card in 0..deck_size {
+      suit_of(card) != suit_of(lead) or story.layouts[play.time][card] != :hand(accusation.accused)
+    }
+}
+
+spec fn Deal.agrees_on_citation(self, story: History, accuser: Seat, citation: Citation) -> Bool {
+  match citation {
+    :play(card) => @agrees_on_play(story, card)
+    :whole_trick(index) => index < @tricks.size
+      and every play in @tricks[index].plays { @agrees_on_play(story, play.card) }
+    :held(card) => evidence.agree_on(@history, story, card, :hand(accuser))
+  }
+}
+
+spec fn Deal.agrees_on_play(self, story: History, card: Card) -> Bool {
+  evidence.agree_on(@history, story, card, :played)
+}
+
+// Whether the accusation has to be heard.
+spec fn Deal.is_in_order(self, accusation: Accusation) -> Bool {
+  Accusation { accuser, accused, trick: index, citations } = accusation
+  trick = @tricks.get(index) else return false
+  accuser != accused
+    and (any play in trick.plays {
+      play.seat == accused and suit_of(play.card) != suit_of(trick.plays[0].card)
+    })
+    and not is_convicted(@rulings, index, accused)
+    and (not any ruling in @rulings {
+      (ruling.accuser, ruling.accused, ruling.trick) == (accuser, accused, index)
+    })
+    and citations.size > 0
+    and every citation in citations { @can_cite(accuser, citation) }
+}
+
+spec fn Deal.can_cite(self, accuser: Seat, citation: Citation) -> Bool {
+  match citation {
+    :play(card) => any layout in @history.layouts { layout[card] == :played }
+    :whole_trick(index) => index < @tricks.size
+    :held(card) => any layout in @history.layouts { layout[card] == :hand(accuser) }
+  }
 }
 
 spec fn is_charge(case: Case, trick: Trick, accused: Seat) -> Bool {
@@ -282,6 +384,16 @@ fn Deal.clues_for(self, accuser: Seat, citation: Citation) -> List<Clue> {
   claim if succeeds {
     every clue in result {
       clue.holds_in(@history) and @is_cited_by(accuser, citation, clue)
+    }
+  }
+
+  claim succeeds == @can_cite(accuser, citation)
+  claim if succeeds {
+    every story: History {
+      if story.moves == @history.moves {
+        (every clue in result { clue.holds_in(story) })
+          == @agrees_on_citation(story, accuser, citation)
+      }
     }
   }
 

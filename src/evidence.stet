@@ -34,8 +34,24 @@ pub fn Clue.is_true_of(self, history: History) -> Bool {
   true
 }
 
+// Whether the two histories have this card in this place at just the same times.
+pub spec fn agree_on(truth: History, story: History, card: Card, place: Place) -> Bool {
+  story.layouts.size == truth.layouts.size and every time, layout in story.layouts {
+    (layout[card] == place) == (truth.layouts[time][card] == place)
+  }
+}
+
+// Whether a history fits the clue just when it agrees with the truth about that card and place.
+pub spec fn Clue.pins_down(self, truth: History, card: Card, place: Place) -> Bool {
+  every story: History {
+    if story.moves == truth.moves { @holds_in(story) == agree_on(truth, story, card, place) }
+  }
+}
+
 // Returns none if the card hasn't been played.
 pub fn play_clue(truth: History, card: Card) -> Clue? {
+  claim (result is not none) == any layout in truth.layouts { layout[card] == :played }
+  claim if result is some(clue) { clue.pins_down(truth, card, :played) }
   claim if result is some(clue) {
     clue.card == card and clue.fact is :played_at(_) and clue.holds_in(truth)
   }
@@ -47,6 +63,7 @@ pub fn play_clue(truth: History, card: Card) -> Clue? {
 // Returns none if the seat has never held the card.
 pub fn holding_clue(truth: History, seat: Seat, card: Card) -> Clue? {
   claim (result is not none) == any layout in truth.layouts { layout[card] == :hand(seat) }
+  claim if result is some(clue) { clue.pins_down(truth, card, :hand(seat)) }
   claim if result is some(clue) {
     clue.card == card
       and clue.fact is :held_by(holder, _)
