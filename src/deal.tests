@@ -1,4 +1,6 @@
-import ./examples { card, cards_named, usual_layout }
+import random
+import ./command { Action }
+import ./examples { any_layout, any_move, card, cards_named, players, usual_layout }
 
 // Spades are trumps, and seat 0 leads.
 fn usual_deal() -> Deal { Deal(usual_layout(), :spades, 0) }
@@ -126,4 +128,26 @@ test "a player who is handed the telltale card can cite it" {
   deal.pass_back(2, card("QC"))
   expect deal.convicts(0, 1, played: "", held: "9H") fails :never_held
   expect deal.convicts(2, 1, played: "", held: "9H")
+}
+
+// These let other modules' tests see what only the server knows.
+pub fn truth_of(deal: Deal) -> History { deal.history }
+
+pub fn make_move(edit deal: Deal, seat: Seat, action: Action) {
+  match action {
+    :play(card) => deal.play(seat, card)
+    :pass(card, some(name)) => deal.pass(seat, card, players.find(name) else panic("not a player"))
+    :pass(card, none) => deal.pass_back(seat, card)
+    else => panic("not a move")
+  }
+}
+
+// A deal that stops anywhere after the first trick, and most often at its end.
+pub fn any_deal(edit rng: random.Rng) -> Deal {
+  var deal = Deal(any_layout(edit rng), Suit.all[rng.below(4)], rng.below(4))
+  while deal.turn() is some(seat) and (deal.tricks.is_empty() or rng.chance(0.98)) {
+    make_move(edit deal, seat, any_move(deal, seat, edit rng))
+  }
+
+  deal
 }

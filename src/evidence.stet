@@ -94,6 +94,10 @@ pub spec fn Case.is_alibi(self, story: History) -> Bool {
     }
 }
 
+pub spec fn Case.rules_out_honesty(self) -> Bool {
+  every story: History { not @is_alibi(story) }
+}
+
 pub fn Case.has_alibi(self, history: History) -> Bool {
   claim result == @is_alibi(history)
 

@@ -1,6 +1,10 @@
-// Helpers for writing out cards and deals in tests.
+// Helpers for writing out cards and deals in tests, and for drawing them at random.
+import random
+import ./accusation { Citation }
 import ./cards { Card, deck_size }
-import ./history { Layout }
+import ./command { Action, Name }
+import ./deal { Deal }
+import ./history { Layout, Seat }
 
 pub fn card(name: Str) -> Card { cards.parse(name) else panic("not a card") }
 
@@ -23,4 +27,31 @@ pub fn usual_layout() -> Layout {
     "JS QS KS JD QD KD JC QC",
     "AS 7H 8H 10H JH AD KC AC",
   ])
+}
+
+pub const players: List<Name> = ["ann", "bob", "cy", "di"]
+
+// A legal play or pass for the seat whose turn it is, with no regard for suits.
+pub fn any_move(deal: Deal, seat: Seat, edit rng: random.Rng) -> Action {
+  chosen = rng.choice(deal.hand(seat)) else panic("an empty hand")
+  if deal.open_pass() is not none { return :pass(chosen, none) }
+  if deal.has_used_pass(seat) or rng.chance(0.85) { return :play(chosen) }
+  :pass(chosen, players[(seat + rng.between(1, 3)) % 4])
+}
+
+// Some of what the seat could cite, in any order. That may be very little, or all of it.
+pub fn any_citations(deal: Deal, seat: Seat, edit rng: random.Rng) -> List<Citation> {
+  plays = deal.tricks.flat_map(trick => trick.plays) + deal.open_trick
+  var known = plays.map(play => Citation.play(play.card))
+    + deal.ever_held(seat).map(card => Citation.held(card))
+    + List.filled_by(deal.tricks.size, index => Citation.whole_trick(index))
+  rng.shuffle(edit known)
+  known.truncate(rng.between(1, known.size))
+  known
+}
+
+pub fn any_layout(edit rng: random.Rng) -> Layout {
+  var layout = usual_layout()
+  rng.shuffle(edit layout)
+  layout
 }

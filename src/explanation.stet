@@ -6,6 +6,18 @@ import ./history { History, Seat, seat_count }
 import ./search { Finding }
 
 pub fn of(case: Case, finding: Finding, names: [Text]) -> Text {
+  proved require finding is :alibi(_) or case.rules_out_honesty()
+
+  // The facts that a conviction lists were all cited, and are enough by themselves.
+  claim before list_plays(listed, _) { is_enough(listed, case) }
+  claim before list_holdings(listed, _) {
+    last list_plays(plays_of, _) returned _ and listed == plays_of
+  }
+
+  claim before conclusion(listed, _) {
+    last list_plays(plays_of, _) returned _ and listed == plays_of
+  }
+
   if finding is :alibi(story) {
     heading = "NOT PROVED. Going only by what was cited, it could have gone like this:"
     return with_heading(heading, tell_alibi(case, story, names))
@@ -19,14 +31,24 @@ pub fn of(case: Case, finding: Finding, names: [Text]) -> Text {
   )
 }
 
+spec fn is_enough(core: Case, case: Case) -> Bool {
+  (core.moves, core.accused, core.time, core.led) == (case.moves, case.accused, case.time, case.led)
+    and (every clue in core.clues { case.clues.has(clue) })
+    and core.rules_out_honesty()
+}
+
 fn with_heading(heading: Str, lines: [Text]) -> Text { "{heading}\n  {lines.join("\n  ")}" }
 
 // Drops each clue that the conviction can do without. Cards of the led suit make the shortest
 // proofs, and are usually enough, so they're tried alone first and are the last to be dropped.
 fn without_spare_clues(case: Case) -> Case {
+  claim if case.rules_out_honesty() { is_enough(result, case) }
+
   var core = Case { ..case, clues: case.clues.filter(clue => suit_of(clue.card) == case.led) }
   if search.find(core) is :alibi(_) { core = copy case }
   for clue in core.clues.sorted_by(clue => suit_of(clue.card) == case.led) {
+    invariant if case.rules_out_honesty() { is_enough(core, case) }
+
     smaller = Case { ..core, clues: core.clues.filter(other => other != clue) }
     if search.find(smaller) is not :alibi(_) { core = smaller }
   }

@@ -40,13 +40,18 @@ pub fn find(case: Case) -> Finding {
   // And nobody is let off without one.
   claim if result is :alibi(story) { case.is_alibi(story) }
 
+  // A verdict may say that a cited card was in the hand, and that's so in every history that fits.
+  claim if result is :cited_card_was_held {
+    every story: History { not keeps_cited_cards_away(case, story) }
+  }
+
   var ways = Map.of_pairs([(Usage {}, [u16(0); deck_size])])
   var cited: CardSet = [false; deck_size]
 
   // A card that was last seen in a hand has the most trails, so those wait until the end.
   for clue in case.clues.sorted_by(clue => clue.fact is :held_by(_, _)) {
     invariant every story: History {
-      if case.is_alibi(story) { ways.has(usage_in(story, cited)) }
+      if keeps_cited_cards_away(case, story) { ways.has(usage_in(story, cited)) }
     }
 
     if cited[clue.card] { continue }
@@ -54,13 +59,24 @@ pub fn find(case: Case) -> Finding {
     ways = add_card(ways, clue.card, trails_of(case, clue.card))
     cited[clue.card] = true
     prove every story: History {
-      if case.is_alibi(story) { ways.has(usage_in(story, cited)) }
+      if keeps_cited_cards_away(case, story) { ways.has(usage_in(story, cited)) }
     } by {
       citing_adds_its_trail(story, cited_before, cited, clue.card)
     }
   }
 
   fill_in_uncited(case, ways, cited)
+}
+
+// Whether the story fits the case, and has no cited card of the led suit in the accused's hand.
+spec fn keeps_cited_cards_away(case: Case, story: History) -> Bool {
+  story.moves == case.moves and every clue in case.clues { keeps_away(case, story, clue.card) }
+}
+
+spec fn keeps_away(case: Case, story: History, card: Card) -> Bool {
+  story.moves == case.moves
+    and (every clue in case.clues { clue.holds_in(story) })
+    and (suit_of(card) != case.led or story.layouts[case.time][card] != :hand(case.accused))
 }
 
 // Whether the card could have been there at that time, if the accused was honest.
@@ -74,14 +90,14 @@ fn is_allowed(case: Case, card: Card, time: Size, place: Place) -> Bool {
 
 fn trails_of(case: Case, card: Card) -> List<Trail> {
   claim every story: History {
-    if case.is_alibi(story) { result.has(trail_in(story, card, case.moves.size)) }
+    if keeps_away(case, story, card) { result.has(trail_in(story, card, case.moves.size)) }
   }
 
   var trails = history.seats
     .map(seat => Trail { start: :hand(seat), place: :hand(seat) })
     .filter(trail => is_allowed(case, card, 0, trail.place))
   prove every story: History {
-    if case.is_alibi(story) { trails.has(trail_in(story, card, 0)) }
+    if keeps_away(case, story, card) { trails.has(trail_in(story, card, 0)) }
   } by {
     trail_starts(story, card)
     alibi_is_allowed(case, story, card, 0)
@@ -89,14 +105,14 @@ fn trails_of(case: Case, card: Card) -> List<Trail> {
 
   for time, move in case.moves {
     invariant every story: History {
-      if case.is_alibi(story) { trails.has(trail_in(story, card, time)) }
+      if keeps_away(case, story, card) { trails.has(trail_in(story, card, time)) }
     }
 
     moved =
       trails.filter(trail => trail.place == :hand(move.from)).map(trail => trail.after(time, move))
     trails = (trails + moved).filter(trail => is_allowed(case, card, time + 1, trail.place))
     prove every story: History {
-      if case.is_alibi(story) { trails.has(trail_in(story, card, time + 1)) }
+      if keeps_away(case, story, card) { trails.has(trail_in(story, card, time + 1)) }
     } by {
       trail_goes_on(story, card, time)
       alibi_is_allowed(case, story, card, time + 1)
@@ -168,6 +184,12 @@ fn fill_in_uncited(case: Case, ways: Map<Usage, Choices>, cited: CardSet) -> Fin
     if case.is_alibi(story) and ways.has(usage_in(story, cited)) { result is :alibi(_) }
   }
 
+  claim every story: History {
+    if story.moves == case.moves and ways.has(usage_in(story, cited)) {
+      result is not :cited_card_was_held
+    }
+  }
+
   spare = cards.deck.count(card => not cited[card] and suit_of(card) != case.led)
   prove every story: History {
     if case.is_alibi(story) {
@@ -179,6 +201,14 @@ fn fill_in_uncited(case: Case, ways: Map<Usage, Choices>, cited: CardSet) -> Fin
 
   var fewest: Int? = none
   for usage, choices in ways {
+    invariant every story: History {
+      if story.moves == case.moves
+          and ways.has(usage_in(story, cited))
+          and not _rest.has(usage_in(story, cited)) {
+        fewest is not none and not case.is_alibi(story)
+      }
+    }
+
     needed = uncited_in_accused_hand(case, usage, proof_only(cited)) else continue
     if needed <= spare { return :alibi(build_alibi(case, cited, choices)) }
     fewest = min(needed, fewest else needed)

@@ -70,7 +70,7 @@ spec fn is_way_of(story: History, case: Case, cited: CardSet, usage: Usage) -> B
 spec fn is_in_hand(place: Place, seat: Int) -> Bool { place is :hand(holder) and holder == seat }
 
 proof fn alibi_is_allowed(case: Case, story: History, card: Card, time: Size) {
-  require case.is_alibi(story), time <= case.moves.size
+  require keeps_away(case, story, card), time <= case.moves.size
   claim is_allowed(case, card, time, story.layouts[time][card])
 }
 

@@ -1,0 +1,158 @@
+// Reads verdicts back as a player would, and checks each sentence against what really happened.
+import random
+import ./accusation { Accusation, Citation }
+import ./deal { Deal, any_deal, truth_of }
+import ./evidence { Clue }
+import ./examples { any_citations, players }
+import ./refusal { Refusal }
+
+const punctuation = ascii_set(",.")
+
+fn cards_in(text: Str) -> List<Card> {
+  text.words().filter_map(word => cards.parse(word.trim_chars(punctuation)))
+}
+
+// The number of the trick that a move was made in.
+fn trick_of(deal: Deal, time: Size) -> Int {
+  deal.tricks.count(trick => trick.plays[3].time < time) + 1
+}
+
+// What a seat would say of its time with one card.
+fn sentence_about(deal: Deal, story: History, seat: Seat, card: Card) -> Text {
+  var events = List<Text>()
+  if story.holds(0, seat, card) { events.push("was dealt {cards.name(card)}") }
+  for time, move in story.moves {
+    if story.moved_cards[time] != card { continue }
+    trick = trick_of(deal, time)
+    if move.to == :hand(seat) {
+      it_or_name = if events.is_empty() { cards.name(card) } else { "it" }
+      events.push("got {it_or_name} from {players[move.from]} in trick {trick}")
+    } else if move.from == seat and move.to is :hand(to) {
+      events.push("passed it to {players[to]} in trick {trick}")
+    } else if move.from == seat {
+      events.push("played it in trick {trick}")
+    }
+  }
+
+  if story.holds(story.now(), seat, card) { events.push("still holds it") }
+  "{players[seat]} {events.join(", and ")}."
+}
+
+// The plays that were cited, counting the lead and the accused play.
+fn cited_plays(deal: Deal, accusation: Accusation) -> List<Card> {
+  trick = deal.tricks[accusation.trick]
+  var cited: List<Card> = [trick.plays[0].card, trick.play_by(accusation.accused).card]
+  for citation in accusation.citations {
+    match citation {
+      :play(card) => cited.push(card)
+      :whole_trick(index) => cited.extend(deal.tricks[index].plays.map(play => play.card))
+      :held(_) => {}
+    }
+  }
+
+  cited
+}
+
+// Returns the facts that one line of a conviction states, which have to be true and cited.
+fn read_facts(deal: Deal, accusation: Accusation, line: Str) -> List<Clue> {
+  truth = truth_of(deal)
+  named = cards_in(line)
+  if not line.starts_with("In trick") {
+    expect named.size == 1 and accusation.citations.has(:held(named[0]))
+    expect line == sentence_about(deal, truth, accusation.accuser, named[0])
+    return [evidence.holding_clue(truth, accusation.accuser, named[0]) else panic("never held")]
+  }
+
+  plays = (deal.tricks.flat_map(trick => trick.plays) + deal.open_trick).filter(
+    play => named.has(play.card)
+  )
+  told = plays.map(play => "{players[play.seat]} played {cards.name(play.card)}").join(", ")
+  expect plays.all(play => line == "In trick {trick_of(deal, play.time)}, {told}.")
+  expect plays.size == named.size and named.all(card => cited_plays(deal, accusation).has(card))
+  plays.map(play => Clue { card: play.card, fact: :played_at(play.time) })
+}
+
+fn check_conviction(deal: Deal, accusation: Accusation, case: Case, lines: [Str]) {
+  var facts = List<Clue>()
+  for line in lines[..lines.size - 1] { facts.append(read_facts(deal, accusation, line)) }
+  expect search.find(Case { ..case, clues: facts }) is not :alibi(_)
+
+  last_line = lines[lines.size - 1]
+  listed = facts.map(fact => fact.card)
+  hand = truth_of(deal).hand(case.time, case.accused)
+  if last_line.starts_with("That leaves") {
+    [needed, spare] = last_line.words().filter_map(word => word.to_int()) else panic("no counts")
+    expect spare == cards.deck.count(card => not listed.has(card) and suit_of(card) != case.led)
+    expect spare < needed
+
+    // The count supposes that the accused was honest about the cards that are listed.
+    if not hand.any(card => listed.has(card) and suit_of(card) == case.led) {
+      expect needed <= hand.count(card => not listed.has(card))
+    }
+
+    return
+  }
+
+  suspects = cards_in(last_line)
+  expect suspects == cards.deck.filter(card => listed.has(card) and suit_of(card) == case.led)
+  expect hand.any(card => suspects.has(card))
+  was_in_a_pass = deal.passes.any(
+    pass => pass.to == case.accused or (pass.from == case.accused and deal.open_pass() != pass)
+  )
+  reason = if was_in_a_pass {
+    "Whatever else went face down"
+  } else {
+    "With no pass to hide behind"
+  }
+
+  held = suspects.map(cards.name).join(" or ")
+  expect last_line
+    == "{reason}, {players[case.accused]} must have held {held} in trick {accusation.trick + 1}."
+}
+
+fn check_acquittal(deal: Deal, accusation: Accusation, case: Case, story: History, lines: [Str]) {
+  hand = story.hand(case.time, case.accused)
+  expect hand.size == 8 - accusation.trick and hand.all(card => suit_of(card) != case.led)
+  expect hand.has(deal.tricks[accusation.trick].play_by(case.accused).card)
+  expect lines[0]
+    == "In trick {accusation.trick + 1}, {players[case.accused]} held {cards.names(hand)}, with no {case.led.name}."
+
+  // Each cited card of the suit that the accused ever had is explained.
+  telltales = cards.deck.filter(card => {
+    suit_of(card) == case.led
+      and (cited_plays(deal, accusation).has(card) or accusation.citations.has(:held(card)))
+      and story.layouts.any(layout => layout[card] == :hand(case.accused))
+  })
+
+  expect lines[1..].join("\n")
+    == telltales.map(card => sentence_about(deal, story, case.accused, card)).join("\n")
+}
+
+fn check_verdict(deal: Deal, accusation: Accusation, case: Case) {
+  finding = search.find(case)
+  text = of(case, finding, players)
+  lines = text.lines().map(line => line.trim())
+  expect lines[0].starts_with(if finding is :alibi(_) { "NOT PROVED." } else { "GUILTY." })
+  if finding is :alibi(story) {
+    check_acquittal(deal, accusation, case, story, lines[1..])
+  } else {
+    check_conviction(deal, accusation, case, lines[1..])
+  }
+}
+
+test "a verdict says only what's true and was cited, and a conviction says enough" (seed: u32) {
+  var rng = random.new(seed)
+  deal = any_deal(edit rng)
+  for trick in 0..deal.tricks.size {
+    accused = rng.below(4)
+    accuser = (accused + rng.between(1, 3)) % 4
+    accusation = Accusation {
+      accuser,
+      accused,
+      trick,
+      citations: any_citations(deal, accuser, edit rng),
+    }
+
+    check_verdict(deal, accusation, deal.case_for(accusation) catch Refusal(_) { continue })
+  }
+}
