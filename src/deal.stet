@@ -1,4 +1,6 @@
 // The rules of one deal, from the first lead to the last trick.
+part secrecy
+
 import ./accusation { Accusation, Citation, Ruling }
 import ./cards { Card, Suit, deck_size, suit_of }
 import ./evidence { Case, Clue }
@@ -25,6 +27,8 @@ pub type Deal {
   claim every trick in @tricks {
     every play in trick.plays { is_recorded(@history, play) }
   }
+  claim every pass in @passes { pass.from != pass.to and pass.time < @history.moves.size }
+  claim every move in @history.moves { move.to != :hand(move.from) }
   // Everyone plays once in a trick, going round from the leader. The strongest card wins it, and
   // its player leads the next.
   claim @open_trick.size < seat_count and goes_round_from(@leader, @open_trick)
@@ -103,7 +107,11 @@ pub fn Deal.new(dealt: Layout, trumps: Suit, leader: Seat) -> Deal {
 pub fn Deal.hand(self, seat: Seat) -> List<Card> { @history.hand(@history.now(), seat) }
 
 pub fn Deal.ever_held(self, seat: Seat) -> List<Card> {
-  cards.deck.filter(card => evidence.holding_clue(@history, seat, card) is not none)
+  cards.deck.filter(card => @has_held(seat, card))
+}
+
+fn Deal.has_held(self, seat: Seat, card: Card) -> Bool {
+  @history.layouts.any(layout => layout[card] == :hand(seat))
 }
 
 // The card that was passed at this time, if the viewer gave or got it.
@@ -169,7 +177,8 @@ pub fn Deal.accuse(edit self, accusation: Accusation) -> (Case, Finding) {
   claim if fails { self == old self }
   claim if succeeds { result.0 == (old self).case_for(accusation) }
 
-  claim succeeds == (old self).is_in_order(accusation)
+  claim succeeds == ((old self).objection_to(accusation) is none)
+  claim if fails Refusal(refusal) { refusal == (old self).objection_to(accusation) }
 
   // An accusation succeeds just when what it cites rules out honest play.
   claim if succeeds {
@@ -251,7 +260,8 @@ pub fn Deal.case_for(self, accusation: Accusation) -> Case {
     every story: History { result.is_alibi(story) == @clears_accused(accusation, story) }
   }
 
-  claim succeeds == @is_in_order(accusation)
+  claim succeeds == (@objection_to(accusation) is none)
+  claim if fails Refusal(refusal) { refusal == @objection_to(accusation) }
 
   Accusation { accuser, accused, .. } = accusation
   trick = @tricks.get(accusation.trick) else fail Refusal.trick_not_finished
@@ -333,20 +343,34 @@ spec fn Deal.agrees_on_play(self, story: History, card: Card) -> Bool {
   evidence.agree_on(@history, story, card, :played)
 }
 
-// Whether the accusation has to be heard.
-spec fn Deal.is_in_order(self, accusation: Accusation) -> Bool {
+// Why the accusation can't be heard, or none if it has to be.
+spec fn Deal.objection_to(self, accusation: Accusation) -> Refusal? {
   Accusation { accuser, accused, trick: index, citations } = accusation
-  trick = @tricks.get(index) else return false
-  accuser != accused
-    and (any play in trick.plays {
-      play.seat == accused and suit_of(play.card) != suit_of(trick.plays[0].card)
-    })
-    and not is_convicted(@rulings, index, accused)
-    and (not any ruling in @rulings {
-      (ruling.accuser, ruling.accused, ruling.trick) == (accuser, accused, index)
-    })
-    and citations.size > 0
-    and every citation in citations { @can_cite(accuser, citation) }
+  trick = @tricks.get(index) else return :trick_not_finished
+  if accuser == accused { return :accuse_self }
+  if any play in trick.plays {
+    play.seat == accused and suit_of(play.card) == suit_of(trick.plays[0].card)
+  } {
+    return :followed_suit
+  }
+
+  if is_convicted(@rulings, index, accused) { return :already_convicted }
+  if any ruling in @rulings {
+    (ruling.accuser, ruling.accused, ruling.trick) == (accuser, accused, index)
+  } {
+    return :already_accused
+  }
+
+  if citations.size == 0 { return :nothing_cited }
+  objection_to_citing(try citations.first_where(citation => not @can_cite(accuser, citation)))
+}
+
+spec fn objection_to_citing(citation: Citation) -> Refusal {
+  match citation {
+    :play(_) => :not_played
+    :whole_trick(_) => :trick_not_finished
+    :held(_) => :never_held
+  }
 }
 
 spec fn Deal.can_cite(self, accuser: Seat, citation: Citation) -> Bool {
@@ -388,6 +412,7 @@ fn Deal.clues_for(self, accuser: Seat, citation: Citation) -> List<Clue> {
   }
 
   claim succeeds == @can_cite(accuser, citation)
+  claim if fails Refusal(refusal) { refusal == objection_to_citing(citation) }
   claim if succeeds {
     every story: History {
       if story.moves == @history.moves {

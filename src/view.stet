@@ -1,7 +1,7 @@
 // Describes a deal as one player sees it.
 import ./accusation { Ruling }
-import ./cards { suit_of }
-import ./deal { Deal, Pass }
+import ./cards { Card, suit_of }
+import ./deal { Deal, Pass, a_hand_hides_the_others, a_pass_is_hidden_from_the_others }
 import ./history { Seat }
 import ./trick { Play }
 
@@ -31,6 +31,14 @@ pub fn last_call(awaited: [Seat], names: [Text], viewer: Seat) -> Text {
 }
 
 pub fn deal_so_far(deal: Deal, names: [Text], viewer: Seat) -> List<Text> {
+  list_tricks(deal, names)
+    + deal.passes.map(pass => describe_pass(deal, pass, names, viewer))
+    + deal.rulings.map(ruling => describe_ruling(ruling, names))
+    + list_given_up(deal.ever_held(viewer), deal.hand(viewer))
+    + ["You hold {hand(deal, viewer)}"]
+}
+
+fn list_tricks(deal: Deal, names: [Text]) -> List<Text> {
   var lines = List<Text>()
   for index, trick in deal.tricks {
     rewound = if trick.owner == trick.winner { "" } else { ", rewound from {names[trick.winner]}" }
@@ -42,12 +50,12 @@ pub fn deal_so_far(deal: Deal, names: [Text], viewer: Seat) -> List<Text> {
     lines.push("Trick {deal.tricks.size + 1}: {list_plays(deal.open_trick, names)}")
   }
 
-  for pass in deal.passes { lines.push(describe_pass(deal, pass, names, viewer)) }
-  for ruling in deal.rulings { lines.push(describe_ruling(ruling, names)) }
-  gone = deal.ever_held(viewer).filter(card => not deal.hand(viewer).has(card))
-  if not gone.is_empty() { lines.push("Earlier you held {cards.names(gone)}") }
-  lines.push("You hold {hand(deal, viewer)}")
   lines
+}
+
+fn list_given_up(ever_held: [Card], held: [Card]) -> List<Text> {
+  gone = ever_held.filter(card => not held.has(card))
+  if gone.is_empty() { [] } else { ["Earlier you held {cards.names(gone)}"] }
 }
 
 fn describe_pass(deal: Deal, pass: Pass, names: [Text], viewer: Seat) -> Text {
@@ -70,4 +78,32 @@ fn list_plays(plays: [Play], names: [Text]) -> Text {
       "{names[play.seat]} {cards.name(play.card)}{star}"
     })
     .join(", ")
+}
+
+// Neither a prompt nor a look depends on a card that the viewer can't see.
+pub proof fn a_prompt_keeps_secrets(
+  deal: Deal,
+  twin: Deal,
+  names: [Text],
+  turn: Seat,
+  viewer: Seat,
+) {
+  require deal.looks_like(twin, viewer)
+  claim prompt(deal, names, turn, viewer) == prompt(twin, names, turn, viewer)
+
+  a_hand_hides_the_others(deal, twin, viewer)
+}
+
+pub fn looking_keeps_secrets(deal: Deal, twin: Deal, names: [Text], viewer: Seat) -> Bool {
+  proved require deal.looks_like(twin, viewer)
+  claim result
+
+  proof a_hand_hides_the_others(deal, twin, viewer)
+  prove every time: Size {
+    deal.passed_card(time, viewer) == twin.passed_card(time, viewer)
+  } by {
+    a_pass_is_hidden_from_the_others(deal, twin, viewer, time)
+  }
+
+  deal_so_far(deal, names, viewer) == deal_so_far(twin, names, viewer)
 }

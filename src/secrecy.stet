@@ -1,0 +1,84 @@
+// Proves that what a player is shown of a deal, and how their commands are refused, doesn't depend
+// on any card that they can't see. Each proof takes two deals that look alike to the player.
+part of deal
+
+// Whether the viewer has seen the same of both deals: all that's done in the open, and their own
+// hand at each time. The other hands, and what went face down between them, may differ in any way.
+pub spec fn Deal.looks_like(self, other: Deal, viewer: Seat) -> Bool {
+  (@trumps, @leader) == (other.trumps, other.leader)
+    and @tricks == other.tricks
+    and @open_trick == other.open_trick
+    and @passes == other.passes
+    and @rulings == other.rulings
+    and @history.moves == other.history.moves
+    and every time, layout in @history.layouts {
+      every card in 0..deck_size {
+        (layout[card] == :hand(viewer)) == (other.history.layouts[time][card] == :hand(viewer))
+          and (layout[card] == :played) == (other.history.layouts[time][card] == :played)
+      }
+    }
+}
+
+pub proof fn a_hand_hides_the_others(deal: Deal, twin: Deal, viewer: Seat) {
+  require deal.looks_like(twin, viewer)
+  claim deal.hand(viewer) == twin.hand(viewer)
+  claim deal.ever_held(viewer) == twin.ever_held(viewer)
+
+  now = deal.history.now()
+  filter_same(
+    cards.deck,
+    card => deal.history.holds(now, viewer, card),
+    card => twin.history.holds(now, viewer, card),
+  )
+  filter_same(cards.deck, card => deal.has_held(viewer, card), card => twin.has_held(viewer, card))
+}
+
+pub proof fn a_pass_is_hidden_from_the_others(deal: Deal, twin: Deal, viewer: Seat, time: Size) {
+  require deal.looks_like(twin, viewer)
+  claim deal.passed_card(time, viewer) == twin.passed_card(time, viewer)
+
+  if deal.history.moved_cards.get(time) is some(card) {
+    prove (deal.history.layouts[time][card] == :hand(viewer))
+      == (twin.history.layouts[time][card] == :hand(viewer))
+    prove (deal.history.layouts[time + 1][card] == :hand(viewer))
+      == (twin.history.layouts[time + 1][card] == :hand(viewer))
+  }
+}
+
+pub type Attempt = play(Card) | pass(Card, Seat) | pass_back(Card)
+
+fn Deal.refusal_of(edit self, seat: Seat, attempt: Attempt) -> Refusal? {
+  {
+    match attempt {
+      :play(card) => @play(seat, card)
+      :pass(card, to) => @pass(seat, card, to)
+      :pass_back(card) => @pass_back(seat, card)
+    }
+  } catch Refusal(refusal) {
+    return refusal
+  }
+
+  none
+}
+
+pub fn a_refused_move_keeps_secrets(
+  edit deal: Deal,
+  edit twin: Deal,
+  seat: Seat,
+  attempt: Attempt,
+) -> Bool fails nothing {
+  proved require deal.looks_like(twin, seat)
+  claim result
+
+  deal.refusal_of(seat, attempt) == twin.refusal_of(seat, attempt)
+}
+
+// `Deal.accuse` claims that this objection is the reason that it gives.
+pub proof fn a_refused_accusation_keeps_secrets(deal: Deal, twin: Deal, accusation: Accusation) {
+  require deal.looks_like(twin, accusation.accuser)
+  claim deal.objection_to(accusation) == twin.objection_to(accusation)
+
+  prove every citation in accusation.citations {
+    deal.can_cite(accusation.accuser, citation) == twin.can_cite(accusation.accuser, citation)
+  }
+}
