@@ -55,6 +55,7 @@ pub type Deal {
   }
   claim every ruling in @rulings { ruling.accuser != ruling.accused }
   claim every method { moves_points_at_most_once(old @tricks, @tricks) }
+  claim every method except [play, pass, pass_back] { @history == old @history }
   claim every method except [accuse] {
     @rulings == old @rulings and (old @tricks).is_prefix_of(@tricks)
   }
@@ -104,7 +105,13 @@ pub fn Deal.new(dealt: Layout, trumps: Suit, leader: Seat) -> Deal {
   Deal { trumps, history: History(dealt), leader }
 }
 
-pub fn Deal.hand(self, seat: Seat) -> List<Card> { @history.hand(@history.now(), seat) }
+pub fn Deal.hand(self, seat: Seat) -> List<Card> {
+  claim every card: Card {
+    result.has(card) == (@history.layouts[@history.moves.size][card] == :hand(seat))
+  }
+
+  @history.hand(@history.now(), seat)
+}
 
 pub fn Deal.ever_held(self, seat: Seat) -> List<Card> {
   cards.deck.filter(card => @has_held(seat, card))
@@ -137,6 +144,13 @@ pub fn Deal.turn(self) -> Seat? {
 
 // Any card in the hand may be played. Following suit is up to the player's conscience.
 pub fn Deal.play(edit self, seat: Seat, card: Card) {
+  claim succeeds == ((old self).may_move(seat, card) and (old self).open_pass() is none)
+  claim if succeeds {
+    @has_moved(old self, Move { from: seat, to: :played }, card)
+  } else {
+    self == old self
+  }
+
   time = @history.now()
   @check_can_move(seat, card)
   if @open_pass() is not none { fail Refusal.must_pass_back }
@@ -152,6 +166,17 @@ pub fn Deal.play(edit self, seat: Seat, card: Card) {
 
 // A player may start one pass in a deal, on their turn and before they play.
 pub fn Deal.pass(edit self, seat: Seat, card: Card, to: Seat) {
+  claim succeeds
+    == ((old self).may_move(seat, card)
+      and (old self).open_pass() is none
+      and to != seat
+      and every pass in old @passes { pass.from != seat })
+  claim if succeeds {
+    @has_moved(old self, Move { from: seat, to: :hand(to) }, card) and @turn() == to
+  } else {
+    self == old self
+  }
+
   @check_can_move(seat, card)
   if @open_pass() is not none { fail Refusal.must_pass_back }
   if to == seat { fail Refusal.pass_to_self }
@@ -162,9 +187,28 @@ pub fn Deal.pass(edit self, seat: Seat, card: Card, to: Seat) {
 }
 
 pub fn Deal.pass_back(edit self, seat: Seat, card: Card) {
+  claim succeeds == ((old self).may_move(seat, card) and (old self).open_pass() is not none)
+  claim if succeeds {
+    (old self).open_pass() is some(pass)
+      and @has_moved(old self, Move { from: seat, to: :hand(pass.from) }, card)
+  } else {
+    self == old self
+  }
+
   @check_can_move(seat, card)
   pass = @open_pass() else fail Refusal.bad_pass
   @history.add(Move { from: seat, to: :hand(pass.from) }, card)
+}
+
+spec fn Deal.may_move(self, seat: Seat, card: Card) -> Bool {
+  @turn() == seat and @history.layouts[@history.moves.size][card] == :hand(seat)
+}
+
+// Whether this move of this card is all that has happened to the cards since `before`.
+spec fn Deal.has_moved(self, before: Deal, move: Move, card: Card) -> Bool {
+  @history.moves == before.history.moves + [move]
+    and @history.moved_cards == before.history.moved_cards + [card]
+    and before.history.layouts.is_prefix_of(@history.layouts)
 }
 
 fn Deal.check_can_move(self, seat: Seat, card: Card) {

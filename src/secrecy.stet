@@ -47,12 +47,12 @@ pub proof fn a_pass_is_hidden_from_the_others(deal: Deal, twin: Deal, viewer: Se
 
 pub type Attempt = play(Card) | pass(Card, Seat) | pass_back(Card)
 
-fn Deal.refusal_of(edit self, seat: Seat, attempt: Attempt) -> Refusal? {
+fn refusal_of(edit deal: Deal, seat: Seat, attempt: Attempt) -> Refusal? {
   {
     match attempt {
-      :play(card) => @play(seat, card)
-      :pass(card, to) => @pass(seat, card, to)
-      :pass_back(card) => @pass_back(seat, card)
+      :play(card) => deal.play(seat, card)
+      :pass(card, to) => deal.pass(seat, card, to)
+      :pass_back(card) => deal.pass_back(seat, card)
     }
   } catch Refusal(refusal) {
     return refusal
@@ -70,7 +70,7 @@ pub fn a_refused_move_keeps_secrets(
   proved require deal.looks_like(twin, seat)
   claim result
 
-  deal.refusal_of(seat, attempt) == twin.refusal_of(seat, attempt)
+  refusal_of(edit deal, seat, attempt) == refusal_of(edit twin, seat, attempt)
 }
 
 // `Deal.accuse` claims that this objection is the reason that it gives.
