@@ -17,6 +17,13 @@ const percent_passing_as_a_decoy = 4
 fn chance(percent: Int) -> Bool { Random.below(100) < percent }
 
 pub fn action(deal: Deal, seat: Seat, names: [Text]) -> Action {
+  // It only asks the deal for what this seat may know.
+  claim before Deal.hand(_, holder) { holder == seat }
+  claim before Deal.ever_held(_, holder) { holder == seat }
+  claim before Deal.case_for(_, accusation) { accusation.accuser == seat }
+  claim Deal.passed_card never called
+  claim Deal.unproved_fibbers never called
+
   if deal.open_pass() is not none { return honest_action(deal, seat) }
 
   noticing = if deal.turn() is none {
@@ -75,6 +82,12 @@ fn tempting_trump(deal: Deal, seat: Seat) -> Card? {
 
 // A stand-in acts under someone else's name, so it never fibs, accuses or starts a pass.
 pub fn honest_action(deal: Deal, seat: Seat) -> Action {
+  claim result is :ready | :play(_) | :pass(_, none)
+  claim if result is :play(card) and deal.open_trick.first() is some(lead) {
+    suit_of(card) == suit_of(lead.card)
+      or every held in deal.hand(seat) { suit_of(held) != suit_of(lead.card) }
+  }
+
   if deal.turn() is none { return :ready }
   hand = deal.hand(seat)
   if deal.open_pass() is not none { return :pass(cheapest(deal, hand), none) }

@@ -1,4 +1,7 @@
-import ./examples { card, cards_named, usual_layout }
+import clock { FakeRandom }
+import random
+import ./deal { make_move, twin_of }
+import ./examples { any_layout, any_move, card, cards_named, players, usual_layout }
 
 test "a stand-in wins as cheaply as it can, and otherwise throws its lowest card" {
   var deal = Deal(usual_layout(), :spades, 0)
@@ -41,4 +44,26 @@ test "a bot is tempted by a rich trick, and then wants to cover its tracks" {
   expect tempting_trump(deal, 1) == card("9S")
   for index, played in cards_named("9S JC 7H") { deal.play(index + 1, played) }
   expect history.seats.filter(seat => has_fib_to_cover(deal, seat)) == [1]
+}
+
+fn action_with_luck(deal: Deal, seat: Seat, luck: u64) -> Action {
+  with Random = FakeRandom { seed: luck } { action(deal, seat, players) }
+}
+
+test "a bot and a stand-in choose the same whatever the other hands hold" (seed: u32) {
+  var rng = random.new(seed)
+  var deal = Deal(any_layout(edit rng), cards.Suit.all[rng.below(4)], 0)
+  loop {
+    seat = deal.turn() else rng.below(4)
+    twin = twin_of(deal, [seat], [], edit rng)
+    luck = rng.next()
+    expect action_with_luck(deal, seat, luck) == action_with_luck(twin, seat, luck)
+    expect honest_action(deal, seat) == honest_action(twin, seat)
+    if deal.turn() is none { return }
+    make_move(
+      edit deal,
+      seat,
+      if rng.chance(0.5) { any_move(deal, seat, edit rng) } else { honest_action(deal, seat) },
+    )
+  }
 }

@@ -151,3 +151,52 @@ pub fn any_deal(edit rng: random.Rng) -> Deal {
 
   deal
 }
+
+// Another deal of which these viewers have seen just the same. The cards that they haven't seen are
+// in other hands, or got there in other ways, apart from those that are `kept`.
+pub fn twin_of(deal: Deal, viewers: [Seat], kept: [Card], edit rng: random.Rng) -> Deal {
+  var twin = deal
+  for _ in 0..12 {
+    time = if rng.chance(0.5) { deal.history.now() } else { rng.between(0, deal.history.now()) }
+    layouts = twin.history.layouts[..=time]
+    unseen = cards.deck.filter(card => {
+      not kept.has(card)
+        and layouts.all(layout => layout[card] is :hand(seat) and not viewers.has(seat))
+    })
+
+    // Later moves still have to be possible, so two cards can only trade pasts within one hand.
+    a = rng.choice(unseen) else continue
+    partners =
+      unseen.filter(card => time == deal.history.now() or layouts[time][card] == layouts[time][a])
+    traded = with_pasts_traded(twin.history, a, rng.choice(partners) else a, time)
+    keeps_convictions = deal.rulings.all(ruling => {
+      trick = deal.tricks[ruling.trick]
+      not ruling.is_guilty
+        or traded.holds_suit(trick.play_by(ruling.accused).time, ruling.accused, trick.led_suit())
+    })
+
+    if keeps_convictions { twin.history = traded }
+  }
+
+  twin
+}
+
+fn with_pasts_traded(truth: History, a: Card, b: Card, until: Size) -> History {
+  var dealt = truth.layouts[0]
+  dealt.swap(a, b)
+  var traded = History(dealt)
+  for time, moved in truth.moved_cards {
+    other = if moved == a { b } else if moved == b { a } else { moved }
+    traded.add(truth.moves[time], if time < until { other } else { moved })
+  }
+
+  traded
+}
+
+test "a twin shows its viewer the same hand, and has the other cards elsewhere" {
+  var rng = random.new(1), deal = usual_deal()
+  deal.play_in_turn("AH 9S JC 7H")
+  twin = twin_of(deal, [0], [card("9H")], edit rng)
+  expect twin.hand(0) == deal.hand(0) and twin.hand(1).has(card("9H"))
+  expect [1, 2, 3].all(seat => twin.hand(seat) != deal.hand(seat))
+}
