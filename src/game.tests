@@ -1,6 +1,7 @@
 import random
 import tasks
-import ./examples { card, usual_layout }
+import ./command { Name }
+import ./examples { any_citations, any_move, card, usual_layout }
 
 const names: List<Text> = ["ann", "bob", "cy", "di"]
 const punctuation = ascii_set(",.*")
@@ -263,3 +264,64 @@ test "nobody is shown a card that they haven't held, until it's played" (seed: u
     }
   }
 }
+
+// The rest of this file lets other tests draw whole games.
+pub type Step = act(Seat, Action) | run_out_of_time | leave(Seat)
+
+pub fn take_step(edit game: Game, step: Step) {
+  match step {
+    :act(seat, action) => game.act(seat, action)
+    :run_out_of_time => game.move_for_overdue(Clock.monotonic() + 2m)
+    :leave(seat) => game.replace_leaver(seat)
+  }
+}
+
+// Anything that could happen next, including a command that will be refused. Seat `staying` never
+// leaves.
+pub fn any_step(game: Game, staying: Seat, edit rng: random.Rng) -> Step {
+  seat = rng.choice(people_in(game)) else panic("an empty table")
+  match rng.below(100) {
+    0 if seat != staying => :leave(seat)
+    1..=5 => :run_out_of_time
+    6..=10 => :act(seat, :look)
+    11..=30 => :act(seat, wild_action(game, edit rng))
+    31..=50 if not game.deal.tricks.is_empty() => {
+      trick = rng.below(game.deal.tricks.size)
+      :act(seat, :accuse(game.names[rng.below(4)], trick, any_citations(game.deal, seat, edit rng)))
+    }
+    else => {
+      awaited = rng.choice(game.awaited_people()) else panic("the game waits for nobody")
+      if game.deal.turn() is none { return :act(awaited, :ready) }
+      move = any_move(game.deal, awaited, edit rng)
+      if move is :pass(card, some(name)) {
+        return :act(awaited, :pass(card, game.names[names.find(name) else panic("not a player")]))
+      }
+
+      :act(awaited, move)
+    }
+  }
+}
+
+// A command that takes no account of whose turn it is, or of where the cards are.
+fn wild_action(game: Game, edit rng: random.Rng) -> Action {
+  chosen = rng.below(32)
+  name: Name = game.names[rng.below(4)]
+  match rng.below(7) {
+    0 | 1 => :play(chosen)
+    2 => :pass(chosen, name)
+    3 => :pass(chosen, none)
+    4 => :accuse(name, rng.below(8), [:held(chosen)])
+    5 => :accuse(name, rng.below(8), [:play(chosen), :whole_trick(rng.below(8))])
+    else => :ready
+  }
+}
+
+pub fn people_in(game: Game) -> List<Seat> { seats.filter(seat => game.controls[seat] == :person) }
+
+pub fn bots_in(game: Game) -> List<Seat> { seats.filter(seat => game.controls[seat] == :bot) }
+
+pub fn deal_of(game: Game) -> Deal { game.deal }
+
+pub fn mail_for(game: Game, seat: Seat) -> Text { game.mail[seat] }
+
+pub fn with_deal(game: Game, take deal: Deal) -> Game { Game { ..game, deal } }
