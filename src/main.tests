@@ -1,6 +1,7 @@
 // These tests run the real main on a simulated network and clock.
 import tasks
-import server/scenarios { checkpoint, close, send_sigterm, wait, write_bytes }
+import server/scenarios { checkpoint, close, send_sigterm, wait, write_bytes, write_bytes_until }
+import ./cards { Card }
 import ./help
 
 const greeting = "Welcome to Follow Suit or Fib. Type join NAME to sit down, or help.\n"
@@ -64,6 +65,65 @@ test "a line that's too long, or a long silence, ends the connection" with scena
   })
 }
 
+test "a line may have 1024 bytes, and a silence may last almost 30 minutes" with scenarios {
+  with_server(() => {
+    expect send("ann", "join ann".pad_end(1024) + "\n") == "{greeting}{first_to_sit}"
+    wait(29m)
+    expect send("ann", "help\n") == help.text()
+  })
+}
+
+const visit =
+  "passerby sits down at table conservatory (2 of 4: ann, passerby).\npasserby leaves.\n"
+
+// Has people come and go at ann's table, until she's been told about this many bytes.
+fn crowd_ann(size: Size) -> Text {
+  _ = send("ann", "join ann conservatory\n")
+  for _ in 0..size / visit.size {
+    reply = write_bytes_until(
+      "visitor",
+      "join passerby conservatory\nquit\n",
+      1s,
+      reply => reply.is_closed(),
+    )
+    expect reply.is_closed() and reply.contains("(2 of 4: ann, passerby)")
+    close("visitor")
+  }
+
+  visit.repeat(size / visit.size)
+}
+
+// The simulated network holds 64 KB that ann hasn't read, and then the server holds 64 KB more.
+test "a player who is less than 64 KB behind misses nothing" with scenarios {
+  with_server(() => {
+    told = crowd_ann(126 << 10)
+    expect receive("ann") == told
+    expect send("ann", "help\n") == help.text()
+  })
+}
+
+test "a player who falls further behind is cut off, and holds nobody up" with scenarios {
+  with_server(() => {
+    told = crowd_ann(130 << 10)
+    reply = write_bytes("ann", "", 1s)
+    heard = reply.bytes().utf8_lossy()
+    expect reply.is_closed()
+    expect heard.strip_suffix("You fell too far behind.\n") is some(start)
+      and told.starts_with(start)
+    expect send("bob", "join bob conservatory\n").contains("(1 of 4: bob)")
+  })
+}
+
+test "a player who never reads again loses their seat after a minute" with scenarios {
+  with_server(() => {
+    _ = crowd_ann(70 << 10)
+    wait(50s)
+    expect send("bob", "join bob conservatory\n").contains("(2 of 4: ann, bob)")
+    wait(15s)
+    expect receive("bob") == "ann leaves.\n"
+  })
+}
+
 test "when five join at once, four share a table and one starts the next" with scenarios {
   with_server(() => {
     five = names + ["ed"]
@@ -117,6 +177,56 @@ test "a deal ends even if nobody types anything" with scenarios {
     expect receive("bob").starts_with("ann is out of time")
     for _ in 0..2 { wait(8m) }
     expect receive("bob").contains("Deal 1 is over.")
+  })
+}
+
+test "looking, asking for help and being refused don't buy more time" with scenarios {
+  with_server(() => {
+    _ = seat_four()
+    for _ in 0..3 {
+      wait(35s)
+      _ = send("ann", "look\nhelp\nready\npass 7S\naccuse bob 1 held 7S\n")
+    }
+
+    expect receive("bob") == ""
+    wait(20s)
+    expect receive("bob").starts_with("ann is out of time")
+  })
+}
+
+fn cards_in(text: Str) -> List<Card> {
+  text.words().filter_map(word => cards.parse(word.trim_chars(ascii_set(",.*"))))
+}
+
+test "each connection is sent just its own hand, though the seats changed before the game"
+    with scenarios {
+  with_server(() => {
+    _ = send("ed", "join ed\n")
+    _ = send("ann", "join ann\n")
+    _ = send("flo", "join flo attic\n")
+    close("ed")
+    replies = [""] + names[1..].map(name => send(name, "join {name}\n"))
+    heard = List.filled_by(4, seat => replies[seat] + send(names[seat], "look\n"))
+    hands = heard.map(text => Set.of(cards_in(text)))
+    expect hands.all(hand => hand.size == 8)
+    expect hands.flat_map(hand => hand.keys()).sorted() == cards.deck
+    expect heard[0].contains("> Your turn to lead") and receive("flo") == ""
+  })
+}
+
+test "a connection ends with its game" with scenarios {
+  with_server(() => {
+    first_heard = seat_four()[0]
+    for name in names[1..] { close(name) }
+    var reply = write_bytes("ann", "{last_hand(first_heard)[0]}\n", 1s)
+
+    // In each deal, ann plays eight cards and says that she's ready.
+    for _ in 1..4 * 9 {
+      expect not reply.is_closed()
+      reply = write_bytes("ann", "{last_hand(reply.body).first() else "ready"}\n", 1s)
+    }
+
+    expect reply.contains("The game goes to ") and reply.is_closed()
   })
 }
 
