@@ -1,7 +1,7 @@
 // These tests run the real main on a simulated network and clock.
 import tasks
 import server/scenarios { checkpoint, close, send_sigterm, wait, write_bytes, write_bytes_until }
-import ./cards { Card }
+import ./cards { Card, suit_of }
 import ./help
 
 const greeting = "Welcome to Follow Suit or Fib. Type join NAME to sit down, or help.\n"
@@ -241,14 +241,42 @@ test "bots fill a table, once" with scenarios {
   })
 }
 
-// Everyone plays the first card that they hold, so there are plenty of fibs.
+// Starts a game in which someone trumps the first trick while they hold the suit that was led.
+// Returns their seat, and a card that would prove it.
+fn steal_first_trick() -> (Int, Card) {
+  hands = seat_four().map(
+    text => cards_in(text.lines().first_where(line => line.starts_with("You're dealt")) else "")
+  )
+  for thief in 1..4 {
+    trump = hands[thief].first_where(card => suit_of(card) == :spades) else continue
+    for lead in hands[0].filter(card => suit_of(card) != :spades) {
+      telltale = hands[thief].first_where(card => suit_of(card) == suit_of(lead)) else continue
+      for seat, hand in hands {
+        card = if seat == 0 { lead } else if seat == thief { trump } else { hand[7] }
+        _ = send(names[seat], "{cards.name(card)}\n")
+      }
+
+      return (thief, telltale)
+    }
+  }
+
+  // A rare shuffle gives nobody the chance, so they start again.
+  for name in names { close(name) }
+  steal_first_trick()
+}
+
+// After a stolen trick, everyone plays the first card that they hold, so there are plenty of fibs.
 fn play_first_cards() {
-  var heard = seat_four()
-  for _ in 0..32 {
-    seat = heard.find_where(text => not last_hand(text).is_empty()) else panic("nobody's turn")
-    reply = send(names[seat], "{last_hand(heard[seat])[0]}\n")
+  (thief, telltale) = steal_first_trick()
+  var seat = thief, card = cards.name(telltale)
+  loop {
+    reply = send(names[seat], "{card}\n")
     heard =
       List.filled_by(4, other => if other == seat { copy reply } else { receive(names[other]) })
+    if reply.contains("> Last call") { return }
+    seat = heard.find_where(text => text.lines().last()?.starts_with(">") == true)
+      else panic("nobody's turn")
+    card = last_hand(heard[seat])[0]
   }
 }
 
@@ -265,6 +293,7 @@ test "when everyone accuses every play at once, each fib is punished once" with 
     heard = replies[0] + send("ann", "look\nready\n")
 
     expect heard.contains("GUILTY")
+      and heard.contains("Trick 1 is rewound")
       and heard.contains("Deal 1 is over")
       and not heard.contains("got away")
     for trick in 1..=8 {
@@ -276,6 +305,20 @@ test "when everyone accuses every play at once, each fib is punished once" with 
 
     scores = (heard.lines().last_where(line => line.starts_with("Deal 1 is over")) else "").words()
     expect scores.filter_map(word => word.trim_chars(ascii_set(",.")).to_int())[1..].sum() == 48
+  })
+}
+
+test "when three accuse one stolen trick at once, one of them is heard" with scenarios {
+  with_server(() => {
+    (thief, telltale) = steal_first_trick()
+    _ = send(names[thief], "{cards.name(telltale)}\n")
+    accusers = names.filter(name => name != names[thief])
+    accusation = "accuse {names[thief]} 1 played {cards.name(telltale)}\n"
+    replies = simulate(only: [], () => tasks.map(accusers, name => send(name, accusation)))
+    expect replies.count(reply => reply.contains("Sorry, that fib has been proved already.")) == 2
+
+    heard = receive(names[thief])
+    for once in ["GUILTY", "is rewound", " pays "] { expect heard.count(once) == 1 }
   })
 }
 
