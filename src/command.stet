@@ -85,3 +85,7 @@ expect parse("accuse bob 2 played 7S 8 held 8S")
 expect parse("accuse bob 2 7S") fails :bad_accusation
 expect parse("accuse bob 0 played 7S") fails :trick_not_finished
 expect parse("accuse bob 1 held 3") fails :bad_card
+expect parse("join") fails :bad_join
+expect parse("pass 7S bob cy") fails :bad_pass
+expect parse("accuse bob") fails :bad_accusation
+expect parse("accuse bob one played 7S") fails :bad_accusation

@@ -13,3 +13,13 @@ test "a shuffle gives everyone eight cards, and differs from the last" {
   expect is_full_deal(shuffled_layout())
   expect shuffled_layout() != shuffled_layout()
 }
+
+// The limits are over five standard deviations from 1,000, and the simulated luck is fixed.
+test "a shuffle deals each card to each seat about as often" {
+  layouts = List.filled_by(4000, _ => shuffled_layout())
+  for dealt in cards.deck {
+    for seat in seats {
+      expect 850 <= layouts.count(layout => layout[dealt] == :hand(seat)) <= 1150
+    }
+  }
+}
