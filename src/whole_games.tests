@@ -1,7 +1,10 @@
 // Plays drawn games to their end, with bots, accusations, timeouts and leavers.
 import random
+import ./cards { suit_of }
+import ./deal { truth_of }
 import ./examples { players }
-import ./game { Game, any_step, people_in, take_step }
+import ./game { Game, any_step, bots_in, deal_of, people_in, take_step }
+import ./history { seats }
 import ./refusal { Refusal }
 
 const punctuation = ascii_set(",.!:")
@@ -151,4 +154,29 @@ test "wherever the players fall silent, time alone ends the game" (seed: u32) {
   }
 
   expect game.is_over()
+}
+
+test "the server never fibs, starts a pass or accuses in a person's name" (seed: u32) {
+  var rng = random.new(seed), game = Game(players[..rng.between(3, 4)])
+  loop {
+    before = deal_of(game)
+    step = any_step(game, 0, edit rng)
+    take_step(edit game, step) catch Refusal(_) { continue }
+    after = deal_of(game)
+    if after.trumps != :spades { return }
+
+    stood_in_for = seats.filter(
+      seat => not bots_in(game).has(seat) and not (step is :act(actor, _) and actor == seat)
+    )
+    expect after.passes[before.passes.size..].all(pass => not stood_in_for.has(pass.from))
+    expect after.rulings[before.rulings.size..].all(ruling => not stood_in_for.has(ruling.accuser))
+    for plays in after.tricks.map(trick => trick.plays) + [after.open_trick] {
+      for play in plays {
+        if play.time < truth_of(before).now() or not stood_in_for.has(play.seat) { continue }
+        led = suit_of(plays[0].card)
+        expect suit_of(play.card) == led
+          or not truth_of(after).holds_suit(play.time, play.seat, led)
+      }
+    }
+  }
 }
