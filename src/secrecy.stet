@@ -24,13 +24,20 @@ pub proof fn a_hand_hides_the_others(deal: Deal, twin: Deal, viewer: Seat) {
   claim deal.hand(viewer) == twin.hand(viewer)
   claim deal.ever_held(viewer) == twin.ever_held(viewer)
 
-  now = deal.history.now()
-  filter_same(
-    cards.deck,
-    card => deal.history.holds(now, viewer, card),
-    card => twin.history.holds(now, viewer, card),
-  )
-  filter_same(cards.deck, card => deal.has_held(viewer, card), card => twin.has_held(viewer, card))
+  hands_agree_on(deal, twin, viewer, cards.deck)
+}
+
+proof fn hands_agree_on(deal: Deal, twin: Deal, viewer: Seat, some_cards: [Card]) {
+  require deal.looks_like(twin, viewer)
+  claim some_cards.filter(card => deal.history.holds(deal.history.now(), viewer, card))
+    == some_cards.filter(card => twin.history.holds(twin.history.now(), viewer, card))
+  claim some_cards.filter(card => deal.has_held(viewer, card))
+    == some_cards.filter(card => twin.has_held(viewer, card))
+
+  if some_cards.last() is some(card) {
+    hands_agree_on(deal, twin, viewer, some_cards[..some_cards.size - 1])
+    prove deal.has_held(viewer, card) == twin.has_held(viewer, card)
+  }
 }
 
 pub proof fn a_pass_is_hidden_from_the_others(deal: Deal, twin: Deal, viewer: Seat, time: Size) {
