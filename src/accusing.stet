@@ -1,0 +1,278 @@
+// How a deal hears an accusation: which ones it takes, what their evidence is, and what they cost.
+part of deal
+
+// Judges an accusation, and moves the points. Returns the case that was heard, and what was found.
+pub fn Deal.accuse(edit self, accusation: Accusation) -> (Case, Finding) {
+  claim if fails { self == old self }
+  claim if succeeds { result.0 == (old self).case_for(accusation) }
+
+  claim succeeds == ((old self).objection_to(accusation) is none)
+  claim if fails Refusal(refusal) { refusal == (old self).objection_to(accusation) }
+
+  // An accusation succeeds just when what it cites rules out honest play.
+  claim if succeeds {
+    (result.1 is not :alibi(_))
+      == every story: History { not (old self).clears_accused(accusation, story) }
+  }
+
+  // The verdict is guilty just when no honest history fits the case.
+  claim if succeeds {
+    @rulings.last() is some(ruling)
+      and @rulings == old @rulings + [ruling]
+      and (ruling.accuser, ruling.accused, ruling.trick)
+        == (accusation.accuser, accusation.accused, accusation.trick)
+      and ruling.is_guilty == every story: History { not result.0.is_alibi(story) }
+  }
+
+  // A convicted winner's trick goes to the strongest card of those who haven't been convicted in
+  // it. No other trick changes hands.
+  claim @tricks.size == (old @tricks).size and every index, trick in @tricks {
+    if succeeds
+        and result.1 is not :alibi(_)
+        and (index, trick.winner) == (accusation.trick, accusation.accused) {
+      trick.goes_to(trick.owner, convicted_in(@rulings, index), @trumps)
+    } else {
+      trick == (old @tricks)[index]
+    }
+  }
+
+  claim if succeeds { @rulings.last()?.is_guilty == (result.1 is not :alibi(_)) }
+
+  // A fibber pays the accuser 3, and an accuser who fails pays the accused 2. Nobody else pays.
+  claim every seat: Seat {
+    if succeeds {
+      to_accuser = if result.1 is :alibi(_) { -2 } else { 3 }
+      @fines_gained(seat) - (old self).fines_gained(seat)
+        == to_accuser * (Int(seat == accusation.accuser) - Int(seat == accusation.accused))
+    }
+  }
+
+  Accusation { accuser, accused, trick, .. } = accusation
+  case = @case_for(accusation)
+  finding = search.find(case)
+  is_guilty = finding is not :alibi(_)
+  prove if is_guilty { not case.is_alibi(@history) }
+  prove if is_guilty { has_fibbed(@history, @tricks[trick], accused) }
+  @rulings.push(Ruling { accuser, accused, trick, is_guilty })
+  if is_guilty {
+    @tricks[trick].rewind(convicted_in(@rulings, trick), @trumps)
+  }
+
+  (case, finding)
+}
+
+// The lead and the accused play are part of the charge, so they count as cited.
+pub fn Deal.case_for(self, accusation: Accusation) -> Case {
+  claim if succeeds {
+    accusation.trick < @tricks.size
+      and is_charge(result, @tricks[accusation.trick], accusation.accused)
+  }
+
+  claim if succeeds {
+    result.moves == @history.moves and accusation.accuser != accusation.accused
+  }
+
+  // The case has nothing false in it, and nothing that wasn't cited.
+  claim if succeeds {
+    every clue in result.clues { clue.holds_in(@history) }
+  }
+
+  claim if succeeds {
+    every clue in result.clues {
+      @is_part_of_charge(accusation, clue)
+        or any citation in accusation.citations { @is_cited_by(accusation.accuser, citation, clue) }
+    }
+  }
+
+  // Nothing that was cited is left out, so the case allows just the histories that the words do.
+  claim if succeeds {
+    every story: History { result.is_alibi(story) == @clears_accused(accusation, story) }
+  }
+
+  claim succeeds == (@objection_to(accusation) is none)
+  claim if fails Refusal(refusal) { refusal == @objection_to(accusation) }
+
+  Accusation { accuser, accused, .. } = accusation
+  trick = @tricks.get(accusation.trick) else fail Refusal.trick_not_finished
+  play = trick.play_by(accused)
+  if accused == accuser { fail Refusal.accuse_self }
+  if suit_of(play.card) == trick.led_suit() { fail Refusal.followed_suit }
+  if convicted_in(@rulings, accusation.trick).has(accused) { fail Refusal.already_convicted }
+  if @has_accused(accuser, accused, accusation.trick) { fail Refusal.already_accused }
+  if accusation.citations.is_empty() { fail Refusal.nothing_cited }
+
+  prove @history.layouts[trick.plays[0].time + 1][trick.plays[0].card] == :played
+  prove @history.layouts[play.time + 1][play.card] == :played
+  var clues: List<Clue> = [@play_clue(trick.plays[0].card), @play_clue(play.card)]
+  for index, citation in accusation.citations {
+    invariant every earlier in accusation.citations[..index] { @can_cite(accuser, earlier) }
+    invariant every story: History {
+      if story.moves == @history.moves {
+        (every clue in clues { clue.holds_in(story) })
+          == (@agrees_on_play(story, trick.plays[0].card)
+            and @agrees_on_play(story, play.card)
+            and every earlier in accusation.citations[..index] {
+              @agrees_on_citation(story, accuser, earlier)
+            })
+      }
+    }
+
+    add_new_clues(edit clues, @clues_for(accuser, citation))
+  }
+
+  Case { moves: @history.moves, accused, time: play.time, led: trick.led_suit(), clues }
+}
+
+fn add_new_clues(edit clues: List<Clue>, more: [Clue]) {
+  claim every clue in clues { (old clues).has(clue) or more.has(clue) }
+  claim every story: History {
+    (every clue in clues { clue.holds_in(story) })
+      == ((every clue in old clues { clue.holds_in(story) })
+        and every clue in more { clue.holds_in(story) })
+  }
+
+  for index, clue in more {
+    invariant every kept in clues { (old clues).has(kept) or more.has(kept) }
+    invariant every kept in old clues { clues.has(kept) }
+    invariant every kept in more[..index] { clues.has(kept) }
+
+    clues.push_unique(clue)
+  }
+}
+
+// Whether the story is an honest history that fits what the accuser said. It has the real deal's
+// moves, it agrees about the lead, the accused play and every citation, and in it the accused is
+// out of the suit.
+spec fn Deal.clears_accused(self, accusation: Accusation, story: History) -> Bool {
+  trick = @tricks.get(accusation.trick) else return false
+  lead = trick.plays[0].card
+  play = trick.plays.first_where(play => play.seat == accusation.accused) else return false
+  story.moves == @history.moves
+    and @agrees_on_play(story, lead)
+    and @agrees_on_play(story, play.card)
+    and (every citation in accusation.citations {
+      @agrees_on_citation(story, accusation.accuser, citation)
+    })
+    and play.time < story.layouts.size
+    and every card in 0..deck_size {
+      suit_of(card) != suit_of(lead) or story.layouts[play.time][card] != :hand(accusation.accused)
+    }
+}
+
+spec fn Deal.agrees_on_citation(self, story: History, accuser: Seat, citation: Citation) -> Bool {
+  match citation {
+    :play(card) => @agrees_on_play(story, card)
+    :whole_trick(index) => index < @tricks.size
+      and every play in @tricks[index].plays { @agrees_on_play(story, play.card) }
+    :held(card) => evidence.agree_on(@history, story, card, :hand(accuser))
+  }
+}
+
+spec fn Deal.agrees_on_play(self, story: History, card: Card) -> Bool {
+  evidence.agree_on(@history, story, card, :played)
+}
+
+// Why the accusation can't be heard, or none if it has to be.
+spec fn Deal.objection_to(self, accusation: Accusation) -> Refusal? {
+  Accusation { accuser, accused, trick: index, citations } = accusation
+  trick = @tricks.get(index) else return :trick_not_finished
+  if accuser == accused { return :accuse_self }
+  if any play in trick.plays {
+    play.seat == accused and suit_of(play.card) == suit_of(trick.plays[0].card)
+  } {
+    return :followed_suit
+  }
+
+  if is_convicted(@rulings, index, accused) { return :already_convicted }
+  if any ruling in @rulings {
+    (ruling.accuser, ruling.accused, ruling.trick) == (accuser, accused, index)
+  } {
+    return :already_accused
+  }
+
+  if citations.size == 0 { return :nothing_cited }
+  objection_to_citing(try citations.first_where(citation => not @can_cite(accuser, citation)))
+}
+
+spec fn objection_to_citing(citation: Citation) -> Refusal {
+  match citation {
+    :play(_) => :not_played
+    :whole_trick(_) => :trick_not_finished
+    :held(_) => :never_held
+  }
+}
+
+spec fn Deal.can_cite(self, accuser: Seat, citation: Citation) -> Bool {
+  match citation {
+    :play(card) => any layout in @history.layouts { layout[card] == :played }
+    :whole_trick(index) => index < @tricks.size
+    :held(card) => any layout in @history.layouts { layout[card] == :hand(accuser) }
+  }
+}
+
+spec fn is_charge(case: Case, trick: Trick, accused: Seat) -> Bool {
+  case.accused == accused and case.led == suit_of(trick.plays[0].card) and any play in trick.plays {
+    play.seat == accused and play.time == case.time and suit_of(play.card) != case.led
+  }
+}
+
+spec fn Deal.is_part_of_charge(self, accusation: Accusation, clue: Clue) -> Bool {
+  trick = @tricks.get(accusation.trick) else return false
+  clue.fact is :played_at(_) and any index, play in trick.plays {
+    play.card == clue.card and (index == 0 or play.seat == accusation.accused)
+  }
+}
+
+spec fn Deal.is_cited_by(self, accuser: Seat, citation: Citation, clue: Clue) -> Bool {
+  match (citation, clue.fact) {
+    (:play(card), :played_at(_)) => card == clue.card
+    (:whole_trick(index), :played_at(_)) => index < @tricks.size
+      and any play in @tricks[index].plays { play.card == clue.card }
+    (:held(card), :held_by(seat, _)) => card == clue.card and seat == accuser
+    else => false
+  }
+}
+
+fn Deal.clues_for(self, accuser: Seat, citation: Citation) -> List<Clue> {
+  claim if succeeds {
+    every clue in result {
+      clue.holds_in(@history) and @is_cited_by(accuser, citation, clue)
+    }
+  }
+
+  claim succeeds == @can_cite(accuser, citation)
+  claim if fails Refusal(refusal) { refusal == objection_to_citing(citation) }
+  claim if succeeds {
+    every story: History {
+      if story.moves == @history.moves {
+        (every clue in result { clue.holds_in(story) })
+          == @agrees_on_citation(story, accuser, citation)
+      }
+    }
+  }
+
+  match citation {
+    :play(card) => [@play_clue(card)]
+    :whole_trick(index) => {
+      trick = @tricks.get(index) else fail Refusal.trick_not_finished
+      trick.plays.map(play => @play_clue(play.card))
+    }
+    :held(card) => [evidence.holding_clue(@history, accuser, card) else fail Refusal.never_held]
+  }
+}
+
+fn Deal.play_clue(self, card: Card) -> Clue {
+  evidence.play_clue(@history, card) else fail Refusal.not_played
+}
+
+fn convicted_in(rulings: [Ruling], trick: Size) -> List<Seat> {
+  claim every seat: Seat { result.has(seat) == is_convicted(rulings, trick, seat) }
+
+  rulings.filter(ruling => ruling.trick == trick and ruling.is_guilty).map(ruling => ruling.accused)
+}
+
+fn Deal.has_accused(self, accuser: Seat, accused: Seat, trick: Size) -> Bool {
+  @rulings.any(
+    ruling => (ruling.accuser, ruling.accused, ruling.trick) == (accuser, accused, trick)
+  )
+}
