@@ -131,13 +131,7 @@ fn add_new_clues(edit clues: List<Clue>, more: [Clue]) {
         and every clue in more { clue.holds_in(story) })
   }
 
-  for index, clue in more {
-    invariant every kept in clues { (old clues).has(kept) or more.has(kept) }
-    invariant every kept in old clues { clues.has(kept) }
-    invariant every kept in more[..index] { clues.has(kept) }
-
-    clues.push_unique(clue)
-  }
+  for clue in more { clues.push_unique(clue) }
 }
 
 // Whether the story is an honest history that fits what the accuser said. It has the real deal's

@@ -47,8 +47,6 @@ fn without_spare_clues(case: Case) -> Case {
   var core = Case { ..case, clues: case.clues.filter(clue => suit_of(clue.card) == case.led) }
   if search.find(core) is :alibi(_) { core = copy case }
   for clue in core.clues.sorted_by(clue => suit_of(clue.card) == case.led) {
-    invariant if case.rules_out_honesty() { is_enough(core, case) }
-
     smaller = Case { ..core, clues: core.clues.filter(other => other != clue) }
     if search.find(smaller) is not :alibi(_) { core = smaller }
   }

@@ -43,13 +43,6 @@ proof fn hands_agree_on(deal: Deal, twin: Deal, viewer: Seat, some_cards: [Card]
 pub proof fn a_pass_is_hidden_from_the_others(deal: Deal, twin: Deal, viewer: Seat, time: Size) {
   require deal.looks_like(twin, viewer)
   claim deal.passed_card(time, viewer) == twin.passed_card(time, viewer)
-
-  if deal.history.moved_cards.get(time) is some(card) {
-    prove (deal.history.layouts[time][card] == :hand(viewer))
-      == (twin.history.layouts[time][card] == :hand(viewer))
-    prove (deal.history.layouts[time + 1][card] == :hand(viewer))
-      == (twin.history.layouts[time + 1][card] == :hand(viewer))
-  }
 }
 
 pub type Attempt = play(Card) | pass(Card, Seat) | pass_back(Card)

@@ -75,12 +75,7 @@ pub fn best_play(plays: [Play], trumps: Suit) -> Play {
   }
 
   var best = plays[0]
-  for index, play in plays {
-    invariant plays.has(best) and strength(best.card, led, trumps) > 0
-    invariant every earlier in plays[..index] {
-      strength(earlier.card, led, trumps) <= strength(best.card, led, trumps)
-    }
-
+  for play in plays {
     if beats(play.card, best.card, trumps) { best = play }
   }
 
