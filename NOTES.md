@@ -27,4 +27,4 @@
 - A stand-in plays honestly for anyone who leaves. Nobody can rejoin a game.
 - A bot sees only what a person in its seat would. It accuses only with proof, and doesn't always notice.
 - A name is 1 to 12 letters, in any case. A table's name is free again once its game starts.
-- A connection ends with its game, after 30 minutes of silence, on a line of more than 1024 bytes, or if it falls 64 KB behind in reading.
+- A connection ends with its game, after 30 minutes of silence, on a line of more than 1024 bytes, if it falls 64 KB behind in reading, or if it reads nothing for a minute while the server is waiting to send.

@@ -34,15 +34,36 @@ Say that bob trumps a heart, swaps a card with ann, and then plays 9H. That play
     Trick 1 is rewound, and ann gets its 6 points.
 
 ## What's proved
-- An accusation succeeds only if no legal history fits the evidence and has the accused out of the suit. The evidence is the accused play, its lead, who played and passed when, and what the accuser cited. All of it is true, and the only hand that it speaks of is the accuser's.
+The proofs are about one deal, and about calls that return. None says that the server can't panic. A command that panics changes nothing, and ends that player's connection.
+
+**Accusations**
+- An accusation succeeds if no legal history fits the evidence and has the accused out of the suit, and only then. The evidence is the accused play, its lead, who played and passed when, and all that the accuser cited. All of it is true, and the only hand that it speaks of is the accuser's.
+- An accusation is refused only for the reasons in NOTES.md, such as citing a card that the accuser never held.
 - An honest player is never convicted: whoever is convicted really held the suit that was led, and played another.
-- A trick's points move at most once, and only if its winner was convicted of fibbing in it.
-- A deal's scores add up to what its tricks are worth, whatever is rewound or fined.
-- Nobody plays or passes a card that they don't hold.
+- The facts that are picked to explain a conviction are true, were cited or are part of the charge, and are enough. When the search finds that one of the cited cards had to be in the accused's hand, that's so in every history that fits. Putting this into words is only tested, and so are the numbers in a conviction by counting.
+
+**Tricks and points**
+- Play goes round the table. The highest trump wins a trick, or else the highest card of the suit that was led, and the winner leads next.
+- A trick's points move if its winner is convicted of fibbing in it, and only then. They go to the best card of those who haven't been convicted in it, and never move again.
+- A fibber pays the accuser 3, an accuser who fails pays the accused 2, and nobody else pays. No fib is fined twice.
+- A score is the tricks that a player has, plus or minus their fines. A deal's scores add up to what its tricks are worth. What a trick is worth is only tested.
+- A player can play any card that they hold on their turn, unless they owe a card back. Nobody plays or passes a card that they don't hold, or starts a second pass.
+
+**Hidden cards**
+- Take two deals of which a player has seen the same. The deal's rules refuse that player's plays, passes and accusations in the same way in both, and the prompt for a turn and the deal as `look` lists it are the same. What the table adds to those, such as announcements, is only tested.
+- A bot asks the deal for no hand or held cards but its own, and never for who really fibbed. That covers the ways to ask that exist today.
+- The move that's chosen for a stand-in follows suit if it can, and is never an accusation or a new pass. That the table makes this move for a leaver or a late player is only tested.
 
 **Checked on every call:** an accusation is only turned down on its evidence once an honest history has been built and checked against that evidence.
 
-**Only tested:** that nothing cited is left out, who wins a trick and who gets a rewound one, the fines, the totals across deals, the wording of verdicts, that hidden cards stay hidden, the commands, the bots, the time limits and the network.
+**Only tested, on drawn games:**
+- Nothing that a player is told changes when the cards that they can't see are moved, through refusals, passes, verdicts, bots, timeouts and leavers. That leaves out the fibs that are told once a deal is over, and how long a reply takes.
+- A bot's choice doesn't change when the other hands do.
+- Each sentence of a verdict is read back, and compared with what happened and what was cited.
+- An onlooker who shares no code with the server agrees about who leads each deal, trumps, every trick, rewind and fine, the totals and the winner.
+- A game ends even if everyone falls silent, so long as it has two people.
+
+**Only tested, on examples:** the commands, the shuffle, the time limits, simultaneous accusations, that each connection gets its own seat's text, and what ends a connection, including falling behind in reading.
 
 ## Where things are
-In src/, history.stet says what a legal history is, evidence.stet what it means to fit the evidence, and search.stet looks for one that does. deal.stet has the rules, game.stet runs a table, and club.stet and talk.stet connect the players.
+In src/, history.stet says what a legal history is, evidence.stet what it means to fit the evidence, and search.stet looks for one that does. deal.stet and accusing.stet have the rules, game.stet runs a table, and club.stet and talk.stet connect the players. The proofs about hidden cards are in secrecy.stet and at the end of view.stet.
