@@ -38,7 +38,7 @@ The proofs are about one deal, and about calls that return. None says that the s
 
 **Accusations**
 - An accusation succeeds if no legal history fits the evidence and has the accused out of the suit, and only then. The evidence is the accused play, its lead, who played and passed when, and all that the accuser cited. All of it is true, and the only hand that it speaks of is the accuser's.
-- An accusation is refused only for the reasons in NOTES.md, such as citing a card that the accuser never held.
+- The deal's rules refuse to hear an accusation only for the reasons in NOTES.md, such as citing a card that the accuser never held.
 - An honest player is never convicted: whoever is convicted really held the suit that was led, and played another.
 - The facts that are picked to explain a conviction are true, were cited or are part of the charge, and are enough. When the search finds that one of the cited cards had to be in the accused's hand, that's so in every history that fits. Putting this into words is only tested, and so are the numbers in a conviction by counting.
 
