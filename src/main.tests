@@ -194,6 +194,36 @@ test "looking, asking for help and being refused don't buy more time" with scena
   })
 }
 
+// Plays a card, and returns what each seat hears.
+fn play(seat: Int, card: Str) -> List<Text> {
+  reply = send(names[seat], "{card}\n")
+  List.filled_by(4, other => if other == seat { copy reply } else { receive(names[other]) })
+}
+
+fn prompted_seat(heard: [Text]) -> Int {
+  heard.find_where(text => text.lines().last()?.starts_with(">") == true)
+    else panic("nobody's turn")
+}
+
+test "a player whose card came too late has two minutes for their next turn" with scenarios {
+  with_server(() => {
+    card = last_hand(seat_four()[0])[0]
+    wait(125s)
+    expect send("ann", "{card}\n").ends_with("Sorry, it isn't your turn.\n")
+
+    var heard = names.map(receive)
+    while prompted_seat(heard) != 0 {
+      seat = prompted_seat(heard)
+      heard = play(seat, last_hand(heard[seat])[0])
+    }
+
+    wait(115s)
+    expect receive("ann") == ""
+    wait(10s)
+    expect receive("ann").starts_with("ann is out of time")
+  })
+}
+
 fn cards_in(text: Str) -> List<Card> {
   text.words().filter_map(word => cards.parse(word.trim_chars(ascii_set(",.*"))))
 }
@@ -270,12 +300,9 @@ fn play_first_cards() {
   (thief, telltale) = steal_first_trick()
   var seat = thief, card = cards.name(telltale)
   loop {
-    reply = send(names[seat], "{card}\n")
-    heard =
-      List.filled_by(4, other => if other == seat { copy reply } else { receive(names[other]) })
-    if reply.contains("> Last call") { return }
-    seat = heard.find_where(text => text.lines().last()?.starts_with(">") == true)
-      else panic("nobody's turn")
+    heard = play(seat, card)
+    if heard[seat].contains("> Last call") { return }
+    seat = prompted_seat(heard)
     card = last_hand(heard[seat])[0]
   }
 }
