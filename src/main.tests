@@ -1,4 +1,5 @@
 // These tests run the real main on a simulated network and clock.
+import random
 import tasks
 import server/scenarios { checkpoint, close, send_sigterm, wait, write_bytes, write_bytes_until }
 import ./cards { Card, suit_of }
@@ -228,6 +229,63 @@ fn cards_in(text: Str) -> List<Card> {
   text.words().filter_map(word => cards.parse(word.trim_chars(ascii_set(",.*"))))
 }
 
+fn dealt_hand(text: Str) -> List<Card> {
+  cards_in(text.lines().first_where(line => line.starts_with("You're dealt")) else "")
+}
+
+// A line that a player might type, and that doesn't move the game on if they don't hold `card`.
+fn any_idle_line(card: Str, edit rng: random.Rng) -> Text {
+  name = names[rng.below(4)]
+  lines: List<Text> = [
+    card,
+    "pass {card}",
+    "pass {card} {name}",
+    "accuse {name} {rng.between(0, 9)} held {card}",
+    "join {name}",
+    "ready",
+    "look",
+    "help",
+    "bots",
+    "play 6S",
+    "wait for me",
+    "",
+  ]
+  rng.choice(lines) else panic("no lines")
+}
+
+// Listens on ann's connection until the server moves for someone, and returns their seat.
+fn next_to_run_out_of_time() -> Int {
+  reply = write_bytes_until("ann", "", 3m, reply => reply.contains(" is out of time"))
+  name = reply.body.cut_text(" is out of time").0.words().last() else ""
+  names.find(name) else panic("nobody ran out of time")
+}
+
+test "a player has two minutes, unless they've typed nothing since they last ran out of time" (
+  seed: u32,
+) with scenarios {
+  with_server(() => {
+    var rng = random.new(seed), is_silent = [false; 4]
+    hands = seat_four().map(dealt_hand)
+    _ = next_to_run_out_of_time()
+    is_silent[0] = true
+    for _ in 0..12 {
+      turn_start = checkpoint().at
+      for seat, name in names {
+        if rng.chance(0.75) { continue }
+        card = rng.choice(hands[(seat + 1) % 4]) else panic("an empty hand")
+        _ = send(name, "{any_idle_line(cards.name(card), edit rng)}\n")
+        is_silent[seat] = false
+      }
+
+      late = next_to_run_out_of_time()
+      seconds = (checkpoint().at - turn_start + 500) / 1000
+      limit = if is_silent[late] { 10 } else { 120 }
+      expect limit <= seconds <= limit + 1  // The server looks at the clock once a second.
+      is_silent[late] = true
+    }
+  })
+}
+
 test "each connection is sent just its own hand, though the seats changed before the game"
     with scenarios {
   with_server(() => {
@@ -274,9 +332,7 @@ test "bots fill a table, once" with scenarios {
 // Starts a game in which someone trumps the first trick while they hold the suit that was led.
 // Returns their seat, and a card that would prove it.
 fn steal_first_trick() -> (Int, Card) {
-  hands = seat_four().map(
-    text => cards_in(text.lines().first_where(line => line.starts_with("You're dealt")) else "")
-  )
+  hands = seat_four().map(dealt_hand)
   for thief in 1..4 {
     trump = hands[thief].first_where(card => suit_of(card) == :spades) else continue
     for lead in hands[0].filter(card => suit_of(card) != :spades) {
