@@ -23,7 +23,7 @@
 - Scores can go below zero, and a tie shares the win.
 - The first to sit down leads the first deal, and the lead moves on by one seat each deal.
 - When a deal is over, everyone is told which fibs got away.
-- After 2 minutes the server makes an honest move for a player, and then after 10 seconds each turn until they use a game command. The only person at a table has no such limit.
+- After 2 minutes the server makes an honest move for a player, and then after 10 seconds each turn until they type any line, even one that's refused. The only person at a table has no such limit.
 - A stand-in plays honestly for anyone who leaves. Nobody can rejoin a game.
 - A bot sees only what a person in its seat would. It accuses only with proof, and doesn't always notice.
 - A name is 1 to 12 letters, in any case. A table's name is free again once its game starts.

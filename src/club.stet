@@ -93,6 +93,12 @@ pub fn Club.act(edit self, edit tx: Tx, id: PlayerId, action: Action) {
   @deliver_mail(edit tx, room_id)
 }
 
+pub fn Club.mark_present(edit self, id: PlayerId) {
+  Player { room: room_id, seat, .. } = @players.at(id)
+  edit game = @rooms.at_to_edit(room_id).game else return
+  game.mark_present(seat else panic("everyone in a game has a seat"))
+}
+
 pub fn Club.overdue_rooms(self, now: MonotonicTime) -> List<RoomId> {
   @rooms.keys_where((_, room) => room.game is some(game) and not game.overdue(now).is_empty())
 }

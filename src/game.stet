@@ -24,7 +24,7 @@ type Control = person | stand_in | bot
 pub type Game {
   names: List<Text>,
   controls: [Control; seat_count] = [:person; seat_count],
-  // A player is away from when they run out of time until their next command.
+  // A player is away from when they run out of time until they next type something.
   is_away: [Bool; seat_count] = [false; seat_count],
   waiting_since: MonotonicTime,
   deal: Deal,
@@ -60,9 +60,10 @@ pub fn Game.take_mail(edit self, seat: Seat) -> Text { replace(edit @mail[seat],
 pub fn Game.act(edit self, seat: Seat, action: Action) {
   if @is_over() { fail Refusal.game_over }
   @carry_out(seat, action)
-  @is_away[seat] = false
   if action != :look { @advance() }
 }
+
+pub fn Game.mark_present(edit self, seat: Seat) { @is_away[seat] = false }
 
 // A player who is alone with the server holds nobody up, so they have no time limit.
 pub fn Game.overdue(self, now: MonotonicTime) -> List<Seat> {

@@ -199,7 +199,7 @@ test "a player who ran out of time gets less of it, until they type something" {
 
   _ = game.run(["bob 9H", "cy JC", "di 7H"])
   expect game.overdue(Clock.monotonic() + 10s) == [0]
-  _ = game.run(["ann look"])
+  game.mark_present(0)
   expect game.overdue(Clock.monotonic() + 119s).is_empty()
 }
 

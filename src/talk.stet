@@ -66,6 +66,9 @@ fn serve_player(edit connection: listener.Connection, id: PlayerId) {
       club.output_signal(id),
       () => shared_state.read(Shared, state => state.has_output(id)),
     ) else continue
+
+    // This is a change of its own, so that it stands even if the command is refused.
+    shared_state.change(Shared, (state, _) => state.mark_present(id))
     line = bytes.utf8_lossy()
     if line.is_blank() { continue }
     {
