@@ -24,6 +24,11 @@ pub fn action(deal: Deal, seat: Seat, names: [Text]) -> Action {
   claim Deal.passed_card never called
   claim Deal.unproved_fibbers never called
 
+  // Nor does it try moves on a copy of the deal, whose refusals would show what others hold.
+  claim Deal.play never called
+  claim Deal.pass never called
+  claim Deal.pass_back never called
+
   if deal.open_pass() is not none { return honest_action(deal, seat) }
 
   noticing = if deal.turn() is none {
