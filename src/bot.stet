@@ -87,7 +87,13 @@ fn tempting_trump(deal: Deal, seat: Seat) -> Card? {
 
 // A stand-in acts under someone else's name, so it never fibs, accuses or starts a pass.
 pub fn honest_action(deal: Deal, seat: Seat) -> Action {
-  claim result is :ready | :play(_) | :pass(_, none)
+  claim match result {
+    :ready => deal.turn() is none
+    :pass(card, none) => deal.open_pass() is not none and deal.hand(seat).has(card)
+    :play(card) => deal.open_pass() is none and deal.hand(seat).has(card)
+    else => false
+  }
+
   claim if result is :play(card) and deal.open_trick.first() is some(lead) {
     suit_of(card) == suit_of(lead.card)
       or every held in deal.hand(seat) { suit_of(held) != suit_of(lead.card) }
