@@ -1,6 +1,7 @@
 # Notes
 
 ## Open questions
+- **Is who won a trick evidence?** Not here: an honest history needn't give each trick to the player who led the next. Say that bob claims to be out of trumps, and later wins a trick in which ann played a trump. Citing just ann's card fails, and citing bob's card or the whole trick succeeds. The alternative is a judge that reasons from winners too, which would convict on a card that nobody cited.
 - **Whose honesty does an "honest history" assume?** Only that of the accused play. Everyone else may have fibbed, and so may the accused in other tricks. Assuming more could convict an honest player, or rewind a trick that was won fairly.
 - **Can a fib that didn't win its trick be accused?** The spec only speaks of stolen tricks. Here it can: it's fined, and the trick's points stay where they are.
 - **What if two players fibbed in one trick?** Its points move only once, so if they go to someone who is convicted later, that player is fined but keeps them.
@@ -15,7 +16,7 @@
 7. A player who leaves or falls silent can't hold up the table for good.
 
 ## Other rules
-- The led card and the accused play always count as cited, and so does the order of plays and passes, without their cards. The accuser has to cite at least one thing.
+- The led card and the accused play always count as cited, and so does the order of plays and passes, without their cards or who won. The accuser has to cite at least one thing.
 - A play can be cited if it came before the accusation, even if it came after the accused play.
 - Citing a held card tells the judge just when the accuser held it, and the verdict may tell the table.
 - Only a play in a finished trick that didn't follow suit can be accused, and never your own. Each player can accuse it once, until someone proves it. A refused accusation costs nothing.

@@ -37,7 +37,7 @@ Say that bob trumps a heart, swaps a card with ann, and then plays 9H. That play
 The proofs are about one deal, and about calls that return. None says that the server can't panic. A command that panics changes nothing, and ends that player's connection.
 
 **Accusations**
-- An accusation succeeds if no legal history fits the evidence and has the accused out of the suit, and only then. The evidence is the accused play, its lead, who played and passed when, and all that the accuser cited. All of it is true, and the only hand that it speaks of is the accuser's.
+- An accusation succeeds if no way of dealing and passing the cards fits the evidence and has the accused out of the suit, and only then. The evidence is the accused play, its lead, who played and passed when, and all that the accuser cited. All of it is true, and the only hand that it speaks of is the accuser's. Who won a trick isn't evidence, so cite the winning card if it matters.
 - The deal's rules refuse to hear an accusation only for the reasons in NOTES.md, such as citing a card that the accuser never held.
 - An honest player is never convicted: whoever is convicted really held the suit that was led, and played another.
 - The facts that are picked to explain a conviction are true, were cited or are part of the charge, and are enough. When the search finds that one of the cited cards had to be in the accused's hand, that's so in every history that fits. Putting this into words is only tested, and so are the numbers in a conviction by counting.
@@ -66,4 +66,4 @@ The proofs are about one deal, and about calls that return. None says that the s
 **Only tested, on examples:** the commands, the shuffle, the time limits, simultaneous accusations, that each connection gets its own seat's text, and what ends a connection, including falling behind in reading.
 
 ## Where things are
-In src/, history.stet says what a legal history is, evidence.stet what it means to fit the evidence, and search.stet looks for one that does. deal.stet and accusing.stet have the rules, game.stet runs a table, and club.stet and talk.stet connect the players. The proofs about hidden cards are in secrecy.stet and at the end of view.stet.
+In src/, history.stet says how cards can be dealt and moved, evidence.stet what it means to fit the evidence, and search.stet looks for a history that does. deal.stet and accusing.stet have the rules, game.stet runs a table, and club.stet and talk.stet connect the players. The proofs about hidden cards are in secrecy.stet and at the end of view.stet.

@@ -121,6 +121,14 @@ test "an accusation has to name a real suspect, and cite what its accuser knows"
   expect deal.rulings.is_empty()
 }
 
+// Only a higher trump could have beaten 8S, and seat 1 went on to lead. See NOTES.md.
+test "winning a trick is no evidence, until the winning card is cited" {
+  var deal = usual_deal()
+  deal.play_in_turn("7S 9D JS AS  AD 8S 9S JD  8C")
+  expect not deal.convicts(0, 1, played: "8S")
+  expect deal.convicts(2, 1, played: "9S")
+}
+
 test "a player who is handed the telltale card can cite it" {
   var deal = usual_deal()
   deal.play_in_turn("AH 9S JC 7H")
