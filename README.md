@@ -51,8 +51,8 @@ The proofs are about one deal, and about calls that return. None says that the s
 
 **Hidden cards**
 - Take two deals of which a player has seen the same. The deal's rules refuse that player's plays, passes and accusations in the same way in both, and the prompt for a turn and the deal as `look` lists it are the same. What the table adds to those, such as announcements, is only tested.
-- A bot asks the deal for no hand or held cards but its own, and never for who really fibbed. That covers the ways to ask that exist today.
-- The move that's chosen for a stand-in follows suit if it can, and is never an accusation or a new pass. That the table makes this move for a leaver or a late player is only tested.
+- A bot never asks the deal for another player's cards or for who really fibbed, and never tries a move to see if it's refused. That it has no other way to find out is only tested.
+- The move that's chosen for a stand-in uses a card that it holds, follows suit if it can, and is never an accusation or a new pass. That the table makes this move for a leaver or a late player is only tested.
 
 **Checked on every call:** an accusation is only turned down on its evidence once an honest history has been built and checked against that evidence.
 
@@ -62,8 +62,9 @@ The proofs are about one deal, and about calls that return. None says that the s
 - Each sentence of a verdict is read back, and compared with what happened and what was cited.
 - An onlooker who shares no code with the server agrees about who leads each deal, trumps, every trick, rewind and fine, the totals and the winner.
 - A game ends even if everyone falls silent, so long as it has two people.
+- A player has 2 minutes for a turn, or 10 seconds if they've typed nothing since they last ran out of time.
 
-**Only tested, on examples:** the commands, the shuffle, the time limits, simultaneous accusations, that each connection gets its own seat's text, and what ends a connection, including falling behind in reading.
+**Only tested, on examples:** the commands, the shuffle, the other time limits, simultaneous accusations, that each connection gets its own seat's text, and what ends a connection, including falling behind in reading.
 
 ## Where things are
 In src/, history.stet says how cards can be dealt and moved, evidence.stet what it means to fit the evidence, and search.stet looks for a history that does. deal.stet and accusing.stet have the rules, game.stet runs a table, and club.stet and talk.stet connect the players. The proofs about hidden cards are in secrecy.stet and at the end of view.stet.

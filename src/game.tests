@@ -203,6 +203,14 @@ test "a player who ran out of time gets less of it, until they type something" {
   expect game.overdue(Clock.monotonic() + 119s).is_empty()
 }
 
+test "an accusation that's heard starts the clock again, whoever makes it" {
+  var game = after_fib()
+  _ = tasks.sleep(1m)
+  _ = game.run(["{each("bob", "di")} accuse cy 1 played 1"])
+  expect game.overdue(Clock.monotonic() + 119s).is_empty()
+  expect game.overdue(Clock.monotonic() + 2m) == [1]
+}
+
 test "the last call can't be dragged out by looking, or by others getting ready" {
   var game = usual_game()
   game.play_out_tricks()
