@@ -1,12 +1,7 @@
 # Notes
 
 ## Open questions
-- **Is who won a trick evidence?** Not here: an honest history needn't give each trick to the player who led the next. Say that bob claims to be out of trumps, and later wins a trick in which ann played a trump. Citing just ann's card fails, and citing bob's card or the whole trick succeeds. The alternative is a judge that reasons from winners too, which would convict on a card that nobody cited.
-- **Whose honesty does an "honest history" assume?** Only that of the accused play. Everyone else may have fibbed, and so may the accused in other tricks. Assuming more could convict an honest player, or rewind a trick that was won fairly.
-- **Can a fib that didn't win its trick be accused?** The spec only speaks of stolen tricks. Here it can: it's fined, and the trick's points stay where they are.
-- **What if two players fibbed in one trick?** Its points move only once, so if they go to someone who is convicted later, that player is fined but keeps them. So the order of the two accusations decides who ends up with the trick.
-- **Should the fibs that got away be told?** They are, once the deal is over. That can give away the suit of a card that was passed face down, as when the fibber never played that suit. The alternative is to keep them secret for good.
-- **Should an accusation restart the clock?** It does, so that there's time to read the verdict. A player who doesn't mind the fines can hold up the table for 2 more minutes with each play that they can accuse.
+- **Should a return restart the last call for the returner too?** If only one person was left, the clock starts when a second comes back, and a last call has one clock for everyone. So if ann returns while bob is still thinking, and he then types `ready`, he may wait for her past the time when the last call would have ended had she stayed. That wait is never over 2 minutes, which staying could also cost him, so I read rule 9 as kept. The alternative is for the stand-in to say `ready` as soon as it takes over, which would cost ann her last call.
 
 ## Rules that must always hold
 1. An accusation succeeds only when the cited evidence rules out honest play, whatever the server secretly knows.
@@ -14,10 +9,19 @@
 3. If my evidence does rule out honest play, my accusation succeeds.
 4. Each trick's points are moved at most once, and no point is ever made up or lost.
 5. I can only play or pass a card that I hold, and only cite a play that happened or a card that I've held.
-6. Nobody is shown my cards, or a card that was passed face down between two others, unless it's played, or cited by someone who has held it.
+6. Until the deal is over, nobody is shown my cards, or a card that was passed face down between two others, unless it's played, or cited by someone who has held it. No card is named even then.
 7. A player who leaves or falls silent can't hold up the table for good.
+8. My seat answers to one connection at a time: the one that I joined on, or the latest to give my key. No other is sent my hand or my key, or can act for me.
+9. Dropping and returning gives me no extra pass or accusation, and can't hold up the others for longer than staying could.
+10. If I've played honestly, nothing that's done for me while I'm gone gets me convicted or fined.
 
 ## Other rules
+- Who won a trick isn't evidence: an honest history needn't give each trick to the player who led the next.
+- An honest history assumes only that the accused play was honest. Everyone else may have fibbed, and so may the accused in other tricks.
+- A fib that didn't win its trick can be accused. It's fined, and the trick's points stay where they are.
+- If two players fibbed in one trick, its points still move only once. A player who gets them and is convicted later is fined but keeps them, so the order of the accusations decides who ends up with the trick.
+- Once a deal is over, the table is told who got away with a fib, and in which trick. That can give away the suit of a card that was passed face down.
+- Each accusation that's heard restarts the turn's clock, so that there's time to read the verdict.
 - The led card and the accused play always count as cited, and so does the order of plays and passes, without their cards or who won. The accuser has to cite at least one thing.
 - A play can be cited if it came before the accusation, even if it came after the accused play.
 - Citing a held card tells the judge just when the accuser held it, and the verdict may tell the table.
@@ -26,7 +30,13 @@
 - Scores can go below zero, and a tie shares the win.
 - The first to sit down leads the first deal, and the lead moves on by one seat each deal.
 - After 2 minutes the server makes an honest move for a player, and then after 10 seconds each turn until they type any line, even one that's refused. The only person at a table has no such limit.
-- A stand-in plays honestly for anyone who leaves. Nobody can rejoin a game.
+- When a game starts, each person is told a key of 12 random letters, new for each seat and game. It works in any case, any number of times, until the game ends or is discarded, its player types `quit`, or the server stops.
+- During a game, a connection that ends in any way but `quit` is a drop. For 60 seconds the player still counts as a person, and nobody moves for them unless their turn's time runs out. Then a stand-in takes over and plays honestly, as it does at once after `quit`.
+- While nobody is connected to a game, no move is made, even by a stand-in for the last to quit, and its clocks stand still, including those 60 seconds. It's discarded after 30 minutes of that in a row, or at once if everyone has quit. At most 1,000 games are paused: one more discards the one that's been paused longest.
+- `rejoin KEY`, on a connection that has no seat, takes the seat back, from a stand-in too. The table is told, and the player gets what `look` shows, any moves that a pause held back, and their prompt. All that happened stands.
+- If the seat's old connection is still open, it's told that its seat was taken, in place of any text that was waiting for it, and is closed. That isn't a drop, and nothing more that it sends counts.
+- Returning counts as typing a line. It never restarts the turn's clock, except that if only one person was left, the clock starts when a second comes back.
+- A refused `rejoin` changes nothing and leaves the connection open, though from someone who has a seat it counts as typing a line. Someone who is waiting for a game to start has a seat.
 - A bot sees only what a person in its seat would. It accuses only with proof, and doesn't always notice.
 - A name is 1 to 12 letters from A to Z, in any case. A table's name is free again once its game starts.
 - A connection ends with its game, after 30 minutes of silence, on a line of more than 1024 bytes, if it falls 64 KB behind in reading, or if it reads nothing for a minute while the server is waiting to send.
