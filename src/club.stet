@@ -1,19 +1,25 @@
 // The state that all connections share: the tables, and the text that's waiting for each player.
 // A change runs on a draft, so one that's refused, or panics, leaves everything as it was.
+import clock { random_id }
 import shared_state { SharedState, Table, Tx, Visitor }
 import tasks
 import ./command { Action, Name }
 import ./game { Game }
-import ./history { Seat, seat_count }
+import ./history { Seat, seat_count, seats }
 import ./refusal { Refusal }
 
 const max_outbox_size = 64 << 10  // A player who falls further behind than this is disconnected.
+const key_size = 12
 const output_added = tasks.Notify.new()
 
 pub shared port Shared = SharedState<Club>
 
+// This stands for one connection, so a person who rejoins gets a new one.
 pub type PlayerId = Int
 pub type RoomId = Int
+
+// A connection that ends in any way but `quit` is a drop.
+pub type Departure = quit | drop
 
 // What a player has yet to be sent. If `is_last` is set, the connection ends after that.
 pub data Outbox { text: Text = "", is_last: Bool = false }
@@ -27,14 +33,23 @@ fn Outbox.add(edit self, text: Str) {
 // `seat` is none until the game starts.
 data Player { name: Name, room: RoomId, seat: Seat? = none, outbox: Outbox = Outbox {} }
 
-// What players call a table.
-data Room { name: Name, players: List<PlayerId> = [], game: Game? = none }
+// What players call a table. `players` are connected to it, and `keys` are those that still work.
+data Room {
+  name: Name,
+  players: List<PlayerId> = [],
+  game: Game? = none,
+  keys: Map<Seat, Text> = Map(),
+}
+
+data Place { room: RoomId, seat: Seat }
 
 pub type Club {
+  // A connection whose seat is taken is removed at once, so that it can't act or be told anything.
   players: Table<PlayerId, Player> = Table(),
   rooms: Table<RoomId, Room> = Table(),
   // A room gives up its name when its game starts, so that the next four can use it.
   open_rooms: Table<Text, RoomId> = Table(),
+  places_by_key: Table<Text, Place> = Table(),
   last_id: Int = 0,
 }
 
@@ -42,6 +57,7 @@ fn Club.visit_tables(edit self, edit visitor: Visitor) {
   @players.visit(edit visitor)
   @rooms.visit(edit visitor)
   @open_rooms.visit(edit visitor)
+  @places_by_key.visit(edit visitor)
 }
 
 pub fn new() -> SharedState<Club> { shared_state.new(Club {}, Club.visit_tables) }
@@ -50,9 +66,7 @@ pub fn Club.join(edit self, edit tx: Tx, name: Name, table_name: Name) -> Player
   room_id = @find_or_open_room(table_name)
   if @names_in(room_id).has(name) { fail Refusal.name_taken }
 
-  id = @new_id()
-  @players.put(id, Player { name, room: room_id })
-  @rooms.at_to_edit(room_id).players.push(id)
+  id = @add_player(Player { name, room: room_id })
   names = @names_in(room_id)
   seated = "{names.size} of {seat_count}: {names.join(", ")}"
   @tell_room(edit tx, room_id, "{name} sits down at table {table_name} ({seated}).\n")
@@ -65,14 +79,28 @@ pub fn Club.join(edit self, edit tx: Tx, name: Name, table_name: Name) -> Player
   id
 }
 
-pub fn Club.leave(edit self, edit tx: Tx, id: PlayerId) {
-  Player { name, room: room_id, seat, .. } = copy @players.at(id)
-  @players.remove(id)
-  @rooms.at_to_edit(room_id).players.retain(other => other != id)
+pub fn Club.rejoin(edit self, edit tx: Tx, key: Str) -> PlayerId {
+  Place { room: room_id, seat } = @places_by_key.get(key) else fail Refusal.unknown_key
+  if @rooms.at(room_id).players.first_where(id => @players.at(id).seat == seat) is some(old_id) {
+    @remove_player(old_id)
+    tx.wake_all(output_signal(old_id))
+  }
+
+  edit game = @rooms.at_to_edit(room_id).game else panic("only a game gives out keys")
+  game.rejoin(seat)
+  name = game.name_of(seat)
+  id = @add_player(Player { name, room: room_id, seat })
+  @deliver_mail(edit tx, room_id)
+  id
+}
+
+pub fn Club.leave(edit self, edit tx: Tx, id: PlayerId, departure: Departure) {
+  Player { name, room: room_id, seat, .. } = copy (@players.get(id) else return)
+  @remove_player(id)
+  if departure == :quit and seat is some(empty_seat) { @revoke_key(room_id, empty_seat) }
   @tell_room(edit tx, room_id, "{name} leaves.\n")
   if @rooms.at(room_id).players.is_empty() {
-    @close_to_newcomers(room_id)
-    @rooms.remove(room_id)
+    @discard_room(room_id)
   } else if seat is some(empty_seat) {
     edit game = @rooms.at_to_edit(room_id).game else panic("only a game gives out seats")
     game.replace_leaver(empty_seat)
@@ -81,20 +109,20 @@ pub fn Club.leave(edit self, edit tx: Tx, id: PlayerId) {
 }
 
 pub fn Club.start_with_bots(edit self, edit tx: Tx, id: PlayerId) {
-  room_id = @players.at(id).room
+  room_id = @players.get(id)?.room else return
   if @rooms.at(room_id).game is not none { fail Refusal.already_started }
   @start_game(edit tx, room_id)
 }
 
 pub fn Club.act(edit self, edit tx: Tx, id: PlayerId, action: Action) {
-  Player { room: room_id, seat, .. } = @players.at(id)
+  Player { room: room_id, seat, .. } = @players.get(id) else return
   edit game = @rooms.at_to_edit(room_id).game else fail Refusal.not_started
   game.act(seat else panic("everyone in a game has a seat"), action)
   @deliver_mail(edit tx, room_id)
 }
 
 pub fn Club.mark_present(edit self, id: PlayerId) {
-  Player { room: room_id, seat, .. } = @players.at(id)
+  Player { room: room_id, seat, .. } = @players.get(id) else return
   edit game = @rooms.at_to_edit(room_id).game else return
   game.mark_present(seat else panic("everyone in a game has a seat"))
 }
@@ -112,13 +140,41 @@ pub fn Club.move_for_overdue(edit self, edit tx: Tx, room_id: RoomId, now: Monot
 
 fn Club.start_game(edit self, edit tx: Tx, room_id: RoomId) {
   @close_to_newcomers(room_id)
-  for seat, id in @rooms.at(room_id).players { @players.at_to_edit(id).seat = seat }
-  game = Game(@names_in(room_id))
+  var keys = List<Text>()
+  for seat, id in copy @rooms.at(room_id).players {
+    @players.at_to_edit(id).seat = seat
+    keys.push(@issue_key(room_id, seat))
+  }
+
+  game = Game(@names_in(room_id), keys)
   @rooms.at_to_edit(room_id).game = game
   @deliver_mail(edit tx, room_id)
 }
 
-// Moves what a room's game has said to its players' outboxes. Their connections end with the game.
+fn random_key() -> Text {
+  var key = ""
+  for _ in 0..key_size { key.push(u8('a' + random_id(26))) }
+  key
+}
+
+fn Club.issue_key(edit self, room_id: RoomId, seat: Seat) -> Text {
+  var key = random_key()
+  while @places_by_key.has(key) { key = random_key() }
+  @places_by_key.put(key, Place { room: room_id, seat })
+  @rooms.at_to_edit(room_id).keys[seat] = key
+  key
+}
+
+fn Club.revoke_key(edit self, room_id: RoomId, seat: Seat) {
+  if @rooms.at_to_edit(room_id).keys.swap_remove(seat) is some(key) { @places_by_key.remove(key) }
+}
+
+fn Club.revoke_keys(edit self, room_id: RoomId) {
+  for seat in seats { @revoke_key(room_id, seat) }
+}
+
+// Moves what a room's game has said to its players' outboxes. Their connections and their keys end
+// with the game.
 fn Club.deliver_mail(edit self, edit tx: Tx, room_id: RoomId) {
   edit room = @rooms.at_to_edit(room_id)
   edit game = room.game else return
@@ -129,6 +185,20 @@ fn Club.deliver_mail(edit self, edit tx: Tx, room_id: RoomId) {
     if game.is_over() { player.outbox.is_last = true }
     tx.wake_all(output_signal(id))
   }
+
+  if game.is_over() { @revoke_keys(room_id) }
+}
+
+fn Club.add_player(edit self, take player: Player) -> PlayerId {
+  id = @new_id()
+  @rooms.at_to_edit(player.room).players.push(id)
+  @players.put(id, player)
+  id
+}
+
+fn Club.remove_player(edit self, id: PlayerId) {
+  @rooms.at_to_edit(@players.at(id).room).players.retain(other => other != id)
+  @players.remove(id)
 }
 
 fn Club.new_id(edit self) -> Int {
@@ -144,6 +214,12 @@ fn Club.find_or_open_room(edit self, name: Name) -> RoomId {
   id
 }
 
+fn Club.discard_room(edit self, room_id: RoomId) {
+  @close_to_newcomers(room_id)
+  @revoke_keys(room_id)
+  @rooms.remove(room_id)
+}
+
 fn Club.close_to_newcomers(edit self, room_id: RoomId) {
   name = copy @rooms.at(room_id).name
   if @open_rooms.get(name) == room_id { @open_rooms.remove(name) }
@@ -156,14 +232,20 @@ fn Club.names_in(self, room_id: RoomId) -> List<Text> {
 // Is woken when something is added to this player's outbox.
 pub fn output_signal(id: PlayerId) -> tasks.Notify { output_added.derive(id) }
 
-pub fn Club.has_output(self, id: PlayerId) -> Bool { @players.at(id).outbox != Outbox {} }
+pub fn Club.has_output(self, id: PlayerId) -> Bool {
+  player = @players.get(id) else return true
+  player.outbox != Outbox {}
+}
 
 pub fn Club.take_outbox(edit self, id: PlayerId) -> Outbox {
-  replace(edit @players.at_to_edit(id).outbox, Outbox {})
+  edit player = @players.get_to_edit(id)
+    else return Outbox { text: "Your seat was taken by another connection.\n", is_last: true }
+  replace(edit player.outbox, Outbox {})
 }
 
 pub fn Club.tell(edit self, edit tx: Tx, id: PlayerId, text: Str) {
-  @players.at_to_edit(id).outbox.add(text)
+  edit player = @players.get_to_edit(id) else return
+  player.outbox.add(text)
   tx.wake_all(output_signal(id))
 }
 

@@ -9,7 +9,13 @@ const max_name_size = 12
 // Everyone sees a name, so it's kept too plain to pass for one of the server's messages.
 pub type Name = Text where 1 <= it.size <= max_name_size and it.bytes.all(c => c is 'a'..='z')
 
-pub type Command = join(name: Name, table_name: Name) | add_bots | act(Action) | help | quit
+pub type Command =
+  | join(name: Name, table_name: Name)
+  | rejoin(key: Text)
+  | add_bots
+  | act(Action)
+  | help
+  | quit
 
 // What a player can do during a game.
 pub type Action =
@@ -26,6 +32,8 @@ pub fn parse(line: Str) -> Command {
     ["join", name] => :join(parse_name(name), "main")
     ["join", name, table_name] => :join(parse_name(name), parse_name(table_name))
     ["join", ..] => fail Refusal.bad_join
+    ["rejoin", key] => :rejoin(key)
+    ["rejoin", ..] => fail Refusal.bad_rejoin
     ["bots"] => :add_bots
     ["help"] => :help
     ["quit"] => :quit
@@ -75,6 +83,8 @@ expect parse("  JOIN Ann ") == :join("ann", "main")
 expect parse("join ann attic") == :join("ann", "attic")
 expect parse("join ann!") fails :bad_name
 expect parse("join abcdefghijklm") fails :bad_name
+expect parse("Rejoin ABCdef") == :rejoin("abcdef")
+expect parse(each("rejoin", "rejoin abc def")) fails :bad_rejoin
 expect parse("play 7S") == :act(:play(0)) and parse("7s") == :act(:play(0))
 expect parse("play 6S") fails :bad_card
 expect parse("pass 7S to bob") == :act(:pass(0, "bob")) and parse("pass 7S") == :act(:pass(0, none))

@@ -35,8 +35,8 @@ pub type Game {
   mail: List<Text> = List.filled(seat_count, ""),
 }
 
-// Bots take the seats that are left over.
-pub fn Game.new(people: [Text]) -> Game {
+// Bots take the seats that are left over. Each key is told to the person at the same position.
+pub fn Game.new(people: [Text], keys: [Text] = []) -> Game {
   require 1 <= people.size <= seat_count
 
   names = copy people
@@ -45,6 +45,10 @@ pub fn Game.new(people: [Text]) -> Game {
   for seat in people.size..seat_count { controls[seat] = :bot }
   var game = Game { names, controls, waiting_since: Clock.monotonic(), deal: shuffled_deal(0) }
   for name in names[people.size..] { game.tell_all("{name}, a bot, sits down.") }
+  for seat, key in keys {
+    game.tell(seat, "If you lose your connection, come back and type: rejoin {key}")
+  }
+
   game.announce_deal()
   game.advance()
   game
@@ -53,6 +57,8 @@ pub fn Game.new(people: [Text]) -> Game {
 fn shuffled_deal(number: Size) -> Deal { Deal(history.shuffled_layout(), Suit.all[number], number) }
 
 pub fn Game.is_over(self) -> Bool { @deals_finished == deal_count }
+
+pub fn Game.name_of(self, seat: Seat) -> Text { @names[seat] }
 
 // Returns what this seat has been told since the last call.
 pub fn Game.take_mail(edit self, seat: Seat) -> Text { replace(edit @mail[seat], "") }
@@ -67,7 +73,7 @@ pub fn Game.mark_present(edit self, seat: Seat) { @is_away[seat] = false }
 
 // A player who is alone with the server holds nobody up, so they have no time limit.
 pub fn Game.overdue(self, now: MonotonicTime) -> List<Seat> {
-  if @is_over() or @controls.count(control => control == :person) < 2 { return [] }
+  if @is_over() or @person_count() < 2 { return [] }
   @awaited_people().filter(seat => {
     now - @waiting_since >= if @is_away[seat] { turn_time_when_away } else { turn_time }
   })
@@ -94,6 +100,21 @@ pub fn Game.replace_leaver(edit self, seat: Seat) {
   @advance()
 }
 
+// Gives a seat back to its person, who may not have been seen to go.
+pub fn Game.rejoin(edit self, seat: Seat) {
+  // Until now, the last person at the table had no time limit.
+  if not @counts_as_person(seat) and @person_count() == 1 { @waiting_since = Clock.monotonic() }
+  @controls[seat] = :person
+  @mark_present(seat)
+  @tell_all("{@names[seat]} is back.")
+  @tell(seat, @overview(seat))
+  @prompt(seat)
+}
+
+fn Game.counts_as_person(self, seat: Seat) -> Bool { @controls[seat] == :person }
+
+fn Game.person_count(self) -> Size { seats.count(seat => @counts_as_person(seat)) }
+
 fn Game.carry_out(edit self, seat: Seat, action: Action) {
   match action {
     :look => @tell(seat, @overview(seat))
@@ -112,7 +133,7 @@ fn Game.carry_out(edit self, seat: Seat, action: Action) {
 // Moves on to the next decision that a person has to make.
 fn Game.advance(edit self) {
   while not @is_over() {
-    if not @awaited_people().is_empty() { return @prompt() }
+    if not @awaited_people().is_empty() { return @prompt_all() }
     if @awaited().first() is some(seat) {
       is_bot = @controls[seat] == :bot
       @act_for(
@@ -129,7 +150,7 @@ fn Game.awaited(self) -> List<Seat> {
   if @deal.turn() is some(seat) { [seat] } else { copy @not_ready }
 }
 
-fn Game.awaited_people(self) -> List<Seat> { @awaited().filter(seat => @controls[seat] == :person) }
+fn Game.awaited_people(self) -> List<Seat> { @awaited().filter(seat => @counts_as_person(seat)) }
 
 fn Game.play(edit self, seat: Seat, card: Card) {
   led = suit_of(@deal.open_trick.first()?.card else card)
@@ -227,14 +248,16 @@ fn Game.announce_winners(edit self) {
   @tell_all("The game goes to {winners.map(seat => @names[seat]).join(" and ")}!")
 }
 
-fn Game.prompt(edit self) {
-  for seat in seats {
-    if @deal.turn() is some(turn) {
-      @tell(seat, view.prompt(@deal, @names, turn, seat))
-    } else {
-      @tell(seat, view.last_call(@awaited_people(), @names, seat))
-    }
+fn Game.prompt(edit self, seat: Seat) {
+  if @deal.turn() is some(turn) {
+    @tell(seat, view.prompt(@deal, @names, turn, seat))
+  } else {
+    @tell(seat, view.last_call(@awaited_people(), @names, seat))
   }
+}
+
+fn Game.prompt_all(edit self) {
+  for seat in seats { @prompt(seat) }
 }
 
 fn Game.tell(edit self, seat: Seat, line: Str) {

@@ -227,6 +227,34 @@ test "the last person at a table has no time limit" {
   expect game.overdue(Clock.monotonic() + 24h).is_empty()
 }
 
+test "a return starts the clock only if one person was left, and ends the short limit" {
+  var game = usual_game()
+  game.is_away[0] = true
+  leavers = each(1, 2, 3)
+  for seat in 1..=leavers { game.replace_leaver(seat) }
+  _ = tasks.sleep(1m)
+  game.rejoin(0)
+  game.rejoin(1)
+  time_left = if leavers == 3 { 2m } else { 1m }
+  expect game.overdue(Clock.monotonic() + time_left - 1s).is_empty()
+  expect game.overdue(Clock.monotonic() + time_left) == [0]
+}
+
+test "a player who returns for the last call is asked, unless they were ready" {
+  var game = usual_game()
+  game.play_out_tricks()
+  _ = game.run(["ann ready"])
+  for seat in 0..2 {
+    game.replace_leaver(seat)
+    game.rejoin(seat)
+  }
+
+  expect game.mail[1].ends_with("> Last call for accusations. Type look, accuse or ready.\n")
+  game.rejoin(0)
+  expect game.mail[0].ends_with("You hold nothing\nWaiting for bob and cy and di.\n")
+  expect game.run(["ann ready"]) fails :already_ready
+}
+
 test "bots play whole games, and never convict a person who follows suit" {
   for _ in 0..10 {
     var game = Game(["owl"])

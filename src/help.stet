@@ -8,6 +8,8 @@ pub fn text() -> Text {
     supposed to follow suit, but nothing stops you fibbing. The highest score after four deals wins.
 
       join NAME [TABLE]   sit down
+      rejoin KEY          take your seat back after losing your connection. You're told your key
+                          when the game starts.
       bots                start now, with bots in the empty seats
       QH                  play a card
       pass QH NAME        once a deal, before you play: pass a card face down, and get one back

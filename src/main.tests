@@ -5,7 +5,7 @@ import server/scenarios { checkpoint, close, send_sigterm, wait, write_bytes, wr
 import ./cards { Card, suit_of }
 import ./help
 
-const greeting = "Welcome to Follow Suit or Fib. Type join NAME to sit down, or help.\n"
+const greeting = "Welcome to Follow Suit or Fib. Type join NAME to sit down, rejoin KEY to take your seat back, or help.\n"
 const first_to_sit = """
   ann sits down at table main (1 of 4: ann).
   Wait for the others, or type bots to start now.
@@ -302,9 +302,10 @@ test "each connection is sent just its own hand, though the seats changed before
   })
 }
 
-test "a connection ends with its game" with scenarios {
+test "a connection and a key end with their game" with scenarios {
   with_server(() => {
-    first_heard = seat_four()[0]
+    heard = seat_four()
+    first_heard = heard[0]
     for name in names[1..] { close(name) }
     var reply = write_bytes("ann", "{last_hand(first_heard)[0]}\n", 1s)
 
@@ -315,6 +316,7 @@ test "a connection ends with its game" with scenarios {
     }
 
     expect reply.contains("The game goes to ") and reply.is_closed()
+    for seat, text in heard { expect rejoin("late {seat}", key_in(text)) == no_such_key }
   })
 }
 
@@ -420,5 +422,94 @@ test "a shutdown doesn't wait for an idle player" with scenarios {
     send_sigterm()
     expect since.exit_codes() == [0]
     expect checkpoint().at - since.at < 1000
+  })
+}
+
+const key_notice = "If you lose your connection, come back and type: rejoin "
+const no_such_key = "Sorry, no seat has that key.\n"
+const seat_taken = "Your seat was taken by another connection.\n"
+
+fn key_in(text: Str) -> Text {
+  text.lines().filter_map(line => line.strip_prefix(key_notice)).first() else panic("no key")
+}
+
+// Ann and bob start a game with bots, and ann is to lead. Returns what each has been sent.
+fn seat_two() -> (Text, Text) {
+  _ = send("ann", "join ann\n")
+  _ = send("bob", "join bob\n")
+  (send("ann", "bots\n"), receive("bob"))
+}
+
+// Gives a key on a new connection, and returns what follows the greeting.
+fn rejoin(connection: Str, key: Str) -> Text {
+  send(connection, "rejoin {key}\n").strip_prefix(greeting) else panic("no greeting")
+}
+
+test "each person is told one key of 12 letters, which nobody else is sent" with scenarios {
+  with_server(() => {
+    heard = seat_four()
+    for seat, text in heard {
+      key = key_in(text)
+      expect key.size == 12 and key.bytes.all(c => c.is_letter()) and text.count(key_notice) == 1
+      for other in 0..4 { expect heard[other].contains(key) == (other == seat) }
+    }
+  })
+}
+
+test "the greeting and help mention rejoin" {
+  expect greeting.contains("rejoin KEY") and help.text().contains("rejoin KEY")
+}
+
+test "a second connection takes the seat from one that's still open" with scenarios {
+  with_server(() => {
+    (ann, _) = seat_two()
+    overview = send("ann", "look\n")
+    expect rejoin("laptop", key_in(ann)) == "ann is back.\n{overview}{ann.lines().last() else ""}\n"
+    reply = write_bytes("ann", "", 1s)
+    expect reply.bytes().utf8_lossy() == seat_taken and reply.is_closed()
+    close("ann")
+    expect receive("bob") == "ann is back.\n"
+
+    wait(70s)
+    expect receive("bob") == ""
+    card = last_hand(ann)[0]
+    expect send("laptop", "{card}\n") == "ann plays {card}.\nWaiting for bob.\n"
+  })
+}
+
+test "what an old connection has sent doesn't count once its seat is taken" with scenarios {
+  with_server(() => {
+    (ann, _) = seat_two()
+
+    // Ann doesn't read, so the server is stuck on these replies when her seat is taken.
+    helps = "help\n".repeat((140 << 10) / help.text().size)
+    late_line = each(last_hand(ann)[0], "quit")
+    _ = write_bytes("ann", "{helps}{late_line}\n", 0s)
+    wait(1s)
+    _ = rejoin("laptop", key_in(ann))
+    expect receive("ann").ends_with(seat_taken)
+    expect receive("bob") == "ann is back.\n"
+    expect last_hand(rejoin("phone", key_in(ann))) == last_hand(ann)
+  })
+}
+
+test "a refused rejoin leaves the connection open, and a key ends with quit" with scenarios {
+  with_server(() => {
+    (ann, bob) = seat_two()
+    for key in [key_in(ann), key_in(bob), "abc"] {
+      expect send("bob", "rejoin {key}\n") == "Sorry, you're at a table already.\n"
+    }
+
+    expect send("ann", "quit\n") == ""
+    expect receive("bob")
+      .starts_with("ann leaves.\nAn honest stand-in takes over for ann.\nann plays ")
+
+    expect rejoin("laptop", key_in(ann)) == no_such_key
+    expect send("laptop", "rejoin abc\n") == no_such_key
+    expect send("laptop", "rejoin\n") == "Sorry, type rejoin KEY.\n"
+    expect send("laptop", "rejoin {key_in(bob)} now\n") == "Sorry, type rejoin KEY.\n"
+    expect send("laptop", "join ann\n") == first_to_sit
+    expect send("laptop", "rejoin {key_in(bob)}\n") == "Sorry, you're at a table already.\n"
+    expect receive("bob") == ""
   })
 }

@@ -6,6 +6,8 @@ pub table Refusal    | reason: Str {
   bad_name           | "a name is 1 to 12 letters"
   name_taken         | "someone at that table has that name"
   already_seated     | "you're at a table already"
+  bad_rejoin         | "type rejoin KEY"
+  unknown_key        | "no seat has that key"
   not_seated         | "type join NAME first"
   not_started        | "the game hasn't started"
   already_started    | "the game has started already"

@@ -3,13 +3,13 @@ import net
 import shared_state
 import tasks
 import server/listener
-import ./club { PlayerId, Shared }
+import ./club { Departure, PlayerId, Shared }
 import ./command
 import ./help
 import ./refusal { Refusal }
 
 const max_line_size = 1024
-const greeting = "Welcome to Follow Suit or Fib. Type join NAME to sit down, or help.\n"
+const greeting = "Welcome to Follow Suit or Fib. Type join NAME to sit down, rejoin KEY to take your seat back, or help.\n"
 
 pub const options: listener.Options = listener.Options {
   idle_timeout: 30m,
@@ -20,10 +20,10 @@ pub const options: listener.Options = listener.Options {
 }
 
 // However the connection ends, even in a panic, this is dropped and the player leaves the table.
-unique type Seated { id: PlayerId } cleanup leave(id)
+unique type Seated { id: PlayerId } cleanup leave(id, :drop)
 
-fn leave(id: PlayerId) {
-  shared_state.change(Shared, (state, tx) => state.leave(edit tx, id))
+fn leave(id: PlayerId, departure: Departure) {
+  shared_state.change(Shared, (state, tx) => state.leave(edit tx, id, departure))
 }
 
 pub fn handle_connection(edit connection: listener.Connection) {
@@ -42,6 +42,10 @@ fn wait_for_join(edit connection: listener.Connection) -> Seated? {
       match command.parse(line) {
         :join(name, table_name) => {
           id = shared_state.change(Shared, (state, tx) => state.join(edit tx, name, table_name))
+          return Seated { id }
+        }
+        :rejoin(key) => {
+          id = shared_state.change(Shared, (state, tx) => state.rejoin(edit tx, key))
           return Seated { id }
         }
         :add_bots | :act(_) => fail Refusal.not_seated
@@ -73,11 +77,11 @@ fn serve_player(edit connection: listener.Connection, id: PlayerId) {
     if line.is_blank() { continue }
     {
       match command.parse(line) {
-        :join(_, _) => fail Refusal.already_seated
+        :join(_, _) | :rejoin(_) => fail Refusal.already_seated
         :add_bots => shared_state.change(Shared, (state, tx) => state.start_with_bots(edit tx, id))
         :act(action) => shared_state.change(Shared, (state, tx) => state.act(edit tx, id, action))
         :help => reply(id, help.text())
-        :quit => return
+        :quit => return leave(id, :quit)
       }
     } catch Refusal(refused) {
       reply(id, refusal_line(refused))
