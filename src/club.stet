@@ -97,13 +97,17 @@ pub fn Club.rejoin(edit self, edit tx: Tx, key: Str) -> PlayerId {
 pub fn Club.leave(edit self, edit tx: Tx, id: PlayerId, departure: Departure) {
   Player { name, room: room_id, seat, .. } = copy (@players.get(id) else return)
   @remove_player(id)
+  if departure == :quit or seat is none { @tell_room(edit tx, room_id, "{name} leaves.\n") }
   if departure == :quit and seat is some(empty_seat) { @revoke_key(room_id, empty_seat) }
-  @tell_room(edit tx, room_id, "{name} leaves.\n")
   if @rooms.at(room_id).players.is_empty() {
     @discard_room(room_id)
   } else if seat is some(empty_seat) {
     edit game = @rooms.at_to_edit(room_id).game else panic("only a game gives out seats")
-    game.replace_leaver(empty_seat)
+    match departure {
+      :quit => game.replace_leaver(empty_seat)
+      :drop => game.lose_connection(empty_seat)
+    }
+
     @deliver_mail(edit tx, room_id)
   }
 }
@@ -128,7 +132,7 @@ pub fn Club.mark_present(edit self, id: PlayerId) {
 }
 
 pub fn Club.overdue_rooms(self, now: MonotonicTime) -> List<RoomId> {
-  @rooms.keys_where((_, room) => room.game is some(game) and not game.overdue(now).is_empty())
+  @rooms.keys_where((_, room) => room.game is some(game) and game.has_overdue(now))
 }
 
 pub fn Club.move_for_overdue(edit self, edit tx: Tx, room_id: RoomId, now: MonotonicTime) {

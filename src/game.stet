@@ -17,9 +17,10 @@ const bot_names: List<Text> = ["fox", "owl", "rook", "stoat"]
 
 const turn_time = 2m
 const turn_time_when_away = 10s
+const time_to_return = 60s
 
-// Who makes a seat's decisions.
-type Control = person | stand_in | bot
+// Who makes a seat's decisions. A person who has dropped is waited for like one who is connected.
+type Control = person | dropped(since: MonotonicTime) | stand_in | bot
 
 pub type Game {
   names: List<Text>,
@@ -79,8 +80,20 @@ pub fn Game.overdue(self, now: MonotonicTime) -> List<Seat> {
   })
 }
 
+fn Game.gone_too_long(self, now: MonotonicTime) -> List<Seat> {
+  if @is_over() { return [] }
+  seats.filter(seat => @controls[seat] is :dropped(since) and now - since >= time_to_return)
+}
+
+pub fn Game.has_overdue(self, now: MonotonicTime) -> Bool {
+  not @gone_too_long(now).is_empty() or not @overdue(now).is_empty()
+}
+
 pub fn Game.move_for_overdue(edit self, now: MonotonicTime) {
-  for seat in @overdue(now) {
+  for seat in @gone_too_long(now) { @replace_leaver(seat) }
+  late = @overdue(now)
+  if late.is_empty() { return }
+  for seat in late {
     @is_away[seat] = true
     @tell_all("{@names[seat]} is out of time, so the server makes an honest move.")
     @act_for(seat, bot.honest_action(@deal, seat))
@@ -100,6 +113,12 @@ pub fn Game.replace_leaver(edit self, seat: Seat) {
   @advance()
 }
 
+pub fn Game.lose_connection(edit self, seat: Seat) {
+  if @is_over() { return }
+  @controls[seat] = :dropped(Clock.monotonic())
+  @tell_all("{@names[seat]} lost the connection.")
+}
+
 // Gives a seat back to its person, who may not have been seen to go.
 pub fn Game.rejoin(edit self, seat: Seat) {
   // Until now, the last person at the table had no time limit.
@@ -111,7 +130,7 @@ pub fn Game.rejoin(edit self, seat: Seat) {
   @prompt(seat)
 }
 
-fn Game.counts_as_person(self, seat: Seat) -> Bool { @controls[seat] == :person }
+fn Game.counts_as_person(self, seat: Seat) -> Bool { @controls[seat] is :person | :dropped(_) }
 
 fn Game.person_count(self) -> Size { seats.count(seat => @counts_as_person(seat)) }
 

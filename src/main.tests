@@ -163,8 +163,12 @@ test "the game goes on when a player's connection drops on their turn" with scen
   with_server(() => {
     _ = seat_four()
     close("ann")
+    expect receive("bob") == "ann lost the connection.\n"
+    wait(58s)
+    expect receive("bob") == ""
+    wait(2s)
     heard = receive("bob")
-    expect heard.starts_with("ann leaves.\nAn honest stand-in takes over for ann.\nann plays ")
+    expect heard.starts_with("An honest stand-in takes over for ann.\nann plays ")
     expect last_hand(heard).size == 8
   })
 }
@@ -307,6 +311,7 @@ test "a connection and a key end with their game" with scenarios {
     heard = seat_four()
     first_heard = heard[0]
     for name in names[1..] { close(name) }
+    wait(61s)
     var reply = write_bytes("ann", "{last_hand(first_heard)[0]}\n", 1s)
 
     // In each deal, ann plays eight cards and says that she's ready.
@@ -511,5 +516,137 @@ test "a refused rejoin leaves the connection open, and a key ends with quit" wit
     expect send("laptop", "join ann\n") == first_to_sit
     expect send("laptop", "rejoin {key_in(bob)}\n") == "Sorry, you're at a table already.\n"
     expect receive("bob") == ""
+  })
+}
+
+// Listens until the server moves for a player, and expects that this long after `start`. The server
+// looks at the clock once a second.
+fn expect_timeout(listener: Str, name: Str, start: Int, after: Duration) {
+  reply = write_bytes_until(listener, "", 3m, reply => reply.contains(" is out of time"))
+  expect reply.body.starts_with("{name} is out of time")
+  expect after - 500ms <= Duration.from_ms(checkpoint().at - start) <= after + 1.5s
+}
+
+test "a player who is back within a minute has the rest of their turn" with scenarios {
+  with_server(() => {
+    (ann, _) = seat_two()
+    start = checkpoint().at
+    close("ann")
+    expect receive("bob") == "ann lost the connection.\n"
+    wait(20s)
+    heard = rejoin("ann", key_in(ann).upper_ascii())
+    expect heard.starts_with("ann is back.\n== Deal 1 of 4")
+      and heard.contains("> Your turn to lead")
+    expect last_hand(heard) == last_hand(ann) and last_hand(heard).size == 8
+    expect receive("bob") == "ann is back.\n"
+    expect_timeout("bob", "ann", start, 2m)
+  })
+}
+
+test "a turn's time runs out while its player is gone" with scenarios {
+  with_server(() => {
+    _ = seat_two()
+    start = checkpoint().at
+    wait(90s)
+    close("ann")
+    expect receive("bob") == "ann lost the connection.\n"
+    expect_timeout("bob", "ann", start, 2m)
+    wait(31s)
+    expect receive("bob").starts_with("An honest stand-in takes over for ann.\n> Your turn")
+  })
+}
+
+test "a player takes their seat back from the stand-in, and that starts the clock" with scenarios {
+  with_server(() => {
+    (ann, _) = seat_two()
+    close("ann")
+    wait(61s)
+    told = receive("bob")
+    expect told.starts_with(
+      "ann lost the connection.\nAn honest stand-in takes over for ann.\nann plays "
+    )
+    led = cards.name(cards_in(told)[0])
+    wait(5m)
+    expect receive("bob") == ""
+
+    heard = rejoin("ann", key_in(ann))
+    start = checkpoint().at
+    expect heard.ends_with("\nWaiting for bob.\n")
+    held = heard.cut_text("Earlier you held {led}\nYou hold ").1 else ""
+    expect cards_in(held) == dealt_hand(ann).filter(card => cards.name(card) != led)
+    expect receive("bob") == "ann is back.\n"
+    expect_timeout("ann", "bob", start, 2m)
+  })
+}
+
+test "a pass stands when either of its players drops and returns" with scenarios {
+  with_server(() => {
+    heard = seat_four()
+    hand = last_hand(heard[0])
+    _ = send("ann", "pass {hand[0]} bob\n")
+    close("bob")
+    wait(30s)
+    shown = rejoin("bob", key_in(heard[1]))
+    expect shown.contains("ann passed {hand[0]} to bob.\n") and last_hand(shown).size == 9
+    expect shown.contains("> Your turn to hand ann a card")
+    expect send("bob", "pass {last_hand(shown)[0]}\n").ends_with("to ann.\nWaiting for ann.\n")
+
+    close("ann")
+    wait(30s)
+    _ = rejoin("ann", key_in(heard[0]))
+    expect send("ann", "pass {hand[1]} cy\n") == "Sorry, you've used your pass for this deal.\n"
+  })
+}
+
+test "a failed accusation stands when its accuser drops and returns" with scenarios {
+  with_server(() => {
+    heard = seat_four()
+    hands = heard.map(dealt_hand)
+    lead = hands[0].first_where(card => hands[1].any(other => suit_of(other) != suit_of(card)))
+    for seat, hand in hands {
+      card = if seat == 0 {
+        lead
+      } else {
+        hand.first_where(card => suit_of(card) != lead.map(suit_of))
+      }
+
+      _ = play(seat, cards.name(card else hand[0]))
+    }
+
+    accusation = "accuse bob 1 held {cards.name(hands[2][0])}\n"
+    expect send("cy", accusation).contains("cy pays bob a fine of 2.")
+    overview = send("cy", "look\n")
+    close("cy")
+    _ = rejoin("cy", key_in(heard[2]))
+    expect send("cy", accusation) == "Sorry, you've accused that play once already.\n"
+    expect send("cy", "look\n") == overview
+    expect receive("di").count(" pays ") == 1
+  })
+}
+
+test "a key leads back to its own game, though another has the same names" with scenarios {
+  with_server(() => {
+    games = ["first", "second"].map(game => {
+      _ = send("{game} ann", "join ann attic\n")
+      _ = send("{game} bob", "join bob attic\n")
+      (game, send("{game} ann", "bots\n"))
+    })
+
+    expect key_in(games[0].1) != key_in(games[1].1)
+    for (game, _) in games { close("{game} ann") }
+    for (game, ann) in games {
+      expect receive("{game} bob").ends_with("ann lost the connection.\n")
+      expect last_hand(rejoin("{game} ann", key_in(ann))) == last_hand(ann)
+      expect receive("{game} bob") == "ann is back.\n"
+    }
+  })
+}
+
+test "a line that's too long is a drop too" with scenarios {
+  with_server(() => {
+    (ann, _) = seat_two()
+    expect send("ann", "x".repeat(1025) + "\n") == "That line was too long.\n"
+    expect receive("bob") == "ann lost the connection.\n"
+    expect last_hand(rejoin("laptop", key_in(ann))) == last_hand(ann)
   })
 }
