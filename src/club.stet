@@ -1,7 +1,7 @@
 // The state that all connections share: the tables, and the text that's waiting for each player.
 // A change runs on a draft, so one that's refused, or panics, leaves everything as it was.
 import clock { random_id }
-import shared_state { SharedState, Table, Tx, Visitor }
+import shared_state { KeyQueue, SharedState, Table, Tx, Visitor }
 import tasks
 import ./command { Action, Name }
 import ./game { Game }
@@ -10,6 +10,8 @@ import ./refusal { Refusal }
 
 const max_outbox_size = 64 << 10  // A player who falls further behind than this is disconnected.
 const key_size = 12
+const max_pause = 30m
+const max_paused_games = 1000
 const output_added = tasks.Notify.new()
 
 pub shared port Shared = SharedState<Club>
@@ -50,6 +52,8 @@ pub type Club {
   // A room gives up its name when its game starts, so that the next four can use it.
   open_rooms: Table<Text, RoomId> = Table(),
   places_by_key: Table<Text, Place> = Table(),
+  // The rooms whose games have nobody connected, starting with the one that's been paused longest.
+  paused_rooms: KeyQueue<RoomId> = KeyQueue(),
   last_id: Int = 0,
 }
 
@@ -58,6 +62,7 @@ fn Club.visit_tables(edit self, edit visitor: Visitor) {
   @rooms.visit(edit visitor)
   @open_rooms.visit(edit visitor)
   @places_by_key.visit(edit visitor)
+  @paused_rooms.visit(edit visitor)
 }
 
 pub fn new() -> SharedState<Club> { shared_state.new(Club {}, Club.visit_tables) }
@@ -86,6 +91,7 @@ pub fn Club.rejoin(edit self, edit tx: Tx, key: Str) -> PlayerId {
     tx.wake_all(output_signal(old_id))
   }
 
+  @paused_rooms.remove(room_id)
   edit game = @rooms.at_to_edit(room_id).game else panic("only a game gives out keys")
   game.rejoin(seat)
   name = game.name_of(seat)
@@ -99,9 +105,7 @@ pub fn Club.leave(edit self, edit tx: Tx, id: PlayerId, departure: Departure) {
   @remove_player(id)
   if departure == :quit or seat is none { @tell_room(edit tx, room_id, "{name} leaves.\n") }
   if departure == :quit and seat is some(empty_seat) { @revoke_key(room_id, empty_seat) }
-  if @rooms.at(room_id).players.is_empty() {
-    @discard_room(room_id)
-  } else if seat is some(empty_seat) {
+  if seat is some(empty_seat) {
     edit game = @rooms.at_to_edit(room_id).game else panic("only a game gives out seats")
     match departure {
       :quit => game.replace_leaver(empty_seat)
@@ -109,6 +113,26 @@ pub fn Club.leave(edit self, edit tx: Tx, id: PlayerId, departure: Departure) {
     }
 
     @deliver_mail(edit tx, room_id)
+  }
+
+  if @rooms.at(room_id).players.is_empty() { @pause_or_discard(room_id) }
+}
+
+// An empty room is kept only if someone has a key to it.
+fn Club.pause_or_discard(edit self, room_id: RoomId) {
+  if @rooms.at(room_id).keys.is_empty() { return @discard_room(room_id) }
+  if @paused_rooms.size() == max_paused_games and @paused_rooms.first() is some(oldest) {
+    @discard_room(oldest)
+  }
+
+  @paused_rooms.push_back(room_id)
+}
+
+pub fn Club.discard_abandoned_games(edit self, now: MonotonicTime) {
+  while @paused_rooms.first() is some(oldest) {
+    game = @rooms.at(oldest).game else panic("only a game is paused")
+    if game.time_paused(now) < max_pause { return }
+    @discard_room(oldest)
   }
 }
 
@@ -221,6 +245,7 @@ fn Club.find_or_open_room(edit self, name: Name) -> RoomId {
 fn Club.discard_room(edit self, room_id: RoomId) {
   @close_to_newcomers(room_id)
   @revoke_keys(room_id)
+  @paused_rooms.remove(room_id)
   @rooms.remove(room_id)
 }
 

@@ -28,6 +28,8 @@ pub type Game {
   // A player is away from when they run out of time until they next type something.
   is_away: [Bool; seat_count] = [false; seat_count],
   waiting_since: MonotonicTime,
+  // This is set while nobody is connected.
+  paused_at: MonotonicTime? = none,
   deal: Deal,
   // After the last trick, these players may still want to accuse someone.
   not_ready: List<Seat> = copy seats,
@@ -59,6 +61,10 @@ fn shuffled_deal(number: Size) -> Deal { Deal(history.shuffled_layout(), Suit.al
 
 pub fn Game.is_over(self) -> Bool { @deals_finished == deal_count }
 
+fn Game.is_running(self) -> Bool { not @is_over() and @paused_at is none }
+
+pub fn Game.time_paused(self, now: MonotonicTime) -> Duration { now - (@paused_at else now) }
+
 pub fn Game.name_of(self, seat: Seat) -> Text { @names[seat] }
 
 // Returns what this seat has been told since the last call.
@@ -74,14 +80,14 @@ pub fn Game.mark_present(edit self, seat: Seat) { @is_away[seat] = false }
 
 // A player who is alone with the server holds nobody up, so they have no time limit.
 pub fn Game.overdue(self, now: MonotonicTime) -> List<Seat> {
-  if @is_over() or @person_count() < 2 { return [] }
+  if not @is_running() or @person_count() < 2 { return [] }
   @awaited_people().filter(seat => {
     now - @waiting_since >= if @is_away[seat] { turn_time_when_away } else { turn_time }
   })
 }
 
 fn Game.gone_too_long(self, now: MonotonicTime) -> List<Seat> {
-  if @is_over() { return [] }
+  if not @is_running() { return [] }
   seats.filter(seat => @controls[seat] is :dropped(since) and now - since >= time_to_return)
 }
 
@@ -110,6 +116,7 @@ pub fn Game.replace_leaver(edit self, seat: Seat) {
   if @is_over() { return }
   @controls[seat] = :stand_in
   @tell_all("An honest stand-in takes over for {@names[seat]}.")
+  @pause_if_deserted()
   @advance()
 }
 
@@ -117,17 +124,37 @@ pub fn Game.lose_connection(edit self, seat: Seat) {
   if @is_over() { return }
   @controls[seat] = :dropped(Clock.monotonic())
   @tell_all("{@names[seat]} lost the connection.")
+  @pause_if_deserted()
+}
+
+fn Game.pause_if_deserted(edit self) {
+  if not @controls.has(:person) { @paused_at = Clock.monotonic() }
+}
+
+// Sets every clock to what it read when the pause began.
+fn Game.resume(edit self) {
+  pause = @time_paused(Clock.monotonic())
+  @paused_at = none
+  @waiting_since += pause
+  for edit control in @controls {
+    if control is :dropped(since) { control = :dropped(since + pause) }
+  }
 }
 
 // Gives a seat back to its person, who may not have been seen to go.
 pub fn Game.rejoin(edit self, seat: Seat) {
+  was_paused = @paused_at is not none
+  if was_paused { @resume() }
+
   // Until now, the last person at the table had no time limit.
   if not @counts_as_person(seat) and @person_count() == 1 { @waiting_since = Clock.monotonic() }
   @controls[seat] = :person
   @mark_present(seat)
   @tell_all("{@names[seat]} is back.")
   @tell(seat, @overview(seat))
-  @prompt(seat)
+
+  // If the last to go quit on their turn, their stand-in has yet to move.
+  if was_paused { @advance() } else { @prompt(seat) }
 }
 
 fn Game.counts_as_person(self, seat: Seat) -> Bool { @controls[seat] is :person | :dropped(_) }
@@ -151,7 +178,7 @@ fn Game.carry_out(edit self, seat: Seat, action: Action) {
 
 // Moves on to the next decision that a person has to make.
 fn Game.advance(edit self) {
-  while not @is_over() {
+  while @is_running() {
     if not @awaited_people().is_empty() { return @prompt_all() }
     if @awaited().first() is some(seat) {
       is_bot = @controls[seat] == :bot

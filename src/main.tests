@@ -650,3 +650,77 @@ test "a line that's too long is a drop too" with scenarios {
     expect last_hand(rejoin("laptop", key_in(ann))) == last_hand(ann)
   })
 }
+
+// Ann starts a game alone with bots. Returns what she has been sent.
+fn seat_ann_alone() -> Text { send("ann", "join ann\nbots\n") }
+
+test "a game that nobody is connected to is kept for 30 minutes in a row" with scenarios {
+  with_server(() => {
+    var heard = seat_ann_alone()
+    key = key_in(heard)
+    var cards_played = 0
+    while cards_played < 2 or heard.contains("with pass CARD") {
+      is_handing_back = heard.contains("with pass CARD")
+      heard = send("ann", "{if is_handing_back { "pass" } else { "play" }} {last_hand(heard)[0]}\n")
+      if not is_handing_back { cards_played += 1 }
+    }
+
+    overview = send("ann", "look\n")
+    for _ in 0..2 {
+      close("ann")
+      wait(29m)
+      expect rejoin("ann", key) == "ann is back.\n{overview}{heard.lines().last() else ""}\n"
+      expect send("ann", "look\n") == overview
+    }
+
+    close("ann")
+    wait(31m)
+    expect rejoin("ann", key) == no_such_key
+  })
+}
+
+test "a pause stops the turn's clock, and the 60 seconds" with scenarios {
+  with_server(() => {
+    (ann, bob) = seat_two()
+    close("bob")
+    wait(40s)
+    close("ann")
+    wait(5m)
+    expect rejoin("bob", key_in(bob)).ends_with("Waiting for ann.\n")
+    wait(50s)
+    close("bob")
+    wait(5m)
+    expect rejoin("bob", key_in(bob)).ends_with("Waiting for ann.\n")
+    start = checkpoint().at
+    wait(5s)
+    expect last_hand(rejoin("ann", key_in(ann))) == last_hand(ann)
+    expect receive("bob") == "ann is back.\n"
+    expect_timeout("bob", "ann", start, 30s)
+  })
+}
+
+test "the stand-in for the last to quit doesn't move until someone returns" with scenarios {
+  with_server(() => {
+    (_, bob) = seat_two()
+    close("bob")
+    wait(1s)
+    _ = send("ann", "quit\n")
+    wait(5m)
+    (before, after) = rejoin("bob", key_in(bob)).cut_text("ann plays ")
+    expect before.starts_with("bob is back.\n== Deal 1") and not before.contains("Trick 1")
+    expect last_hand(after else "") == dealt_hand(bob).map(cards.name)
+  })
+}
+
+test "a game is kept for a player whose stand-in has taken over" with scenarios {
+  with_server(() => {
+    (ann, _) = seat_two()
+    close("ann")
+    wait(61s)
+    _ = send("bob", "quit\n")
+    wait(5m)
+    heard = rejoin("ann", key_in(ann))
+    expect heard.contains("== Deal 1 of 4") and heard.contains("\nbob plays ")
+    expect heard.lines().last()?.starts_with("> Your turn") == true
+  })
+}

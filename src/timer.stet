@@ -1,4 +1,5 @@
-// Keeps every table moving when one of its players doesn't.
+// Keeps every table moving when one of its players doesn't, and clears those that nobody returns
+// to.
 import shared_state
 import tasks
 import ./club { Shared }
@@ -13,6 +14,12 @@ pub fn run() {
       }) catch _ {
         Log.line("couldn't move for a player at table {room_id}")
       }
+    }
+
+    tasks.isolated(f: () => {
+      shared_state.change(Shared, (state, _) => state.discard_abandoned_games(now))
+    }) catch _ {
+      Log.line("couldn't discard the abandoned games")
     }
   }
 }

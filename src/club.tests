@@ -1,0 +1,72 @@
+import tasks
+
+// Starts a game with bots, and returns its one player and their key.
+fn Club.seat_alone(edit self, edit tx: Tx) -> (PlayerId, Text) {
+  id = @join(edit tx, "ann", "main")
+  @start_with_bots(edit tx, id)
+  (id, @rooms.at(@players.at(id).room).keys.get(0) else panic("no key"))
+}
+
+fn Club.is_empty(self) -> Bool {
+  @players.is_empty()
+    and @rooms.is_empty()
+    and @open_rooms.is_empty()
+    and @places_by_key.is_empty()
+    and @paused_rooms.is_empty()
+}
+
+test "one paused game more than 1,000 discards the one that's been paused longest" {
+  var club = Club {}, tx = Tx.for_test()
+  games = List.filled_by(1002, _ => club.seat_alone(edit tx))
+  for (id, _) in games[..1000] { club.leave(edit tx, id, :drop) }
+
+  // Game 0 goes to the back of the line, and game 1001 is never paused.
+  club.leave(edit tx, club.rejoin(edit tx, games[0].1), :drop)
+  club.leave(edit tx, games[1001].0, :quit)
+  expect club.rooms.size() == 1001
+
+  club.leave(edit tx, games[1000].0, :drop)
+  expect club.rooms.size() == 1000
+  expect club.rejoin(edit tx, games[1].1) fails :unknown_key
+  for (_, key) in games[..1] + games[2..1001] { _ = club.rejoin(edit tx, key) }
+}
+
+test "nothing is left of a game once everyone has quit, or after a pause of 30 minutes" {
+  var club = Club {}, tx = Tx.for_test()
+  club.leave(edit tx, club.seat_alone(edit tx).0, :quit)
+  expect club.is_empty()
+
+  for _ in 0..3 {
+    id = club.seat_alone(edit tx).0
+    _ = tasks.sleep(1m)
+    club.leave(edit tx, id, :drop)
+  }
+
+  club.discard_abandoned_games(Clock.monotonic() + 30m - 1s)
+  expect club.rooms.size() == 1
+  club.discard_abandoned_games(Clock.monotonic() + 30m)
+  expect club.is_empty()
+}
+
+test "a key ends with its game, even while a connection is still being sent the result" {
+  var club = Club {}, tx = Tx.for_test()
+  ann = club.join(edit tx, "ann", "main")
+  bob = club.join(edit tx, "bob", "main")
+  club.start_with_bots(edit tx, ann)
+  room_id = club.players.at(ann).room
+  keys = club.rooms.at(room_id).keys.values()
+  while club.rooms.at(room_id).game?.is_over() == false {
+    club.move_for_overdue(edit tx, room_id, Clock.monotonic() + 2m)
+  }
+
+  for key in keys { expect club.rejoin(edit tx, key) fails :unknown_key }
+  for id in [ann, bob] { club.leave(edit tx, id, :drop) }
+  expect club.is_empty()
+}
+
+test "every letter turns up at every place in a key" {
+  keys = List.filled_by(2000, _ => random_key())
+  for at in 0..12 {
+    expect Set.of(keys.map(key => key[at])) == Set.of("abcdefghijklmnopqrstuvwxyz".bytes)
+  }
+}
