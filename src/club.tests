@@ -70,3 +70,8 @@ test "every letter turns up at every place in a key" {
     expect Set.of(keys.map(key => key[at])) == Set.of("abcdefghijklmnopqrstuvwxyz".bytes)
   }
 }
+
+// These let other tests see inside a club that has one table.
+pub fn game_in(club: Club) -> Game? { club.rooms.get(try club.rooms.keys().first())?.game }
+
+pub fn empty_club() -> Club { Club {} }

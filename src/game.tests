@@ -275,6 +275,11 @@ test "the fibs that got away are told when the deal is over, and not before" {
   heard = game.run(["di ready"])[0]
   expect heard.contains("bob got away with a fib in trick 1.") == not is_caught
   expect not heard.contains("cy got away with a fib in trick 1.")
+
+  // No card is named even then.
+  expect heard.cut_text("== Deal 2").0
+    .words()
+    .all(word => cards.parse(word.trim_chars(punctuation)) is none)
 }
 
 test "nobody is shown a card that they haven't held, until it's played" (seed: u32) {
@@ -302,22 +307,34 @@ test "nobody is shown a card that they haven't held, until it's played" (seed: u
 }
 
 // The rest of this file lets other tests draw whole games.
-pub type Step = act(Seat, Action) | run_out_of_time | leave(Seat)
+pub type Step =
+  | act(Seat, Action)
+  | run_out_of_time
+  | wait_briefly
+  | leave(Seat)
+  | drop(Seat)
+  | rejoin(Seat)
 
 pub fn take_step(edit game: Game, step: Step) {
   match step {
     :act(seat, action) => game.act(seat, action)
     :run_out_of_time => game.move_for_overdue(Clock.monotonic() + 2m)
+    :wait_briefly => game.move_for_overdue(Clock.monotonic() + 10s)
     :leave(seat) => game.replace_leaver(seat)
+    :drop(seat) => game.lose_connection(seat)
+    :rejoin(seat) => game.rejoin(seat)
   }
 }
 
 // Anything that could happen next, including a command that will be refused. Seat `staying` never
-// leaves.
+// leaves or drops.
 pub fn any_step(game: Game, staying: Seat, edit rng: random.Rng) -> Step {
   seat = rng.choice(people_in(game)) else panic("an empty table")
-  match rng.below(100) {
+  match rng.below(107) {
     0 if seat != staying => :leave(seat)
+    100 | 101 if seat != staying => :drop(seat)
+    102 | 103 => :rejoin(rng.below(seat_count - bots_in(game).size))
+    104..=106 => :wait_briefly
     1..=5 => :run_out_of_time
     6..=10 => :act(seat, :look)
     11..=30 => :act(seat, wild_action(game, edit rng))
@@ -327,15 +344,21 @@ pub fn any_step(game: Game, staying: Seat, edit rng: random.Rng) -> Step {
     }
     else => {
       awaited = rng.choice(game.awaited_people()) else panic("the game waits for nobody")
-      if game.deal.turn() is none { return :act(awaited, :ready) }
-      move = any_move(game.deal, awaited, edit rng)
-      if move is :pass(card, some(name)) {
-        return :act(awaited, :pass(card, game.names[names.find(name) else panic("not a player")]))
+      if not people_in(game).has(awaited) {
+        return if rng.chance(0.5) { :rejoin(awaited) } else { :wait_briefly }
       }
 
-      :act(awaited, move)
+      :act(awaited, any_due_action(game, awaited, edit rng))
     }
   }
+}
+
+// A legal play, pass or `ready` for a seat that the game is waiting for.
+pub fn any_due_action(game: Game, seat: Seat, edit rng: random.Rng) -> Action {
+  if game.deal.turn() is none { return :ready }
+  move = any_move(game.deal, seat, edit rng)
+  :pass(card, some(name)) = move else return move
+  :pass(card, game.names[names.find(name) else panic("not a player")])
 }
 
 // A command that takes no account of whose turn it is, or of where the cards are.
@@ -355,6 +378,8 @@ fn wild_action(game: Game, edit rng: random.Rng) -> Action {
 pub fn people_in(game: Game) -> List<Seat> { seats.filter(seat => game.controls[seat] == :person) }
 
 pub fn bots_in(game: Game) -> List<Seat> { seats.filter(seat => game.controls[seat] == :bot) }
+
+pub fn awaited_in(game: Game) -> List<Seat> { game.awaited() }
 
 pub fn deal_of(game: Game) -> Deal { game.deal }
 

@@ -1,4 +1,4 @@
-// Plays drawn games to their end, with bots, accusations, timeouts and leavers.
+// Plays drawn games to their end, with bots, accusations, timeouts, leavers and returns.
 import random
 import ./cards { suit_of }
 import ./deal { truth_of }
