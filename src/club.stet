@@ -104,8 +104,8 @@ pub fn Club.leave(edit self, edit tx: Tx, id: PlayerId, departure: Departure) {
   Player { name, room: room_id, seat, .. } = copy (@players.get(id) else return)
   @remove_player(id)
   if departure == :quit or seat is none { @tell_room(edit tx, room_id, "{name} leaves.\n") }
-  if departure == :quit and seat is some(empty_seat) { @revoke_key(room_id, empty_seat) }
   if seat is some(empty_seat) {
+    if departure == :quit { @revoke_key(room_id, empty_seat) }
     edit game = @rooms.at_to_edit(room_id).game else panic("only a game gives out seats")
     match departure {
       :quit => game.replace_leaver(empty_seat)

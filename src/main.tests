@@ -724,3 +724,23 @@ test "a game is kept for a player whose stand-in has taken over" with scenarios 
     expect heard.lines().last()?.starts_with("> Your turn") == true
   })
 }
+
+test "when several give one key at once, one of them has the seat" with scenarios {
+  with_server(() => {
+    (ann, _) = seat_two()
+    devices: List<Text> = ["laptop", "phone", "tablet"]
+    replies = simulate(only: [], () => {
+      tasks.all(
+        () => tasks.map(devices, device => rejoin(device, key_in(ann))),
+        () => close("ann"),
+      ).0
+    })
+
+    [winner] = [0, 1, 2].filter(at => not replies[at].ends_with(seat_taken))
+      else panic("the seat doesn't have one connection")
+    expect last_hand(replies[winner]) == last_hand(ann)
+    expect receive("bob").trim_prefix("ann lost the connection.\n") == "ann is back.\n".repeat(3)
+    card = last_hand(ann)[0]
+    expect send(devices[winner], "{card}\n") == "ann plays {card}.\nWaiting for bob.\n"
+  })
+}

@@ -168,8 +168,8 @@ fn Model.check_step(edit self, before: Game, news: [Text]) {
   }
 }
 
-test "drops, pauses and returns go as a plain model of their rules says" (seed: u32) {
-  var rng = random.new(seed), tx = Tx.for_test()
+fn check_drawn_game(edit rng: random.Rng) {
+  var tx = Tx.for_test()
   var model = start_game(rng.between(1, 4), edit tx), seconds_to_pass = 0
   while not model.is_discarded() and deal_of(model.game()).trumps != :diamonds {
     before = model.game()
@@ -179,12 +179,12 @@ test "drops, pauses and returns go as a plain model of their rules says" (seed: 
       model.pass_a_second(edit tx)
     } else {
       match rng.below(200) {
-        0 => model.disconnect(edit tx, seat, true)
-        1..=45 => model.disconnect(edit tx, seat, false)
+        0..=2 => model.disconnect(edit tx, seat, true)
+        3..=45 => model.disconnect(edit tx, seat, false)
         46..=80 => model.rejoin(edit tx, seat)
         81..=90 => model.use_old_connection(edit tx, edit rng)
         91..=130 => {
-          longest = if model.is_paused() and rng.chance(0.02) { 40 * 60 } else { 130 }
+          longest = if model.is_paused() and rng.chance(0.05) { 40 * 60 } else { 130 }
           seconds_to_pass = rng.below(longest)
           []
         }
@@ -200,4 +200,9 @@ test "drops, pauses and returns go as a plain model of their rules says" (seed: 
       expect model.club.rejoin(edit tx, person.key) fails :unknown_key
     }
   }
+}
+
+test "drops, pauses and returns go as a plain model of their rules says" (seed: u32) {
+  var rng = random.new(seed)
+  for _ in 0..10 { check_drawn_game(edit rng) }
 }

@@ -1,5 +1,6 @@
 // Runs the built server on real sockets. Many tables play whole games at once, in which everyone
-// passes, fibs, and makes the longest accusations that a line can hold.
+// passes, fibs, and makes the longest accusations that a line can hold. Then more games are
+// paused than the server keeps, and their players return.
 import exec
 import net
 import settings
@@ -7,6 +8,7 @@ import streams
 import tasks
 
 const table_count = 10
+const max_paused_games = 1000
 const max_line_size = 1024
 const names: List<Text> = ["ann", "bob", "cy", "di"]
 
@@ -31,6 +33,7 @@ fn main() {
     }
   }
 
+  check_paused_games(port)
   if exec.stop(server, :term, 10s) is not :exited(0) { panic("the server didn't stop cleanly") }
 }
 
@@ -77,4 +80,30 @@ fn check_ending(transcript: Str) {
   scores = (last_deal.cut(':').1 else "").words()
     .filter_map(word => word.trim_chars(ascii_set(",.")).to_int())
   if scores.sum() != 4 * 48 { panic("the scores don't add up") }
+}
+
+fn check_paused_games(port: net.Port) {
+  keys = List.filled_by(max_paused_games + 1, _ => {
+    notice = visit(port, "join ann\nbots\n").first_where(line => line.contains("type: rejoin"))
+    copy (notice?.words().last() else panic("no key"))
+  })
+
+  if not visit(port, "rejoin {keys[0]}\n").has("Sorry, no seat has that key.") {
+    panic("too many games were kept")
+  }
+
+  for key in keys[1..] {
+    if not visit(port, "rejoin {key}\n").has("ann is back.") { panic("a paused game was lost") }
+  }
+}
+
+// Sends the commands, and then a line that's too long, which is a drop. Returns the server's lines
+// once it has closed the connection.
+fn visit(port: net.Port, commands: Str) -> List<Text> {
+  connection = net.connect("127.0.0.1", port)
+  connection.add("{commands}{"x".repeat(max_line_size + 1)}\n")
+  var lines = streams.LineReader.new_fail_fast(max_line_bytes: max_line_size)
+  var heard = List<Text>()
+  while connection.next_line(edit lines) { heard.push(lines.line().utf8_lossy()) }
+  heard
 }
