@@ -85,6 +85,9 @@ pub fn Club.join(edit self, edit tx: Tx, name: Name, table_name: Name) -> Player
 }
 
 pub fn Club.rejoin(edit self, edit tx: Tx, key: Str) -> PlayerId {
+  claim succeeds == (old @places_by_key).has(key)
+  claim if fails { identical(self, old self) }
+
   Place { room: room_id, seat } = @places_by_key.get(key) else fail Refusal.unknown_key
   if @rooms.at(room_id).players.first_where(id => @players.at(id).seat == seat) is some(old_id) {
     @remove_player(old_id)
@@ -101,6 +104,8 @@ pub fn Club.rejoin(edit self, edit tx: Tx, key: Str) -> PlayerId {
 }
 
 pub fn Club.leave(edit self, edit tx: Tx, id: PlayerId, departure: Departure) {
+  claim if not (old @players).has(id) { identical(self, old self) }
+
   Player { name, room: room_id, seat, .. } = copy (@players.get(id) else return)
   @remove_player(id)
   if departure == :quit or seat is none { @tell_room(edit tx, room_id, "{name} leaves.\n") }
@@ -137,12 +142,16 @@ pub fn Club.discard_abandoned_games(edit self, now: MonotonicTime) {
 }
 
 pub fn Club.start_with_bots(edit self, edit tx: Tx, id: PlayerId) {
+  claim if not (old @players).has(id) { identical(self, old self) }
+
   room_id = @players.get(id)?.room else return
   if @rooms.at(room_id).game is not none { fail Refusal.already_started }
   @start_game(edit tx, room_id)
 }
 
 pub fn Club.act(edit self, edit tx: Tx, id: PlayerId, action: Action) {
+  claim if not (old @players).has(id) { identical(self, old self) }
+
   Player { room: room_id, seat, .. } = @players.get(id) else return
   edit game = @rooms.at_to_edit(room_id).game else fail Refusal.not_started
   game.act(seat else panic("everyone in a game has a seat"), action)
@@ -150,6 +159,8 @@ pub fn Club.act(edit self, edit tx: Tx, id: PlayerId, action: Action) {
 }
 
 pub fn Club.mark_present(edit self, id: PlayerId) {
+  claim if not (old @players).has(id) { identical(self, old self) }
+
   Player { room: room_id, seat, .. } = @players.get(id) else return
   edit game = @rooms.at_to_edit(room_id).game else return
   game.mark_present(seat else panic("everyone in a game has a seat"))
@@ -273,6 +284,8 @@ pub fn Club.take_outbox(edit self, id: PlayerId) -> Outbox {
 }
 
 pub fn Club.tell(edit self, edit tx: Tx, id: PlayerId, text: Str) {
+  claim if not (old @players).has(id) { identical(self, old self) }
+
   edit player = @players.get_to_edit(id) else return
   player.outbox.add(text)
   tx.wake_all(output_signal(id))

@@ -37,6 +37,10 @@ pub type Game {
   earlier_scores: [Int; seat_count] = [0; seat_count],
   mail: List<Text> = List.filled(seat_count, ""),
 }
+  // A bot may fib and accuse, so it's never given a person's seat.
+  claim every method {
+    every seat in 0..seat_count { @controls[seat] != :bot or (old @controls)[seat] == :bot }
+  }
 
 // Bots take the seats that are left over. Each key is told to the person at the same position.
 pub fn Game.new(people: [Text], keys: [Text] = []) -> Game {
@@ -96,6 +100,8 @@ pub fn Game.has_overdue(self, now: MonotonicTime) -> Bool {
 }
 
 pub fn Game.move_for_overdue(edit self, now: MonotonicTime) {
+  claim if old @paused_at is not none { identical(self, old self) }
+
   for seat in @gone_too_long(now) { @replace_leaver(seat) }
   late = @overdue(now)
   if late.is_empty() { return }
@@ -109,10 +115,30 @@ pub fn Game.move_for_overdue(edit self, now: MonotonicTime) {
 }
 
 fn Game.act_for(edit self, seat: Seat, action: Action) {
+  proved require @controls[seat] == :bot or is_blameless(@deal, seat, action)
+
   @carry_out(seat, action) catch Refusal(_) { panic("the server only chooses legal moves") }
 }
 
+// Only an accuser or a fibber can be fined. A move made in a person's name mustn't use up their
+// pass either.
+spec fn is_blameless(deal: Deal, seat: Seat, action: Action) -> Bool {
+  match action {
+    :accuse(_, _, _) | :pass(_, some(_)) => false
+    :play(card) => {
+      lead = deal.open_trick.first() else return true
+      suit_of(card) == suit_of(lead.card)
+        or every held in deal.hand(seat) { suit_of(held) != suit_of(lead.card) }
+    }
+    :look | :ready | :pass(_, none) => true
+  }
+}
+
 pub fn Game.replace_leaver(edit self, seat: Seat) {
+  claim if every other in 0..seat_count { other == seat or (old @controls)[other] != :person } {
+    @has_same_play_as(old self)
+  }
+
   if @is_over() { return }
   @controls[seat] = :stand_in
   @tell_all("An honest stand-in takes over for {@names[seat]}.")
@@ -120,7 +146,17 @@ pub fn Game.replace_leaver(edit self, seat: Seat) {
   @advance()
 }
 
+spec fn Game.has_same_play_as(self, other: Game) -> Bool {
+  @deal == other.deal
+    and @not_ready == other.not_ready
+    and @deals_finished == other.deals_finished
+    and @earlier_scores == other.earlier_scores
+}
+
 pub fn Game.lose_connection(edit self, seat: Seat) {
+  claim @has_same_play_as(old self) and @waiting_since == old @waiting_since
+  claim if not @is_over() and not @controls.has(:person) { @paused_at is not none }
+
   if @is_over() { return }
   @controls[seat] = :dropped(Clock.monotonic())
   @tell_all("{@names[seat]} lost the connection.")
@@ -143,6 +179,12 @@ fn Game.resume(edit self) {
 
 // Gives a seat back to its person, who may not have been seen to go.
 pub fn Game.rejoin(edit self, seat: Seat) {
+  claim if old @paused_at is none { @has_same_play_as(old self) }
+  claim if old @paused_at is none and @waiting_since != old @waiting_since {
+    (old @controls)[seat] is :stand_in | :bot
+      and (old @controls).count(control => control is :person | :dropped(_)) == 1
+  }
+
   was_paused = @paused_at is not none
   if was_paused { @resume() }
 
@@ -178,6 +220,8 @@ fn Game.carry_out(edit self, seat: Seat, action: Action) {
 
 // Moves on to the next decision that a person has to make.
 fn Game.advance(edit self) {
+  claim if old @paused_at is not none { identical(self, old self) }
+
   while @is_running() {
     if not @awaited_people().is_empty() { return @prompt_all() }
     if @awaited().first() is some(seat) {
