@@ -5,7 +5,7 @@ A trick-taking game for four, played over TCP with a line-by-line client. You ma
     stet build
     tmp/main --listen 127.0.0.1:7777
 
-Each player connects with something like `nc 127.0.0.1 7777` and types `join NAME`. The fourth starts the game, or anyone can type `bots` to fill the empty seats. Nothing is saved.
+Each player connects with something like `nc 127.0.0.1 7777` and types `join NAME`. The fourth starts the game, or anyone can type `bots` to fill the empty seats. Nothing is saved, so keys don't outlast the server.
 
 ## How to play
 Everyone gets eight cards, from 7 up to A. The highest trump takes a trick, or else the highest card of the suit that was led. A trick is worth 1 point, plus J 1, Q 2, K 3 and A 4. Each suit is trumps for one deal, and the highest score after four deals wins.
@@ -13,6 +13,7 @@ Everyone gets eight cards, from 7 up to A. The highest trump takes a trick, or e
 | Type | To |
 |-|-|
 | `join ann`, `join ann attic` | Sit down at the main table, or at one with a name |
+| `rejoin KEY` | Take your seat back on a new connection, with the key that you were told when the game started |
 | `QH` | Play a card, whether or not it follows suit |
 | `pass QH bob` | Pass a card face down, once a deal, on your turn. Bob hands one back with `pass 7C`. |
 | `look` | See the scores, the tricks so far and the cards that you've held |
@@ -33,8 +34,10 @@ Say that bob trumps a heart, swaps a card with ann, and then plays 9H. That play
       Whatever else went face down, bob must have held 9H in trick 1.
     Trick 1 is rewound, and ann gets its 6 points.
 
+If you lose your connection, the table waits 60 seconds for you, though your turn's time keeps running. Then an honest stand-in plays until you're back. Your key works until the game ends or you type `quit`, and anyone who has it can take your seat. A game that nobody is connected to is paused, and kept for 30 minutes, unless it's the oldest of more than 1,000.
+
 ## What's proved
-The proofs are about one deal, and about calls that return. None says that the server can't panic. A command that panics changes nothing, and ends that player's connection.
+The proofs are about one deal or one step of a game, and about calls that return. None says that the server can't panic. A command that panics changes nothing, and ends that player's connection.
 
 **Accusations**
 - An accusation succeeds if no way of dealing and passing the cards fits the evidence and has the accused out of the suit, and only then. The evidence is the accused play, its lead, who played and passed when, and all that the accuser cited. All of it is true, and the only hand that it speaks of is the accuser's. Who won a trick isn't evidence, so cite the winning card if it matters.
@@ -52,19 +55,27 @@ The proofs are about one deal, and about calls that return. None says that the s
 **Hidden cards**
 - Take two deals of which a player has seen the same. The deal's rules refuse that player's plays, passes and accusations in the same way in both, and the prompt for a turn and the deal as `look` lists it are the same. What the table adds to those, such as announcements, is only tested.
 - A bot never asks the deal for another player's cards or for who really fibbed, and never tries a move to see if it's refused. That it has no other way to find out is only tested.
-- The move that's chosen for a stand-in uses a card that it holds, follows suit if it can, and is never an accusation or a new pass. That the table makes this move for a leaver or a late player is only tested.
+- The move that's chosen for a stand-in uses a card that it holds, follows suit if it can, and is never an accusation or a new pass.
+
+**Dropping and returning**
+- A move that the server makes for any seat but a bot's is never a fib, an accusation or a new pass, and a person's seat never becomes a bot's. When it makes those moves is only tested.
+- A drop changes no card, pass, accusation, score or `ready`, and doesn't restart the turn's clock. Nor does a return to a game that isn't paused, except that a return from a stand-in may restart the clock if only one person was left. A return to a paused game is only tested.
+- A game is paused when its last connected player drops, and no move is made when they quit. Time passing changes nothing in a paused game.
+- `rejoin` is refused if its key isn't on the server's list, and only then, and that changes nothing. A connection that has been taken off the server's list of players can't act, quit or drop. Keeping those two lists is only tested.
 
 **Checked on every call:** an accusation is only turned down on its evidence once an honest history has been built and checked against that evidence.
 
 **Only tested, on drawn games:**
-- Nothing that a player is told changes when the cards that they can't see are moved, through refusals, passes, verdicts, bots, timeouts and leavers. That leaves out the fibs that are told once a deal is over, and how long a reply takes.
+- Nothing that a player is told changes when the cards that they can't see are moved, through refusals, passes, verdicts, bots, timeouts, leavers and returns. That leaves out the fibs that are told once a deal is over, and how long a reply takes.
 - A bot's choice doesn't change when the other hands do.
 - Each sentence of a verdict is read back, and compared with what happened and what was cited.
 - An onlooker who shares no code with the server agrees about who leads each deal, trumps, every trick, rewind and fine, the totals and the winner.
-- A game ends even if everyone falls silent, so long as it has two people.
+- A game ends even if everyone falls silent, so long as two people are connected.
 - A player has 2 minutes for a turn, or 10 seconds if they've typed nothing since they last ran out of time.
+- A plain model agrees about who is told of each drop and return, when a stand-in takes over, when a turn runs out, and when a game is paused or discarded. Nobody waits more than 2 minutes for someone else's move.
+- Only a seat's latest connection can act for it or is sent its hand, and no key is sent after the game's start.
 
-**Only tested, on examples:** the commands, the shuffle, the other time limits, simultaneous accusations, that each connection gets its own seat's text, and what ends a connection, including falling behind in reading.
+**Only tested, on examples:** the commands, the shuffle, the letters of a key and who is told it, the limit on paused games, the other time limits, simultaneous accusations and returns, that each connection gets its own seat's text, and what ends a connection, including falling behind in reading.
 
 ## Where things are
-In src/, history.stet says how cards can be dealt and moved, evidence.stet what it means to fit the evidence, and search.stet looks for a history that does. deal.stet and accusing.stet have the rules, game.stet runs a table, and club.stet and talk.stet connect the players. The proofs about hidden cards are in secrecy.stet and at the end of view.stet.
+In src/, history.stet says how cards can be dealt and moved, evidence.stet what it means to fit the evidence, and search.stet looks for a history that does. deal.stet and accusing.stet have the rules, game.stet runs a table, and club.stet and talk.stet connect the players. club.stet also keeps the keys and the paused games. The proofs about hidden cards are in secrecy.stet and at the end of view.stet.
