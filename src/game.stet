@@ -135,15 +135,17 @@ spec fn is_blameless(deal: Deal, seat: Seat, action: Action) -> Bool {
 }
 
 pub fn Game.replace_leaver(edit self, seat: Seat) {
-  claim if every other in 0..seat_count { other == seat or (old @controls)[other] != :person } {
-    @has_same_play_as(old self)
-  }
+  claim if (old self).has_nobody_but(seat) { @has_same_play_as(old self) }
 
   if @is_over() { return }
   @controls[seat] = :stand_in
   @tell_all("An honest stand-in takes over for {@names[seat]}.")
   @pause_if_deserted()
   @advance()
+}
+
+spec fn Game.has_nobody_but(self, seat: Seat) -> Bool {
+  every other in 0..seat_count { other == seat or @controls[other] != :person }
 }
 
 spec fn Game.has_same_play_as(self, other: Game) -> Bool {
@@ -155,7 +157,7 @@ spec fn Game.has_same_play_as(self, other: Game) -> Bool {
 
 pub fn Game.lose_connection(edit self, seat: Seat) {
   claim @has_same_play_as(old self) and @waiting_since == old @waiting_since
-  claim if not @is_over() and not @controls.has(:person) { @paused_at is not none }
+  claim if not @is_over() and (old self).has_nobody_but(seat) { @paused_at is not none }
 
   if @is_over() { return }
   @controls[seat] = :dropped(Clock.monotonic())

@@ -7,8 +7,12 @@ import net
 import tasks
 import server/listener
 import ./club { Shared }
+import ./game
 import ./talk
 import ./timer
+
+// Every move is one that a player typed, or has met the rule in `act_for`.
+claim never uses game.Game.carry_out except [game.Game.act, game.Game.act_for]
 
 data Options is cli.Cli {
   listen: net.Address,  // where players connect
