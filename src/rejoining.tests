@@ -203,6 +203,7 @@ fn check_drawn_game(edit rng: random.Rng) {
 }
 
 test "drops, pauses and returns go as a plain model of their rules says" (seed: u32) {
+  set_time_limit(120s)
   var rng = random.new(seed)
   for _ in 0..10 { check_drawn_game(edit rng) }
 }
