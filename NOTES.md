@@ -1,7 +1,8 @@
 # Notes
 
 ## Open questions
-- **Should a return restart the last call for the returner too?** If only one person was left, the clock starts when a second comes back, and a last call has one clock for everyone. So if ann returns while bob is still thinking, and he then types `ready`, he may wait for her past the time when the last call would have ended had she stayed. That wait is never over 2 minutes, which staying could also cost him, so I read rule 9 as kept. The alternative is for the stand-in to say `ready` as soon as it takes over, which would cost ann her last call.
+- **What should an acquittal say when no honest story fits the table?** That happens when the play was a fib and the accuser left out the plays that prove it. The accusation still has to fail (rule 1), and no hand may be shown (rule 11), so the verdict is one line that names no card. A sharp player can tell from the missing story that it was a fib, and accuse it with better evidence. The only way to hide that is to tell no stories at all.
+- **Should a story fit the cards of a pass, for the two who saw them?** I read "passes that I've seen" in rule 11 as who passed to whom and when. The whole table hears one story, so fitting it to an uncited face-down card would give that card away (rule 6). Someone who was in a pass may therefore know that the story isn't what happened. The alternative is a different story for each player.
 
 ## Rules that must always hold
 1. An accusation succeeds only when the cited evidence rules out honest play, whatever the server secretly knows.
@@ -14,6 +15,7 @@
 8. My seat answers to one connection at a time: the one that I joined on, or the latest to give my key. No other is sent my hand or my key, or can act for me.
 9. Dropping and returning gives me no extra pass or accusation, and can't hold up the others for longer than staying could.
 10. If I've played honestly, nothing that's done for me while I'm gone gets me convicted or fined.
+11. Any hand that an acquittal shows fits all the plays and passes that I've seen, and all that the accuser cited.
 
 ## Other rules
 - Who won a trick isn't evidence: an honest history needn't give each trick to the player who led the next.
@@ -25,6 +27,9 @@
 - The led card and the accused play always count as cited, and so does the order of plays and passes, without their cards or who won. The accuser has to cite at least one thing.
 - A play can be cited if it came before the accusation, even if it came after the accused play.
 - Citing a held card tells the judge just when the accuser held it, and the verdict may tell the table.
+- An acquittal tells the whole table one honest story. It fits every card played so far in the deal, cited or not, including those in an unfinished trick, and who passed to whom and when. Of the cards that haven't been seen by everyone, it goes only by those that the accuser cited as held. Where several stories fit, any will do.
+- The story gives the accused's hand, and then a line for each cited card of the led suit that goes through that hand. An uncited card gets no line.
+- If no story fits, an acquittal says only `NOT PROVED. Going only by what was cited, it could have been honest.` The fine is the same, and others can still accuse the play.
 - Only a play in a finished trick that didn't follow suit can be accused, and never your own. Each player can accuse it once, until someone proves it. A refused accusation costs nothing.
 - The card that's handed back in a pass may be the one that was passed. Handing one back doesn't use up your own pass.
 - Scores can go below zero, and a tie shares the win.
@@ -35,7 +40,7 @@
 - While nobody is connected to a game, no move is made, even by a stand-in for the last to quit, and its clocks stand still, including those 60 seconds. It's discarded after 30 minutes of that in a row, or at once if everyone has quit. At most 1,000 games are paused: one more discards the one that's been paused longest.
 - `rejoin KEY`, on a connection that has no seat, takes the seat back, from a stand-in too. The table is told, and the player gets what `look` shows, any moves that a pause held back, and their prompt. All that happened stands.
 - If the seat's old connection is still open, it's told that its seat was taken, in place of any text that was waiting for it, and is closed. That isn't a drop, and nothing more that it sends counts.
-- Returning counts as typing a line. It never restarts the turn's clock, except that if only one person was left, the clock starts when a second comes back.
+- Returning counts as typing a line. It never restarts the turn's clock, except that if only one person was left, the clock starts when a second comes back. A last call has one clock for everyone, so then the returner gets the new 2 minutes too, even if the other player has to wait past the time when it would have ended.
 - A refused `rejoin` changes nothing and leaves the connection open, though from someone who has a seat it counts as typing a line. Someone who is waiting for a game to start has a seat.
 - A bot sees only what a person in its seat would. It accuses only with proof, and doesn't always notice.
 - A name is 1 to 12 letters from A to Z, in any case. A table's name is free again once its game starts.
