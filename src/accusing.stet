@@ -123,6 +123,11 @@ pub fn Deal.case_for(self, accusation: Accusation) -> Case {
   Case { moves: @history.moves, accused, time: play.time, led: trick.led_suit(), clues }
 }
 
+// A clue for each card that's been played, including those in an unfinished trick.
+pub fn Deal.plays_so_far(self) -> List<Clue> {
+  cards.deck.filter_map(card => evidence.play_clue(@history, card))
+}
+
 fn add_new_clues(edit clues: List<Clue>, more: [Clue]) {
   claim every clue in clues { (old clues).has(clue) or more.has(clue) }
   claim every story: History {

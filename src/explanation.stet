@@ -1,11 +1,11 @@
-// Explains a verdict. It's given only the case and what the search made of it, so it can't let slip
-// a card that wasn't cited.
+// Explains a verdict. It's given only the case, what the search made of it and the plays that
+// everyone has seen, so it can't let slip a hidden card that wasn't cited.
 import ./cards { Card, suit_of }
-import ./evidence { Case }
+import ./evidence { Case, Clue }
 import ./history { History, Seat, seat_count }
 import ./search { Finding }
 
-pub fn of(case: Case, finding: Finding, names: [Text]) -> Text {
+pub fn of(case: Case, finding: Finding, plays: [Clue], names: [Text]) -> Text {
   proved require finding is :alibi(_) or case.rules_out_honesty()
 
   // The facts that a conviction lists were all cited, and are enough by themselves.
@@ -18,7 +18,10 @@ pub fn of(case: Case, finding: Finding, names: [Text]) -> Text {
     last list_plays(plays_of, _) returned _ and listed == plays_of
   }
 
-  if finding is :alibi(story) {
+  if finding is :alibi(_) {
+    // The plays that weren't cited may prove the fib, and then there's no story to tell.
+    :alibi(story) = search.find(Case { ..case, clues: case.clues + plays })
+      else return "NOT PROVED. Going only by what was cited, it could have been honest."
     heading = "NOT PROVED. Going only by what was cited, it could have gone like this:"
     return with_heading(heading, tell_alibi(case, story, names))
   }

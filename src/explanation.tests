@@ -2,14 +2,18 @@
 import random
 import ./accusation { Accusation, Citation }
 import ./deal { Deal, any_deal, truth_of }
-import ./evidence { Clue }
 import ./examples { any_citations, players }
 import ./refusal { Refusal }
+import ./trick { Play }
 
 const punctuation = ascii_set(",.")
 
 fn cards_in(text: Str) -> List<Card> {
   text.words().filter_map(word => cards.parse(word.trim_chars(punctuation)))
+}
+
+fn all_plays(deal: Deal) -> List<Play> {
+  deal.tricks.flat_map(trick => trick.plays) + deal.open_trick
 }
 
 // The number of the trick that a move was made in.
@@ -63,9 +67,7 @@ fn read_facts(deal: Deal, accusation: Accusation, line: Str) -> List<Clue> {
     return [evidence.holding_clue(truth, accusation.accuser, named[0]) else panic("never held")]
   }
 
-  plays = (deal.tricks.flat_map(trick => trick.plays) + deal.open_trick).filter(
-    play => named.has(play.card)
-  )
+  plays = all_plays(deal).filter(play => named.has(play.card))
   told = plays.map(play => "{players[play.seat]} played {cards.name(play.card)}").join(", ")
   expect plays.all(play => line == "In trick {trick_of(deal, play.time)}, {told}.")
   expect plays.size == named.size and named.all(card => cited_plays(deal, accusation).has(card))
@@ -110,7 +112,58 @@ fn check_conviction(deal: Deal, accusation: Accusation, case: Case, lines: [Str]
     == "{reason}, {players[case.accused]} must have held {held} in trick {accusation.trick + 1}."
 }
 
-fn check_acquittal(deal: Deal, accusation: Accusation, case: Case, story: History, lines: [Str]) {
+// The case as it would be if every play had been cited too. This goes by the tricks, where the
+// server goes by the history.
+fn with_every_play(deal: Deal, case: Case) -> Case {
+  plays = cards.deck.filter_map(card => {
+    play = try all_plays(deal).first_where(play => play.card == card)
+    Clue { card, fact: :played_at(play.time) }
+  })
+
+  Case { ..case, clues: case.clues + plays }
+}
+
+fn check_acquittal(deal: Deal, accusation: Accusation, case: Case, lines: [Str]) {
+  :alibi(story) = search.find(with_every_play(deal, case)) else {
+    expect lines.join("\n")
+      == "NOT PROVED. Going only by what was cited, it could have been honest."
+    expect truth_of(deal).holds_suit(case.time, case.accused, case.led)
+    return
+  }
+
+  expect lines[0] == "NOT PROVED. Going only by what was cited, it could have gone like this:"
+  check_story(deal, accusation, case, story, lines[1..])
+  check_hand_against_table(deal, case, cards_in(lines[1]))
+}
+
+// What anyone at the table could hold against a hand, without a search.
+fn check_hand_against_table(deal: Deal, case: Case, hand: [Card]) {
+  for play in all_plays(deal) {
+    if play.time < case.time {
+      expect not hand.has(play.card)
+      continue
+    }
+
+    was_in_a_pass = deal.passes.any(pass => {
+      case.time < pass.time < play.time and (pass.from == case.accused or pass.to == case.accused)
+    })
+
+    expect was_in_a_pass or hand.has(play.card) == (play.seat == case.accused)
+  }
+}
+
+fn check_story(deal: Deal, accusation: Accusation, case: Case, story: History, lines: [Str]) {
+  truth = truth_of(deal)
+  expect story.moves == truth.moves
+  expect all_plays(deal).all(play => story.moved_cards[play.time] == play.card)
+  for citation in accusation.citations {
+    :held(card) = citation else continue
+    for time in 0..=truth.now() {
+      expect story.holds(time, accusation.accuser, card)
+        == truth.holds(time, accusation.accuser, card)
+    }
+  }
+
   hand = story.hand(case.time, case.accused)
   expect hand.size == 8 - accusation.trick and hand.all(card => suit_of(card) != case.led)
   expect hand.has(deal.tricks[accusation.trick].play_by(case.accused).card)
@@ -130,11 +183,11 @@ fn check_acquittal(deal: Deal, accusation: Accusation, case: Case, story: Histor
 
 fn check_verdict(deal: Deal, accusation: Accusation, case: Case) {
   finding = search.find(case)
-  text = of(case, finding, players)
+  text = of(case, finding, deal.plays_so_far(), players)
   lines = text.lines().map(line => line.trim())
   expect lines[0].starts_with(if finding is :alibi(_) { "NOT PROVED." } else { "GUILTY." })
-  if finding is :alibi(story) {
-    check_acquittal(deal, accusation, case, story, lines[1..])
+  if finding is :alibi(_) {
+    check_acquittal(deal, accusation, case, lines)
   } else {
     check_conviction(deal, accusation, case, lines[1..])
   }

@@ -277,7 +277,7 @@ fn Game.accuse(edit self, accusation: Accusation) {
   owner_before = @deal.tricks.get(accusation.trick)?.owner
   (case, finding) = @deal.accuse(accusation)
   @tell_all(verdict.charge(@deal, @names, accusation))
-  @tell_all(explanation.of(case, finding, @names))
+  @tell_all(explanation.of(case, finding, @deal.plays_so_far(), @names))
   trick = @deal.tricks[accusation.trick]
   if trick.owner != owner_before {
     points = trick.points().with_noun("point", "points")

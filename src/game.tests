@@ -1,7 +1,7 @@
 import random
 import tasks
 import ./command { Name }
-import ./examples { any_citations, any_move, card, usual_layout }
+import ./examples { any_citations, any_move, card, cards_named, layout_of, usual_layout }
 
 const names: List<Text> = ["ann", "bob", "cy", "di"]
 const punctuation = ascii_set(",.*")
@@ -144,9 +144,110 @@ test "an acquittal tells an honest story, which needn't be the true one" {
   _ = game.run(["bob pass 8C ann", "ann pass 7C", "bob 9H"])
   expect game.run(["di accuse bob 1 played 9H"])[2].contains("""
     NOT PROVED. Going only by what was cited, it could have gone like this:
-      In trick 1, bob held 7S 8S 9S 10S JS QS KS AS, with no hearts.
+      In trick 1, bob held 7S 8S 9S 10S JS QS AS 7D, with no hearts.
       bob got 9H from ann in trick 2, and played it in trick 2.
     di pays bob a fine of 2.
+    """)
+}
+
+// Bob has no diamonds, so he's honest when he trumps the third of these tricks.
+const honest_tricks = "AC 7C 10C JC  AH 8H 10H QH  AD 9S 9D QD  9H JH KH 7H  KC 7D 8C 10D  AS 7S 10S QS  KD 8D JS JD  9C KS QC 8S"
+
+fn game_without_diamonds_for_bob() -> Game {
+  game_from(layout_of([
+    "7S 8S 7H AH 7D 8D AD AC",
+    "9S 10S JS 8H 9H 7C 8C 9C",
+    "QS KS 10H JH 9D 10D JD 10C",
+    "AS QH KH QD KD JC QC KC",
+  ]))
+}
+
+fn Game.play_in_turn(edit self, played: [Card]) {
+  for each_card in played { @act(@deal.turn() else panic("it's over"), :play(each_card)) }
+}
+
+fn after_honest_plays(count: Size) -> Game {
+  var game = game_without_diamonds_for_bob()
+  game.play_in_turn(cards_named(honest_tricks)[..count])
+  game
+}
+
+// Accuses bob of fibbing in trick 3, and returns the hand in his story, and the lines after it.
+fn Game.acquit_bob(edit self, accuser: Str, cited: Str) -> (List<Card>, List<Text>) {
+  lines = @run(["{accuser} accuse bob 3 {cited}"])[3].lines().map(line => copy line)
+  expect lines[2] == "NOT PROVED. Going only by what was cited, it could have gone like this:"
+  held = lines[3].strip_prefix("  In trick 3, bob held ")?.strip_suffix(", with no diamonds.")
+  hand = cards_named(held else panic("no hand"))
+  expect hand.size == 6 and hand.all(held_card => suit_of(held_card) != :diamonds)
+
+  fine = lines.find_where(line => line.starts_with("{accuser} pays bob a fine of 2."))
+  (hand, copy lines[4..(fine else panic("no fine"))])
+}
+
+fn count_among(hand: [Card], named: Str) -> Size { cards_named(named).count(one => hand.has(one)) }
+
+test "a story's hand has no card from an earlier trick" {
+  var game = after_honest_plays(12)
+  (hand, rest) = game.acquit_bob("ann", "played AC")
+  expect hand.has(card("9S")) and count_among(hand, "AC 7C 10C JC  AH 8H 10H QH") == 0
+  expect rest.is_empty()
+}
+
+test "a story fits an unfinished trick, and what the accuser cited as held" {
+  var game = after_honest_plays(14)
+  (hand, _) = game.acquit_bob("ann", "held 7S 8S")
+  expect count_among(hand, "9S 9H") == 2
+  expect count_among(hand, "JH 7S 8S  AC 7C 10C JC  AH 8H 10H QH") == 0
+}
+
+test "a story's hand has what the accused played later, and is filled with unplayed cards" {
+  var game = after_honest_plays(20)
+  (hand, _) = game.acquit_bob("ann", "played AC")
+  expect count_among(hand, "9S 9H 8C") == 3
+  expect hand.count(held => cards_named(honest_tricks)[20..].has(held)) == 3
+}
+
+test "at the last call of a deal with no passes, a story has the real hand" {
+  var game = after_honest_plays(32)
+  (hand, _) = game.acquit_bob("ann", "played AC")
+  expect cards.names(hand) == "9S 10S JS 9H 8C 9C"
+}
+
+test "a story explains a cited card of the led suit by a pass" {
+  var game = after_honest_plays(12)
+  _ = game.run(["bob pass 8C ann", "ann pass 7D"])
+  game.play_in_turn(
+    cards_named("9H JH KH 7H  KC 8C 9C 10D  AS 7S 10S QS  KD 8D 7D JD  QC 8S JS KS")
+  )
+  (hand, rest) = game.acquit_bob("cy", "played 7D")
+  expect count_among(hand, "9S 10S JS 9H 9C") == 5 and count_among(hand, "7S 8S 7H 8C") == 1
+  expect rest == ["  bob got 7D from ann in trick 4, and played it in trick 7."]
+
+  // A card that isn't cited gets no line, and the card that went face down counts once it's cited.
+  expect game.acquit_bob("di", "played AC").1.is_empty()
+  expect cards.names(game.acquit_bob("ann", "held 8C").0) == "9S 10S JS 9H 8C 9C"
+}
+
+test "an acquittal shows no hand if the plays that weren't cited prove the fib" {
+  var game = game_without_diamonds_for_bob()
+  game.play_in_turn(cards_named("AC 9S 10C JC  7C"))
+  expect game.run(["di accuse bob 1 played JC"])[0].contains("""
+    while holding clubs.
+    NOT PROVED. Going only by what was cited, it could have been honest.
+    di pays bob a fine of 2. Scores: ann 0, bob 8, cy 0, di -2.
+    """)
+  expect game.run(["ann accuse bob 1 played 7C"])[0].contains("GUILTY")
+}
+
+test "a conviction lists no play that wasn't cited" {
+  var game = game_without_diamonds_for_bob()
+  game.play_in_turn(cards_named("AC 9S 10C JC  7C"))
+  expect game.run(["ann accuse bob 1 played 7C"])[0].contains("""
+    GUILTY. No honest history fits the evidence, of which this much is enough:
+      In trick 2, bob played 7C.
+      With no pass to hide behind, bob must have held 7C in trick 1.
+    Trick 1 is rewound, and ann gets its 6 points.
+    bob pays ann a fine of 3. Scores: ann 9, bob -3, cy 0, di 0.
     """)
 }
 
