@@ -125,7 +125,49 @@ pub fn Deal.case_for(self, accusation: Accusation) -> Case {
 
 // A clue for each card that's been played, including those in an unfinished trick.
 pub fn Deal.plays_so_far(self) -> List<Clue> {
-  cards.deck.filter_map(card => evidence.play_clue(@history, card))
+  // They allow just the histories in which each play is of the card that the table saw.
+  claim every story: History {
+    if story.moves == @history.moves {
+      (every clue in result { clue.holds_in(story) }) == @fits_table(story)
+    }
+  }
+
+  clues = cards.deck.filter_map(card => evidence.play_clue(@history, card))
+  prove every card: Card { cards.deck[card] == card }
+  prove every story: History {
+    if story.moves == @history.moves and (every clue in clues { clue.holds_in(story) }) {
+      every time, move in @history.moves {
+        move.to != :played or @agrees_on_play(story, @history.moved_cards[time])
+      }
+    }
+  }
+
+  prove every story: History {
+    if @fits_table(story) {
+      every card: Card { @agrees_on_play(story, card) }
+    }
+  } by {
+    the_same_cards_are_on_the_table(self, story, @history.moves.size)
+  }
+
+  clues
+}
+
+spec fn Deal.fits_table(self, story: History) -> Bool {
+  story.moves == @history.moves and every time, move in @history.moves {
+    move.to != :played or story.moved_cards[time] == @history.moved_cards[time]
+  }
+}
+
+proof fn the_same_cards_are_on_the_table(deal: Deal, story: History, until: Size) {
+  require deal.fits_table(story), until <= story.moves.size
+  claim every time in 0..=until {
+    every card in 0..deck_size {
+      (story.layouts[time][card] == :played) == (deal.history.layouts[time][card] == :played)
+    }
+  }
+
+  if until > 0 { the_same_cards_are_on_the_table(deal, story, until - 1) }
 }
 
 fn add_new_clues(edit clues: List<Clue>, more: [Clue]) {

@@ -18,6 +18,12 @@ pub fn of(case: Case, finding: Finding, plays: [Clue], names: [Text]) -> Text {
     last list_plays(plays_of, _) returned _ and listed == plays_of
   }
 
+  // An acquittal's story fits the case and the plays, and it's told whenever there is one.
+  claim before tell_alibi(told_of, told, _) { told_of == case and is_story(told, case, plays) }
+  claim every story: History {
+    if finding is :alibi(_) and is_story(story, case, plays) { tell_alibi called }
+  }
+
   if finding is :alibi(_) {
     // The plays that weren't cited may prove the fib, and then there's no story to tell.
     :alibi(story) = search.find(Case { ..case, clues: case.clues + plays })
@@ -32,6 +38,10 @@ pub fn of(case: Case, finding: Finding, plays: [Clue], names: [Text]) -> Text {
     heading,
     list_plays(core, names) + list_holdings(core, names) + [conclusion(core, names)],
   )
+}
+
+spec fn is_story(story: History, case: Case, plays: [Clue]) -> Bool {
+  case.is_alibi(story) and every play in plays { play.holds_in(story) }
 }
 
 spec fn is_enough(core: Case, case: Case) -> Bool {

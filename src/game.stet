@@ -274,6 +274,14 @@ fn Game.announce_pass(edit self, from: Seat, card: Card, to: Seat) {
 }
 
 fn Game.accuse(edit self, accusation: Accusation) {
+  // A verdict is explained from the case that was heard, and from every play so far.
+  claim before explanation.of(explained, _, plays, _) {
+    last Deal.accuse returned (heard, _)
+      and explained == heard
+      and last Deal.plays_so_far returned seen
+      and plays == seen
+  }
+
   owner_before = @deal.tricks.get(accusation.trick)?.owner
   (case, finding) = @deal.accuse(accusation)
   @tell_all(verdict.charge(@deal, @names, accusation))

@@ -45,6 +45,25 @@ pub proof fn a_pass_is_hidden_from_the_others(deal: Deal, twin: Deal, viewer: Se
   claim deal.passed_card(time, viewer) == twin.passed_card(time, viewer)
 }
 
+// These plays are all that an acquittal's story goes by, besides the accuser's case.
+pub proof fn the_plays_keep_secrets(deal: Deal, twin: Deal, viewer: Seat) {
+  require deal.looks_like(twin, viewer)
+  claim deal.plays_so_far() == twin.plays_so_far()
+
+  plays_agree_on(deal, twin, viewer, cards.deck)
+}
+
+proof fn plays_agree_on(deal: Deal, twin: Deal, viewer: Seat, some_cards: [Card]) {
+  require deal.looks_like(twin, viewer)
+  claim some_cards.filter_map(card => evidence.play_clue(deal.history, card))
+    == some_cards.filter_map(card => evidence.play_clue(twin.history, card))
+
+  if some_cards.last() is some(card) {
+    plays_agree_on(deal, twin, viewer, some_cards[..some_cards.size - 1])
+    prove evidence.play_clue(deal.history, card) == evidence.play_clue(twin.history, card)
+  }
+}
+
 pub type Attempt = play(Card) | pass(Card, Seat) | pass_back(Card)
 
 fn refusal_of(edit deal: Deal, seat: Seat, attempt: Attempt) -> Refusal? {
