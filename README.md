@@ -21,7 +21,9 @@ Everyone gets eight cards, from 7 up to A. The highest trump takes a trick, or e
 | `ready` | After the last trick, say that you have no more accusations |
 | `bots`, `help`, `quit` | |
 
-You can accuse at any time until the deal ends. The server looks for any way that the cards could have been dealt and passed that fits what you cited, and has the accused really out of the suit. If there's one, it tells it, and you pay the accused 2 points. If there's none, the fibber pays you 3, and a trick that they won goes to the best card that's left.
+You can accuse at any time until the deal ends. The server looks for any way that the cards could have been dealt and passed that fits what you cited, and has the accused really out of the suit. If there's one, you pay the accused 2 points. If there's none, the fibber pays you 3, and a trick that they won goes to the best card that's left.
+
+When an accusation fails, the table is told how the play could have been honest, in a story that fits what you cited and every card that's been played. If plays that you didn't cite rule out every such story, you still pay, and no story is told.
 
 Say that bob trumps a heart, swaps a card with ann, and then plays 9H. That play alone proves nothing, since ann might have passed it to him. But ann knows what she passed:
 
@@ -44,6 +46,7 @@ The proofs are about one deal or one step of a game, and about calls that return
 - The deal's rules refuse to hear an accusation only for the reasons in NOTES.md, such as citing a card that the accuser never held.
 - An honest player is never convicted: whoever is convicted really held the suit that was led, and played another.
 - The facts that are picked to explain a conviction are true, were cited or are part of the charge, and are enough. When the search finds that one of the cited cards had to be in the accused's hand, that's so in every history that fits. Putting this into words is only tested, and so are the numbers in a conviction by counting.
+- The story that's picked for an acquittal has the accused out of the suit, and fits the evidence and every card that's been played, cited or not. It's left out only if no such story exists. Putting it into words is only tested.
 
 **Tricks and points**
 - Play goes round the table. The highest trump wins a trick, or else the highest card of the suit that was led, and the winner leads next.
@@ -53,7 +56,7 @@ The proofs are about one deal or one step of a game, and about calls that return
 - A player can play any card that they hold on their turn, unless they owe a card back. Nobody plays or passes a card that they don't hold, or starts a second pass.
 
 **Hidden cards**
-- Take two deals of which a player has seen the same. The deal's rules refuse that player's plays, passes and accusations in the same way in both, and the prompt for a turn and the deal as `look` lists it are the same. What the table adds to those, such as announcements, is only tested.
+- Take two deals of which a player has seen the same. The deal's rules refuse that player's plays, passes and accusations in the same way in both, and the prompt for a turn, the deal as `look` lists it and the plays that an acquittal's story has to fit are the same. What the table adds to those, such as announcements, is only tested.
 - A bot never asks the deal for another player's cards or for who really fibbed, and never tries a move to see if it's refused. That it has no other way to find out is only tested.
 - The move that's chosen for a stand-in uses a card that it holds, follows suit if it can, and is never an accusation or a new pass.
 
@@ -63,7 +66,7 @@ The proofs are about one deal or one step of a game, and about calls that return
 - A game is paused when its last connected player drops, and no move is made when they quit. Time passing changes nothing in a paused game.
 - `rejoin` is refused if its key isn't on the server's list, and only then, and that changes nothing. A connection that has been taken off the server's list of players can't act, quit or drop. Keeping those two lists is only tested.
 
-**Checked on every call:** an accusation is only turned down on its evidence once an honest history has been built and checked against that evidence.
+**Checked on every call:** an accusation is only turned down on its evidence once an honest history has been built and checked against that evidence. A story is checked against the evidence and all the plays before it's told.
 
 **Only tested, on drawn games:**
 - Nothing that a player is told changes when the cards that they can't see are moved, through refusals, passes, verdicts, bots, timeouts, leavers and returns. That leaves out the fibs that are told once a deal is over, and how long a reply takes.
