@@ -23,7 +23,7 @@ Everyone gets eight cards, from 7 up to A. The highest trump takes a trick, or e
 
 You can accuse at any time until the deal ends. The server looks for any way that the cards could have been dealt and passed that fits what you cited, and has the accused really out of the suit. If there's one, you pay the accused 2 points. If there's none, the fibber pays you 3, and a trick that they won goes to the best card that's left.
 
-When an accusation fails, the table is told how the play could have been honest, in a story that fits what you cited and every card that's been played. If plays that you didn't cite rule out every such story, you still pay, and no story is told.
+When an accusation fails, the table is told how the play could have been honest, in a story that fits what you cited and every card that's been played. It may not fit a card that you hold or passed, unless you cited it. If plays that you didn't cite rule out every such story, you still pay, and no story is told.
 
 Say that bob trumps a heart, swaps a card with ann, and then plays 9H. That play alone proves nothing, since ann might have passed it to him. But ann knows what she passed:
 
@@ -39,34 +39,36 @@ Say that bob trumps a heart, swaps a card with ann, and then plays 9H. That play
 If you lose your connection, the table waits 60 seconds for you, though your turn's time keeps running. Then an honest stand-in plays until you're back. Your key works until the game ends or you type `quit`, and anyone who has it can take your seat. A game that nobody is connected to is paused, and kept for 30 minutes, unless it's the oldest of more than 1,000.
 
 ## What's proved
-The proofs are about one deal or one step of a game, and about calls that return. None says that the server can't panic. A command that panics changes nothing, and ends that player's connection.
+The proofs are about one deal or one step of a game. Reading your command, choosing the step to take and putting the result into words are only tested. No proof says that the server can't panic or hang. A command that panics changes nothing, and ends that player's connection.
 
 **Accusations**
-- An accusation succeeds if no way of dealing and passing the cards fits the evidence and has the accused out of the suit, and only then. The evidence is the accused play, its lead, who played and passed when, and all that the accuser cited. All of it is true, and the only hand that it speaks of is the accuser's. Who won a trick isn't evidence, so cite the winning card if it matters.
+- An accusation succeeds if no honest way of dealing and passing the cards fits the evidence, and only then. Here, honest means that the accused was really out of the suit.
+- The evidence is the accused play, its lead, who played and passed when, and all that the accuser cited. All of it is true, and it tells of no hand but the accuser's. Who won a trick isn't evidence, so cite the winning card if it matters.
 - The deal's rules refuse to hear an accusation only for the reasons in NOTES.md, such as citing a card that the accuser never held.
 - An honest player is never convicted: whoever is convicted really held the suit that was led, and played another.
-- The facts that are picked to explain a conviction are true, were cited or are part of the charge, and are enough. When the search finds that one of the cited cards had to be in the accused's hand, that's so in every history that fits. Putting this into words is only tested, and so are the numbers in a conviction by counting.
-- The story that's picked for an acquittal has the accused out of the suit, and fits the evidence and every card that's been played, cited or not. It's left out only if no such story exists. Putting it into words is only tested.
+- The facts that explain a conviction come from the evidence, and are enough to convict. If the verdict is that the accused must have held one of the cited cards, they must have. If it counts cards instead, its numbers are only tested.
+- An acquittal's story has the accused out of the suit, and fits the evidence and every card that's been played, cited or not. It's left out only if no such story exists.
 
 **Tricks and points**
 - Play goes round the table. The highest trump wins a trick, or else the highest card of the suit that was led, and the winner leads next.
 - A trick's points move if its winner is convicted of fibbing in it, and only then. They go to the best card of those who haven't been convicted in it, and never move again.
 - A fibber pays the accuser 3, an accuser who fails pays the accused 2, and nobody else pays. No fib is fined twice.
 - A score is the tricks that a player has, plus or minus their fines. A deal's scores add up to what its tricks are worth. What a trick is worth is only tested.
-- A player can play any card that they hold on their turn, unless they owe a card back. Nobody plays or passes a card that they don't hold, or starts a second pass.
+- A player can play any card that they hold on their turn, unless they owe a card back. Nobody plays or passes a card that they don't hold.
+- A player whose pass is on the deal's record can't start another. That the record keeps every pass is only tested.
 
 **Hidden cards**
-- Take two deals of which a player has seen the same. The deal's rules refuse that player's plays, passes and accusations in the same way in both, and the prompt for a turn, the deal as `look` lists it and the plays that an acquittal's story has to fit are the same. What the table adds to those, such as announcements, is only tested.
-- A bot never asks the deal for another player's cards or for who really fibbed, and never tries a move to see if it's refused. That it has no other way to find out is only tested.
-- The move that's chosen for a stand-in uses a card that it holds, follows suit if it can, and is never an accusation or a new pass.
+- Cards that you can't see make no difference to whether or why your play, pass or accusation is refused, to your prompt for a turn, or to the cards, passes and accusations that `look` lists. Nor do they change which plays an acquittal's story has to fit. That announcements and verdicts give nothing away is only tested.
+- A bot never asks the deal for another player's cards or for who really fibbed, and never tries a play or a pass to see if it's refused. That it has no other way to find out is only tested.
 
 **Dropping and returning**
-- A move that the server makes for any seat but a bot's is never a fib, an accusation or a new pass, and a person's seat never becomes a bot's. When it makes those moves is only tested.
-- A drop changes no card, pass, accusation, score or `ready`, and doesn't restart the turn's clock. Nor does a return to a game that isn't paused, except that a return from a stand-in may restart the clock if only one person was left. A return to a paused game is only tested.
-- A game is paused when its last connected player drops, and no move is made when they quit. Time passing changes nothing in a paused game.
-- `rejoin` is refused if its key isn't on the server's list, and only then, and that changes nothing. A connection that has been taken off the server's list of players can't act, quit or drop. Keeping those two lists is only tested.
+- A move that the server makes for a person uses a card that they hold, if it needs one, and is never a fib, an accusation or a new pass. A seat that starts as a person's never becomes a bot's. That each person starts with such a seat, and when the server moves for them, are only tested.
+- A drop changes no card, pass, accusation, score or `ready`, and doesn't restart the turn's clock. That a lost connection counts as a drop, and gets its 60 seconds, is only tested.
+- A return to a game that isn't paused changes none of those either, with one exception: taking a seat back from a stand-in may restart the clock, if only one person was left.
+- When the last connected player drops, the game is paused. If they quit instead, their stand-in doesn't move straight away. Nobody runs out of time during a pause. That the clocks go on from where they stopped, and the rest of a return to a paused game, are only tested.
+- If you have no seat, `rejoin KEY` works just when the key is on the server's list, and a wrong key changes nothing. A connection that's off the server's list of players can't act, quit or drop. That a key leads to the right seat, and that using it takes the old connection off that list, are only tested.
 
-**Checked on every call:** an accusation is only turned down on its evidence once an honest history has been built and checked against that evidence. A story is checked against the evidence and all the plays before it's told.
+**Checked on every call:** two of the rules above hold because the server checks its own answer, and panics if it's wrong. Before an accusation fails, an honest history is checked against the evidence. Before a story is told, it's checked against the evidence and all the plays.
 
 **Only tested, on drawn games:**
 - Nothing that a player is told changes when the cards that they can't see are moved, through refusals, passes, verdicts, bots, timeouts, leavers and returns. That leaves out the fibs that are told once a deal is over, and how long a reply takes.
@@ -75,7 +77,7 @@ The proofs are about one deal or one step of a game, and about calls that return
 - An onlooker who shares no code with the server agrees about who leads each deal, trumps, every trick, rewind and fine, the totals and the winner.
 - A game ends even if everyone falls silent, so long as two people are connected.
 - A player has 2 minutes for a turn, or 10 seconds if they've typed nothing since they last ran out of time.
-- A plain model agrees about who is told of each drop and return, when a stand-in takes over, when a turn runs out, and when a game is paused or discarded. Nobody waits more than 2 minutes for someone else's move.
+- A plain model agrees about who is told of each drop and return, when a stand-in takes over, when a turn runs out, and when a game is paused or discarded. Nobody waits more than 2 minutes for someone else's move, unless an accusation restarts the clock.
 - Only a seat's latest connection can act for it or is sent its hand, and no key is sent after the game's start.
 
 **Only tested, on examples:** the commands, the shuffle, the letters of a key and who is told it, the limit on paused games, the other time limits, simultaneous accusations and returns, that each connection gets its own seat's text, and what ends a connection, including falling behind in reading.
