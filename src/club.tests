@@ -1,4 +1,6 @@
 import tasks
+import ./deal { Deal }
+import ./game { with_deal }
 
 // Starts a game with bots, and returns its one player and their key.
 fn Club.seat_alone(edit self, edit tx: Tx) -> (PlayerId, Text) {
@@ -75,3 +77,8 @@ test "every letter turns up at every place in a key" {
 pub fn game_in(club: Club) -> Game? { club.rooms.get(try club.rooms.keys().first())?.game }
 
 pub fn empty_club() -> Club { Club {} }
+
+pub fn replace_deal(edit club: Club, take deal: Deal) {
+  edit room = club.rooms.at_to_edit(club.rooms.keys()[0])
+  room.game = with_deal(room.game else panic("the game hasn't started"), deal)
+}

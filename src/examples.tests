@@ -29,6 +29,16 @@ pub fn usual_layout() -> Layout {
   ])
 }
 
+// The deal that the tickets' cases use.
+pub fn layout_without_diamonds_for_bob() -> Layout {
+  layout_of([
+    "7S 8S 7H AH 7D 8D AD AC",
+    "9S 10S JS 8H 9H 7C 8C 9C",
+    "QS KS 10H JH 9D 10D JD 10C",
+    "AS QH KH QD KD JC QC KC",
+  ])
+}
+
 pub const players: List<Name> = ["ann", "bob", "cy", "di"]
 
 // A legal play or pass for the seat whose turn it is, with no regard for suits.

@@ -1,7 +1,7 @@
 import random
 import tasks
 import ./command { Name }
-import ./examples { any_citations, any_move, card, cards_named, layout_of, usual_layout }
+import ./examples { any_citations, any_move, card, cards_named, usual_layout }
 
 const names: List<Text> = ["ann", "bob", "cy", "di"]
 const punctuation = ascii_set(",.*")
@@ -153,14 +153,7 @@ test "an acquittal tells an honest story, which needn't be the true one" {
 // Bob has no diamonds, so he's honest when he trumps the third of these tricks.
 const honest_tricks = "AC 7C 10C JC  AH 8H 10H QH  AD 9S 9D QD  9H JH KH 7H  KC 7D 8C 10D  AS 7S 10S QS  KD 8D JS JD  9C KS QC 8S"
 
-fn game_without_diamonds_for_bob() -> Game {
-  game_from(layout_of([
-    "7S 8S 7H AH 7D 8D AD AC",
-    "9S 10S JS 8H 9H 7C 8C 9C",
-    "QS KS 10H JH 9D 10D JD 10C",
-    "AS QH KH QD KD JC QC KC",
-  ]))
-}
+fn game_without_diamonds_for_bob() -> Game { game_from(examples.layout_without_diamonds_for_bob()) }
 
 fn Game.play_in_turn(edit self, played: [Card]) {
   for each_card in played { @act(@deal.turn() else panic("it's over"), :play(each_card)) }

@@ -20,17 +20,19 @@ data Options is cli.Cli {
 
 // The exit code is 2 for a bad option, and 1 for any other failure.
 fn main() {
+  with Shared = club.new() { serve() }
+}
+
+fn serve() {
   Options { listen: address } = cli.read<Options>("fib")
-  with Shared = club.new() {
-    has_listened = listener.serve(
-      address.host,
-      address.port,
-      talk.options,
-      port => Console.line("listening on {address.line_with_port(port)}"),
-      connection => talk.handle_connection(edit connection),
-      talk.send_goodbye,
-      background: timer.run,
-    )
-    if not has_listened { tasks.quit(1) }
-  }
+  has_listened = listener.serve(
+    address.host,
+    address.port,
+    talk.options,
+    port => Console.line("listening on {address.line_with_port(port)}"),
+    connection => talk.handle_connection(edit connection),
+    talk.send_goodbye,
+    background: timer.run,
+  )
+  if not has_listened { tasks.quit(1) }
 }

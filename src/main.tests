@@ -1,8 +1,12 @@
 // These tests run the real main on a simulated network and clock.
 import random
+import shared_state
 import tasks
 import server/scenarios { checkpoint, close, send_sigterm, wait, write_bytes, write_bytes_until }
 import ./cards { Card, suit_of }
+import ./club { replace_deal }
+import ./deal { Deal }
+import ./examples { layout_without_diamonds_for_bob }
 import ./help
 
 const greeting = "Welcome to Follow Suit or Fib. Type join NAME to sit down, rejoin KEY to take your seat back, or help.\n"
@@ -14,6 +18,18 @@ const first_to_sit = """
 
 fn with_server(scenario: fn()) {
   scenarios.run(main, settings: ["--listen", "127.0.0.1:8090"], scenario)
+}
+
+// For a test that provides `Shared` itself, so that it can reach into the club.
+fn with_server_on_shared_club(scenario: fn()) {
+  scenarios.run(
+    () => {
+      serve() catch _ { return 1 }
+      0
+    },
+    settings: ["--listen", "127.0.0.1:8090"],
+    scenario,
+  )
 }
 
 // Sends text on the named connection, which stays open, and returns what arrives within a second.
@@ -226,6 +242,72 @@ test "a player whose card came too late has two minutes for their next turn" wit
     expect receive("ann") == ""
     wait(10s)
     expect receive("ann").starts_with("ann is out of time")
+  })
+}
+
+const too_late = "Sorry, your time ran out and the server moved for you.\n"
+
+const di_to_follow_hearts =
+  "> Your turn to follow hearts, or fib (spades are trumps). You hold AS | QH KH | QD KD | QC KC\n"
+
+// The server plays JC for di at the end of the first trick, which ann wins.
+fn let_di_run_out_of_time() {
+  _ = seat_four()
+  deal = Deal(layout_without_diamonds_for_bob(), :spades, 0)
+  shared_state.change(Shared, (state, _) => replace_deal(edit state, deal))
+  for seat, card in ["AC", "7C", "10C"] { _ = play(seat, card) }
+  wait(2m)
+  for name in names {
+    expect receive(name).contains("honest move.\ndi plays JC.\n")
+  }
+}
+
+fn lead_hearts_round_to_di() {
+  for seat, card in ["AH", "8H", "10H"] { _ = play(seat, card) }
+}
+
+test "a card that comes after its turn ran out isn't played in the next trick"
+    with scenarios, Shared = club.new() {
+  with_server_on_shared_club(() => {
+    let_di_run_out_of_time()
+    lead_hearts_round_to_di()
+    expect play(3, each("KC", "play QH", "7S")) == ["", "", "", "{too_late}{di_to_follow_hearts}"]
+    wait(30s)
+    expect play(3, "QH").all(heard => heard.starts_with("di plays QH.\n"))
+  })
+}
+
+test "a late pass is refused once" with scenarios, Shared = club.new() {
+  with_server_on_shared_club(() => {
+    let_di_run_out_of_time()
+    lead_hearts_round_to_di()
+    expect play(3, "pass QD ann") == ["", "", "", "{too_late}{di_to_follow_hearts}"]
+    expect send("di", "pass QD ann\n") == "di passes QD face down to ann.\nWaiting for ann.\n"
+  })
+}
+
+test "after any other first line, a card is played at the first try"
+    with scenarios, Shared = club.new() {
+  with_server_on_shared_club(() => {
+    let_di_run_out_of_time()
+    lead_hearts_round_to_di()
+    (line, answer) = each(
+      ("look", "== Deal 1 of 4"),
+      ("ready", "Sorry, the last trick"),
+      ("play 6S", "Sorry, a card is written"),
+      ("", "di plays"),
+    )
+    heard = send("di", "{line}\nQH\n")
+    expect heard.starts_with(answer) and heard.contains("di plays QH.\n")
+  })
+}
+
+test "a late card is refused as late on someone else's turn too"
+    with scenarios, Shared = club.new() {
+  with_server_on_shared_club(() => {
+    let_di_run_out_of_time()
+    expect play(3, "KC") == ["", "", "", "{too_late}Waiting for ann.\n"]
+    expect send("di", "KC\n") == "Sorry, it isn't your turn.\n"
   })
 }
 
