@@ -41,6 +41,10 @@ pub type Game {
   claim every method {
     every seat in 0..seat_count { @controls[seat] != :bot or (old @controls)[seat] == :bot }
   }
+  // Only a line or a return ends a player's time away.
+  claim every method except [mark_present, rejoin] {
+    every seat in 0..seat_count { @is_away[seat] or not (old @is_away)[seat] }
+  }
 
 // Bots take the seats that are left over. Each key is told to the person at the same position.
 pub fn Game.new(people: [Text], keys: [Text] = []) -> Game {
@@ -75,6 +79,11 @@ pub fn Game.name_of(self, seat: Seat) -> Text { @names[seat] }
 pub fn Game.take_mail(edit self, seat: Seat) -> Text { replace(edit @mail[seat], "") }
 
 pub fn Game.act(edit self, seat: Seat, action: Action) {
+  // A card that may have been meant for a turn that's gone is never played or passed.
+  claim if (old @is_away)[seat] and action is :play(_) | :pass(_, _) {
+    fails and identical(self, old self)
+  }
+
   if @is_over() { fail Refusal.game_over }
   @carry_out(seat, action)
   if action != :look { @advance() }

@@ -19,6 +19,8 @@ pub const options: listener.Options = listener.Options {
   limits: tasks.Limits { cpu: :per_slice(10s), memory: 32 << 20 },
 }
 
+type Choice = stay | quit
+
 // However the connection ends, even in a panic, this is dropped and the player leaves the table.
 unique type Seated { id: PlayerId } cleanup leave(id, :drop)
 
@@ -71,22 +73,30 @@ fn serve_player(edit connection: listener.Connection, id: PlayerId) {
       () => shared_state.read(Shared, state => state.has_output(id)),
     ) else continue
 
-    // This is a change of its own, so that it stands even if the command is refused.
-    shared_state.change(Shared, (state, _) => state.mark_present(id))
-    line = bytes.utf8_lossy()
-    if line.is_blank() { continue }
-    {
-      match command.parse(line) {
-        :join(_, _) | :rejoin(_) => fail Refusal.already_seated
-        :add_bots => shared_state.change(Shared, (state, tx) => state.start_with_bots(edit tx, id))
-        :act(action) => shared_state.change(Shared, (state, tx) => state.act(edit tx, id, action))
-        :help => reply(id, help.text())
-        :quit => return leave(id, :quit)
-      }
-    } catch Refusal(refused) {
-      reply(id, refusal_line(refused))
-    }
+    if handle_line(id, bytes.utf8_lossy()) == :quit { return leave(id, :quit) }
   }
+}
+
+fn handle_line(id: PlayerId, line: Str) -> Choice {
+  // The game hears an action while it can still tell that it's the first line since a timeout.
+  claim before club.Club.act { club.Club.mark_present never called }
+
+  // This is a change of its own, so that it stands even if the command is refused.
+  shared_state.change(Shared, (state, _) => state.mark_present(id))
+  if line.is_blank() { return :stay }
+  {
+    match command.parse(line) {
+      :join(_, _) | :rejoin(_) => fail Refusal.already_seated
+      :add_bots => shared_state.change(Shared, (state, tx) => state.start_with_bots(edit tx, id))
+      :act(action) => shared_state.change(Shared, (state, tx) => state.act(edit tx, id, action))
+      :help => reply(id, help.text())
+      :quit => return :quit
+    }
+  } catch Refusal(refused) {
+    reply(id, refusal_line(refused))
+  }
+
+  :stay
 }
 
 // A reply goes through the outbox, so that it follows whatever happened before the command.
