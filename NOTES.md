@@ -16,6 +16,7 @@
 9. Dropping and returning gives me no extra pass or accusation, and can't hold up the others for longer than staying could.
 10. If I've played honestly, nothing that's done for me while I'm gone gets me convicted or fined.
 11. Any hand that an acquittal shows fits all the plays and passes that I've seen, and all that the accuser cited.
+12. The first line that I type after running out of time never plays or passes a card.
 
 ## Other rules
 - Who won a trick isn't evidence: an honest history needn't give each trick to the player who led the next.
@@ -35,6 +36,7 @@
 - Scores can go below zero, and a tie shares the win.
 - The first to sit down leads the first deal, and the lead moves on by one seat each deal.
 - After 2 minutes the server makes an honest move for a player, and then after 10 seconds each turn until they type any line, even one that's refused. The only person at a table has no such limit.
+- If the first line after a timeout plays or passes a card, it gets `Sorry, your time ran out and the server moved for you.` and the player's prompt, whatever the card and whoever's turn it is. That holds after a last call's timeout too. Any line can be that first one, even a blank or one that can't be read, and so can a return.
 - When a game starts, each person is told a key of 12 random letters, new for each seat and game. It works in any case, any number of times, until the game ends or is discarded, its player types `quit`, or the server stops.
 - During a game, a connection that ends in any way but `quit` is a drop. For 60 seconds the player still counts as a person, and nobody moves for them unless their turn's time runs out. Then a stand-in takes over and plays honestly, as it does at once after `quit`.
 - While nobody is connected to a game, no move is made, even by a stand-in for the last to quit, and its clocks stand still, including those 60 seconds. It's discarded after 30 minutes of that in a row, or at once if everyone has quit. At most 1,000 games are paused: one more discards the one that's been paused longest.

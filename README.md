@@ -36,6 +36,8 @@ Say that bob trumps a heart, swaps a card with ann, and then plays 9H. That play
       Whatever else went face down, bob must have held 9H in trick 1.
     Trick 1 is rewound, and ann gets its 6 points.
 
+If you run out of time, the server moves for you. If your next line plays or passes a card, it's refused, since you may have meant it for the turn that's gone. Only that first line is held back: a second card is taken as usual, even if you sent both at once.
+
 If you lose your connection, the table waits 60 seconds for you, though your turn's time keeps running. Then an honest stand-in plays until you're back. Your key works until the game ends or you type `quit`, and anyone who has it can take your seat. A game that nobody is connected to is paused, and kept for 30 minutes, unless it's the oldest of more than 1,000.
 
 ## What's proved

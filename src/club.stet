@@ -166,6 +166,15 @@ pub fn Club.mark_present(edit self, id: PlayerId) {
   game.mark_present(seat else panic("everyone in a game has a seat"))
 }
 
+pub fn Club.repeat_prompt(edit self, edit tx: Tx, id: PlayerId) {
+  claim if not (old @players).has(id) { identical(self, old self) }
+
+  Player { room: room_id, seat, .. } = @players.get(id) else return
+  edit game = @rooms.at_to_edit(room_id).game else return
+  game.prompt(seat else panic("everyone in a game has a seat"))
+  @deliver_mail(edit tx, room_id)
+}
+
 pub fn Club.overdue_rooms(self, now: MonotonicTime) -> List<RoomId> {
   @rooms.keys_where((_, room) => room.game is some(game) and game.has_overdue(now))
 }

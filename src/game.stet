@@ -85,6 +85,7 @@ pub fn Game.act(edit self, seat: Seat, action: Action) {
   }
 
   if @is_over() { fail Refusal.game_over }
+  if @is_away[seat] and action is :play(_) | :pass(_, _) { fail Refusal.too_late }
   @carry_out(seat, action)
   if action != :look { @advance() }
 }
@@ -357,7 +358,7 @@ fn Game.announce_winners(edit self) {
   @tell_all("The game goes to {winners.map(seat => @names[seat]).join(" and ")}!")
 }
 
-fn Game.prompt(edit self, seat: Seat) {
+pub fn Game.prompt(edit self, seat: Seat) {
   if @deal.turn() is some(turn) {
     @tell(seat, view.prompt(@deal, @names, turn, seat))
   } else {

@@ -403,6 +403,7 @@ test "nobody is shown a card that they haven't held, until it's played" (seed: u
 // The rest of this file lets other tests draw whole games.
 pub type Step =
   | act(Seat, Action)
+  | type_a_line(Seat)
   | run_out_of_time
   | wait_briefly
   | leave(Seat)
@@ -412,6 +413,7 @@ pub type Step =
 pub fn take_step(edit game: Game, step: Step) {
   match step {
     :act(seat, action) => game.act(seat, action)
+    :type_a_line(seat) => game.mark_present(seat)
     :run_out_of_time => game.move_for_overdue(Clock.monotonic() + 2m)
     :wait_briefly => game.move_for_overdue(Clock.monotonic() + 10s)
     :leave(seat) => game.replace_leaver(seat)
@@ -442,6 +444,7 @@ pub fn any_step(game: Game, staying: Seat, edit rng: random.Rng) -> Step {
         return if rng.chance(0.5) { :rejoin(awaited) } else { :wait_briefly }
       }
 
+      if game.is_away[awaited] and rng.chance(0.8) { return :type_a_line(awaited) }
       :act(awaited, any_due_action(game, awaited, edit rng))
     }
   }

@@ -230,7 +230,7 @@ test "a player whose card came too late has two minutes for their next turn" wit
   with_server(() => {
     card = last_hand(seat_four()[0])[0]
     wait(125s)
-    expect send("ann", "{card}\n").ends_with("Sorry, it isn't your turn.\n")
+    expect send("ann", "{card}\n").ends_with("{too_late}Waiting for bob.\n")
 
     var heard = names.map(receive)
     while prompted_seat(heard) != 0 {

@@ -138,6 +138,7 @@ fn Model.use_old_connection(edit self, edit tx: Tx, edit rng: random.Rng) -> Lis
   @club.act(edit tx, id, :look)
   @club.start_with_bots(edit tx, id)
   @club.tell(edit tx, id, "a reply\n")
+  @club.repeat_prompt(edit tx, id)
   expect @club.has_output(id)
   outbox = @club.take_outbox(id)
   expect outbox.text == "Your seat was taken by another connection.\n" and outbox.is_last

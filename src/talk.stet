@@ -81,9 +81,14 @@ fn handle_line(id: PlayerId, line: Str) -> Choice {
   // The game hears an action while it can still tell that it's the first line since a timeout.
   claim before club.Club.act { club.Club.mark_present never called }
 
+  if not line.is_blank() and obey(id, line) == :quit { return :quit }
+
   // This is a change of its own, so that it stands even if the command is refused.
   shared_state.change(Shared, (state, _) => state.mark_present(id))
-  if line.is_blank() { return :stay }
+  :stay
+}
+
+fn obey(id: PlayerId, line: Str) -> Choice {
   {
     match command.parse(line) {
       :join(_, _) | :rejoin(_) => fail Refusal.already_seated
@@ -94,6 +99,9 @@ fn handle_line(id: PlayerId, line: Str) -> Choice {
     }
   } catch Refusal(refused) {
     reply(id, refusal_line(refused))
+    if refused == :too_late {
+      shared_state.change(Shared, (state, tx) => state.repeat_prompt(edit tx, id))
+    }
   }
 
   :stay
