@@ -1,4 +1,5 @@
 // These tests run the real main on a simulated network and clock.
+import net
 import random
 import shared_state
 import tasks
@@ -824,5 +825,60 @@ test "when several give one key at once, one of them has the seat" with scenario
     expect receive("bob").trim_prefix("ann lost the connection.\n") == "ann is back.\n".repeat(3)
     card = last_hand(ann)[0]
     expect send(devices[winner], "{card}\n") == "ann plays {card}.\nWaiting for bob.\n"
+  })
+}
+
+// Connects, sends the text, reads as far as `last_words` and hangs up. That's far quicker than
+// `send`, which waits to be sure that nothing more is coming.
+fn call_in(text: Str, last_words: Str) -> Text {
+  connection = net.connect("127.0.0.1", scenarios.port)
+  connection.add(text)
+  var heard = List<u8>()
+  while not heard.contains(last_words) and connection.next() is some(more) { heard.append(more) }
+  heard.utf8_lossy()
+}
+
+test "someone who keeps joining and hanging up can't flood a waiting player" with scenarios {
+  with_server(() => {
+    _ = send("ann", "join ann\n")
+    arrival = "x sits down at table main (2 of 4: ann, x).\n"
+    start = checkpoint().at
+    for _ in 0..1000 {
+      expect call_in("join x\n", "start now.\n")
+        == "{greeting}{arrival}Wait for the others, or type bots to start now.\n"
+    }
+
+    expect checkpoint().at - start < 60_000
+    expect receive("ann") == "{arrival}x leaves.\n".repeat(30)
+    wait(61s)
+    _ = send("bob", "join bob\n")
+    expect receive("ann") == "bob sits down at table main (2 of 4: ann, bob).\n"
+  })
+}
+
+test "someone who keeps dropping and returning can't flood the other players" with scenarios {
+  with_server(() => {
+    heard = seat_four()
+    overview = send("bob", "look\n")
+    start = checkpoint().at
+    close("bob")
+    for _ in 0..1000 {
+      expect call_in("rejoin {key_in(heard[1])}\n", "Waiting for ann.\n")
+        == "{greeting}bob is back.\n{overview}Waiting for ann.\n"
+    }
+
+    expect checkpoint().at - start < 50_000
+    wait(62s)
+
+    // Each has already been told of those who sat down after them.
+    for seat in [0, 2, 3] {
+      name = names[seat]
+      (news, prompt) = receive(name).cut_text("An honest stand-in takes over for bob.\n")
+      expect prompt?.trim_end() == heard[seat].lines().last()
+      lines = news.lines()
+      expect lines.size == 60 - (3 - seat)
+      expect lines.all(line => line is "bob lost the connection." | "bob is back.")
+      expect send(name, "help\n") == help.text()
+    }
   })
 }
