@@ -1,9 +1,10 @@
-// People drop, quit and return at random at one table, while time passes a second at a time. A
+// People join, drop, quit and return at random at one table, at times hundreds of times a minute. A
 // plain model of the rules in NOTES.md says what each connection has to be told.
 import random
 import shared_state { Tx }
 import tasks
 import ./club { Club, PlayerId, empty_club, game_in }
+import ./command { Name }
 import ./examples { players }
 import ./game { Game, any_due_action, awaited_in, deal_of }
 import ./view
@@ -12,11 +13,13 @@ type Presence = connected(PlayerId) | dropped(seconds: Int) | replaced | quit
 
 data Person {
   name: Text,
-  key: Text,
+  key: Text = "",
   presence: Presence,
   is_silent: Bool = false,
   // How long they've been connected and waiting for someone else to move.
   seconds_held_up: Int = 0,
+  // When they were told that someone else had come or gone, on any connection.
+  times_told: List<MonotonicTime> = [],
 }
 
 fn Person.connection(self) -> PlayerId? {
@@ -24,6 +27,38 @@ fn Person.connection(self) -> PlayerId? {
 }
 
 fn Person.counts(self) -> Bool { @presence is :connected(_) | :dropped(_) }
+
+const comings_and_goings: List<Text> = ["sits down at", " leaves.", "lost the", "is back"]
+const news_phrases: List<Text> = comings_and_goings + ["takes over", "out of time"]
+
+fn Person.is_about_another_coming_or_going(self, line: Str) -> Bool {
+  not line.starts_with("{@name} ") and comings_and_goings.any(phrase => line.contains(phrase))
+}
+
+// Returns all that the person has been sent since the last call, and checks the news in it.
+fn Person.listen(edit self, edit club: Club, news: [Text]) -> Text {
+  now = Clock.monotonic()
+  var due = List<Text>()
+  for line in news {
+    if @is_about_another_coming_or_going(line) {
+      if @times_told.count(time => now - time < 60s) >= 60 { continue }
+      @times_told.push(now)
+    }
+
+    due.push(line)
+  }
+
+  heard = club.take_outbox(@connection() else panic("nobody is listening")).text
+  heard_news = heard.lines().filter(line => news_phrases.any(phrase => line.contains(phrase)))
+  expect heard_news.join("\n") == due.join("\n")
+
+  // Anything that came with such a line would be a way round the limit.
+  if news is [line] and @is_about_another_coming_or_going(line) and line != last_arrival {
+    expect heard.lines().size == due.size
+  }
+
+  heard
+}
 
 type Model {
   club: Club = empty_club(),
@@ -33,16 +68,51 @@ type Model {
   paused_seconds: Int = 0,
 }
 
-fn start_game(person_count: Size, edit tx: Tx) -> Model {
+fn start_game(person_count: Size, edit tx: Tx, edit rng: random.Rng) -> Model {
   var model = Model {}
-  ids = players[..person_count].map(name => model.club.join(edit tx, name, "main"))
-  if person_count < 4 { model.club.start_with_bots(edit tx, ids[0]) }
-  for seat, id in ids {
-    key = model.club.take_outbox(id).text.cut_text("type: rejoin ").1 else panic("no key")
-    model.people.push(Person { name: players[seat], key: key[..12], presence: :connected(id) })
+  for name in players[..person_count] {
+    // A stranger would start the game if three were waiting.
+    if model.people.size < 3 and rng.chance(0.3) { model.let_strangers_visit(edit tx, edit rng) }
+    arrival = model.arrival_of(name)
+    id = model.club.join(edit tx, name, "main")
+    model.people.push(Person { name, presence: :connected(id) })
+    if model.people.size < 4 { model.check_waiting_table(arrival) }
+  }
+
+  if person_count < 4 {
+    model.club.start_with_bots(edit tx, model.people[0].connection() else 0)
+  }
+
+  news: List<Text> = if person_count < 4 { [] } else { [last_arrival] }
+  for edit person in model.people {
+    key = person.listen(edit model.club, news).cut_text("type: rejoin ").1 else panic("no key")
+    person.key = key[..12]
   }
 
   model
+}
+
+const last_arrival = "di sits down at table main (4 of 4: ann, bob, cy, di)."
+
+fn Model.arrival_of(self, name: Str) -> Text {
+  seated = @people.map(person => person.name) + [name]
+  "{name} sits down at table main ({seated.size} of 4: {seated.join(", ")})."
+}
+
+fn Model.let_strangers_visit(edit self, edit tx: Tx, edit rng: random.Rng) {
+  for _ in 0..rng.below(100) {
+    name: Name = if rng.chance(0.5) { "x" } else { "y" }
+    id = @club.join(edit tx, name, "main")
+    expect @club.take_outbox(id).text.starts_with(@arrival_of(name))
+    @check_waiting_table(@arrival_of(name))
+    _ = tasks.sleep(1s * rng.below(3))
+    @club.leave(edit tx, id, if rng.chance(0.5) { :quit } else { :drop })
+    @check_waiting_table("{name} leaves.")
+  }
+}
+
+fn Model.check_waiting_table(edit self, news: Text) {
+  for edit person in @people { _ = person.listen(edit @club, [news]) }
 }
 
 fn Model.game(self) -> Game { game_in(@club) else panic("the game is gone") }
@@ -147,8 +217,6 @@ fn Model.use_old_connection(edit self, edit tx: Tx, edit rng: random.Rng) -> Lis
   []
 }
 
-const news_phrases: List<Text> = ["lost the", " leaves.", "takes over", "is back", "out of time"]
-
 fn Model.check_step(edit self, before: Game, news: [Text]) {
   expect (game_in(@club) is none) == @is_discarded()
   game = game_in(@club) else return
@@ -158,11 +226,11 @@ fn Model.check_step(edit self, before: Game, news: [Text]) {
     for edit person in @people { person.seconds_held_up = 0 }
   }
 
-  for seat, person in @people {
-    heard = @club.take_outbox(person.connection() else continue).text
-    heard_news = heard.lines().filter(line => news_phrases.any(phrase => line.contains(phrase)))
-    expect heard_news.join("\n") == news.join("\n")
-    expect not @people.any(other => heard.contains(other.key))
+  keys = @people.map(person => person.key)
+  for seat, edit person in @people {
+    if person.connection() is none { continue }
+    heard = person.listen(edit @club, news)
+    expect not keys.any(key => heard.contains(key))
     if heard.lines().last()?.cut_text("You hold ").1 is some(hand) {
       expect hand == view.hand(deal_of(game), seat)
     }
@@ -171,15 +239,23 @@ fn Model.check_step(edit self, before: Game, news: [Text]) {
 
 fn check_drawn_game(edit rng: random.Rng) {
   var tx = Tx.for_test()
-  var model = start_game(rng.between(1, 4), edit tx), seconds_to_pass = 0
+  var model = start_game(rng.between(1, 4), edit tx, edit rng)
+  var seconds_to_pass = 0, restless_steps = 0
   while not model.is_discarded() and deal_of(model.game()).trumps != :diamonds {
     before = model.game()
     seat = rng.below(model.people.size)
     news = if seconds_to_pass > 0 {
       seconds_to_pass -= 1
       model.pass_a_second(edit tx)
+    } else if restless_steps > 0 {
+      restless_steps -= 1
+      match rng.below(10) {
+        0..=1 => model.pass_a_second(edit tx)
+        2..=3 => model.disconnect(edit tx, seat, false)
+        else => model.rejoin(edit tx, seat)
+      }
     } else {
-      match rng.below(200) {
+      match rng.below(202) {
         0..=2 => model.disconnect(edit tx, seat, true)
         3..=45 => model.disconnect(edit tx, seat, false)
         46..=80 => model.rejoin(edit tx, seat)
@@ -187,6 +263,10 @@ fn check_drawn_game(edit rng: random.Rng) {
         91..=130 => {
           longest = if model.is_paused() and rng.chance(0.05) { 40 * 60 } else { 130 }
           seconds_to_pass = rng.below(longest)
+          []
+        }
+        200..=201 => {
+          restless_steps = rng.below(500)
           []
         }
         else => model.move(edit tx, seat, edit rng)
