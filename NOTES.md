@@ -17,6 +17,7 @@
 10. If I've played honestly, nothing that's done for me while I'm gone gets me convicted or fined.
 11. Any hand that an acquittal shows fits all the plays and passes that I've seen, and all that the accuser cited.
 12. The first line that I type after running out of time never plays or passes a card.
+13. Other people's comings and goings can't flood my connection.
 
 ## Other rules
 - Who won a trick isn't evidence: an honest history needn't give each trick to the player who led the next.
@@ -44,6 +45,7 @@
 - If the seat's old connection is still open, it's told that its seat was taken, in place of any text that was waiting for it, and is closed. That isn't a drop, and nothing more that it sends counts.
 - Returning counts as typing a line. It never restarts the turn's clock, except that if only one person was left, the clock starts when a second comes back. A last call has one clock for everyone, so then the returner gets the new 2 minutes too, even if the other player has to wait past the time when it would have ended.
 - A refused `rejoin` changes nothing and leaves the connection open, though from someone who has a seat it counts as typing a line. Someone who is waiting for a game to start has a seat.
+- A player isn't told that someone else has sat down, left, lost the connection or come back, if they've been told 60 such things in the last 60 seconds. Those lines never come, and don't count. A player's count goes with them from the waiting table into the game, and through their own returns. Everything else is told and isn't counted, including their own arrival, that a bot sits down and that a stand-in takes over.
 - A bot sees only what a person in its seat would. It accuses only with proof, and doesn't always notice.
 - A name is 1 to 12 letters from A to Z, in any case. A table's name is free again once its game starts.
 - A connection ends with its game, after 30 minutes of silence, on a line of more than 1024 bytes, if it falls 64 KB behind in reading, or if it reads nothing for a minute while the server is waiting to send.

@@ -40,6 +40,8 @@ If you run out of time, the server moves for you. If your next line plays or pas
 
 If you lose your connection, the table waits 60 seconds for you, though your turn's time keeps running. Then an honest stand-in plays until you're back. Your key works until the game ends or you type `quit`, and anyone who has it can take your seat. A game that nobody is connected to is paused, and kept for 30 minutes, unless it's the oldest of more than 1,000.
 
+You're told of at most 60 of other people's arrivals, departures, drops and returns in any 60 seconds, so that nobody can flood your connection. The rest are never announced, so a flood hides real arrivals too.
+
 ## What's proved
 The proofs are about one deal or one step of a game. Reading your command, choosing the step to take and putting the result into words are only tested. No proof says that the server can't panic or hang. A command that panics changes nothing, and ends that player's connection.
 

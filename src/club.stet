@@ -1,6 +1,7 @@
 // The state that all connections share: the tables, and the text that's waiting for each player.
 // A change runs on a draft, so one that's refused, or panics, leaves everything as it was.
 import clock { random_id }
+import rate_limit { Window, WindowLimit }
 import shared_state { KeyQueue, SharedState, Table, Tx, Visitor }
 import tasks
 import ./command { Action, Name }
@@ -9,6 +10,7 @@ import ./history { Seat, seat_count, seats }
 import ./refusal { Refusal }
 
 const max_outbox_size = 64 << 10  // A player who falls further behind than this is disconnected.
+const announcement_limit = WindowLimit { n: 60, per: 60s }
 const key_size = 12
 const max_pause = 30m
 const max_paused_games = 1000
@@ -41,6 +43,8 @@ data Room {
   players: List<PlayerId> = [],
   game: Game? = none,
   keys: Map<Seat, Text> = Map(),
+  // What each person has heard lately of others' comings and goings, on any of their connections.
+  announcements: Map<Name, Window> = Map(),
 }
 
 data Place { room: RoomId, seat: Seat }
@@ -74,7 +78,7 @@ pub fn Club.join(edit self, edit tx: Tx, name: Name, table_name: Name) -> Player
   id = @add_player(Player { name, room: room_id })
   names = @names_in(room_id)
   seated = "{names.size} of {seat_count}: {names.join(", ")}"
-  @tell_room(edit tx, room_id, "{name} sits down at table {table_name} ({seated}).\n")
+  @announce(edit tx, room_id, name, "sits down at table {table_name} ({seated})")
   if names.size == seat_count {
     @start_game(edit tx, room_id)
   } else {
@@ -99,6 +103,7 @@ pub fn Club.rejoin(edit self, edit tx: Tx, key: Str) -> PlayerId {
   game.rejoin(seat)
   name = game.name_of(seat)
   id = @add_player(Player { name, room: room_id, seat })
+  @announce(edit tx, room_id, name, "is back")
   @deliver_mail(edit tx, room_id)
   id
 }
@@ -108,7 +113,9 @@ pub fn Club.leave(edit self, edit tx: Tx, id: PlayerId, departure: Departure) {
 
   Player { name, room: room_id, seat, .. } = copy (@players.get(id) else return)
   @remove_player(id)
-  if departure == :quit or seat is none { @tell_room(edit tx, room_id, "{name} leaves.\n") }
+  is_for_good = departure == :quit or seat is none
+  @announce(edit tx, room_id, name, if is_for_good { "leaves" } else { "lost the connection" })
+  if is_for_good { @rooms.at_to_edit(room_id).announcements.swap_remove(name) }
   if seat is some(empty_seat) {
     if departure == :quit { @revoke_key(room_id, empty_seat) }
     edit game = @rooms.at_to_edit(room_id).game else panic("only a game gives out seats")
@@ -300,6 +307,18 @@ pub fn Club.tell(edit self, edit tx: Tx, id: PlayerId, text: Str) {
   tx.wake_all(output_signal(id))
 }
 
-fn Club.tell_room(edit self, edit tx: Tx, room_id: RoomId, text: Str) {
-  for id in copy @rooms.at(room_id).players { @tell(edit tx, id, text) }
+// Tells a room that someone has come or gone. Anyone can do that as often as they like, so the
+// others only hear of it up to a limit.
+fn Club.announce(edit self, edit tx: Tx, room_id: RoomId, name: Name, event: Str) {
+  for id in copy @rooms.at(room_id).players {
+    listener = copy @players.at(id).name
+    if listener == name or @rooms.at_to_edit(room_id).admit_announcement(listener) {
+      @tell(edit tx, id, "{name} {event}.\n")
+    }
+  }
+}
+
+fn Room.admit_announcement(edit self, listener: Name) -> Bool {
+  edit heard = @announcements.get_or_insert(listener, Window())
+  heard.try_take(announcement_limit, Clock.monotonic()) == :allowed
 }

@@ -66,6 +66,15 @@ test "a key ends with its game, even while a connection is still being sent the 
   expect club.is_empty()
 }
 
+test "nothing is kept about someone who has left a waiting table" {
+  var club = Club {}, tx = Tx.for_test()
+  ann = club.join(edit tx, "ann", "main")
+  bob = club.join(edit tx, "bob", "main")
+  _ = club.join(edit tx, "cy", "main")
+  club.leave(edit tx, bob, each(:drop, :quit))
+  expect club.rooms.at(club.players.at(ann).room).announcements.keys() == ["ann", "cy"]
+}
+
 test "every letter turns up at every place in a key" {
   keys = List.filled_by(2000, _ => random_key())
   for at in 0..12 {
@@ -81,4 +90,8 @@ pub fn empty_club() -> Club { Club {} }
 pub fn replace_deal(edit club: Club, take deal: Deal) {
   edit room = club.rooms.at_to_edit(club.rooms.keys()[0])
   room.game = with_deal(room.game else panic("the game hasn't started"), deal)
+}
+
+pub fn tell_everyone(edit club: Club, edit tx: Tx, text: Str) {
+  for id in club.players.keys() { club.tell(edit tx, id, text) }
 }

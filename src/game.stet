@@ -171,7 +171,6 @@ pub fn Game.lose_connection(edit self, seat: Seat) {
 
   if @is_over() { return }
   @controls[seat] = :dropped(Clock.monotonic())
-  @tell_all("{@names[seat]} lost the connection.")
   @pause_if_deserted()
 }
 
@@ -204,7 +203,6 @@ pub fn Game.rejoin(edit self, seat: Seat) {
   if not @counts_as_person(seat) and @person_count() == 1 { @waiting_since = Clock.monotonic() }
   @controls[seat] = :person
   @mark_present(seat)
-  @tell_all("{@names[seat]} is back.")
   @tell(seat, @overview(seat))
 
   // If the last to go quit on their turn, their stand-in has yet to move.

@@ -5,7 +5,7 @@ import shared_state
 import tasks
 import server/scenarios { checkpoint, close, send_sigterm, wait, write_bytes, write_bytes_until }
 import ./cards { Card, suit_of }
-import ./club { replace_deal }
+import ./club { replace_deal, tell_everyone }
 import ./deal { Deal }
 import ./examples { layout_without_diamonds_for_bob }
 import ./help
@@ -91,37 +91,31 @@ test "a line may have 1024 bytes, and a silence may last almost 30 minutes" with
   })
 }
 
-const visit =
-  "passerby sits down at table conservatory (2 of 4: ann, passerby).\npasserby leaves.\n"
-
-// Has people come and go at ann's table, until she's been told about this many bytes.
+// Seats ann, and tells her about this many bytes while she reads nothing. Others can't make the
+// server say that much so fast, so this goes straight to the club.
 fn crowd_ann(size: Size) -> Text {
   _ = send("ann", "join ann conservatory\n")
-  for _ in 0..size / visit.size {
-    reply = write_bytes_until(
-      "visitor",
-      "join passerby conservatory\nquit\n",
-      1s,
-      reply => reply.is_closed(),
-    )
-    expect reply.is_closed() and reply.contains("(2 of 4: ann, passerby)")
-    close("visitor")
+  lines = List.filled_by(size / 100, number => "{number}\n".pad_start(100))
+  for line in lines {
+    shared_state.change(Shared, (state, tx) => tell_everyone(edit state, edit tx, line))
+    wait(1ms)
   }
 
-  visit.repeat(size / visit.size)
+  lines.join("")
 }
 
 // The simulated network holds 64 KB that ann hasn't read, and then the server holds 64 KB more.
-test "a player who is less than 64 KB behind misses nothing" with scenarios {
-  with_server(() => {
+test "a player who is less than 64 KB behind misses nothing" with scenarios, Shared = club.new() {
+  with_server_on_shared_club(() => {
     told = crowd_ann(126 << 10)
     expect receive("ann") == told
     expect send("ann", "help\n") == help.text()
   })
 }
 
-test "a player who falls further behind is cut off, and holds nobody up" with scenarios {
-  with_server(() => {
+test "a player who falls further behind is cut off, and holds nobody up"
+    with scenarios, Shared = club.new() {
+  with_server_on_shared_club(() => {
     told = crowd_ann(130 << 10)
     reply = write_bytes("ann", "", 1s)
     heard = reply.bytes().utf8_lossy()
@@ -132,8 +126,9 @@ test "a player who falls further behind is cut off, and holds nobody up" with sc
   })
 }
 
-test "a player who never reads again loses their seat after a minute" with scenarios {
-  with_server(() => {
+test "a player who never reads again loses their seat after a minute"
+    with scenarios, Shared = club.new() {
+  with_server_on_shared_club(() => {
     _ = crowd_ann(70 << 10)
     wait(50s)
     expect send("bob", "join bob conservatory\n").contains("(2 of 4: ann, bob)")
