@@ -18,7 +18,7 @@ const first_to_sit = """
   """
 
 fn with_server(scenario: fn()) {
-  scenarios.run(main, settings: ["--listen", "127.0.0.1:8090"], scenario)
+  scenarios.run(main, settings: ["--listen", "0.0.0.0:8090"], scenario)
 }
 
 // For a test that provides `Shared` itself, so that it can reach into the club.
@@ -826,7 +826,7 @@ test "when several give one key at once, one of them has the seat" with scenario
 // Connects, sends the text, reads as far as `last_words` and hangs up. That's far quicker than
 // `send`, which waits to be sure that nothing more is coming.
 fn call_in(text: Str, last_words: Str) -> Text {
-  connection = net.connect("127.0.0.1", scenarios.port)
+  connection = net.connect(net.any_host(scenarios.main_host().address()), scenarios.port)
   connection.add(text)
   var heard = List<u8>()
   while not heard.contains(last_words) and connection.next() is some(more) { heard.append(more) }
@@ -875,5 +875,39 @@ test "someone who keeps dropping and returning can't flood the other players" wi
       expect lines.all(line => line is "bob lost the connection." | "bob is back.")
       expect send(name, "help\n") == help.text()
     }
+  })
+}
+
+// Starts games with bots from the named machine, and hangs up on each. Returns the keys.
+fn pause_games_from(machine: Str, count: Size) -> List<Text> {
+  scenarios.host(machine).run_function(() => {
+    List.filled_by(count, _ => key_in(call_in("join x\nbots\n", "You hold")))
+  })
+}
+
+fn is_kept(key: Str) -> Bool {
+  not call_in("rejoin {key}\nquit\n", "Sorry").contains(no_such_key)
+}
+
+test "a stranger who pauses 1,001 games only pushes out their own" with scenarios {
+  with_server(() => {
+    ann = pause_games_from("home", 1)[0]
+    keys = pause_games_from("stranger", 1001)
+    wait(1s)
+    expect is_kept(ann)
+    expect keys[..3].map(is_kept) == [false, false, true]
+  })
+}
+
+test "a paused game counts against the last to leave it, wherever they joined from" with scenarios {
+  with_server(() => {
+    (ann, bob) = (pause_games_from("stranger", 1)[0], pause_games_from("home", 1)[0])
+    for (machine, key) in [("home", ann), ("stranger", bob)] {
+      _ = scenarios.host(machine).run_function(() => call_in("rejoin {key}\n", "> Your turn"))
+    }
+
+    _ = pause_games_from("stranger", 999)
+    wait(1s)
+    expect is_kept(ann) and not is_kept(bob)
   })
 }
