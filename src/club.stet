@@ -1,5 +1,6 @@
 // The state that all connections share: the tables, and the text that's waiting for each player.
 // A change runs on a draft, so one that's refused, or panics, leaves everything as it was.
+import addr { Addr }
 import clock { random_id }
 import rate_limit { Window, WindowLimit }
 import shared_state { KeyQueue, SharedState, Table, Tx, Visitor }
@@ -21,6 +22,9 @@ pub shared port Shared = SharedState<Club>
 // This stands for one connection, so a person who rejoins gets a new one.
 pub type PlayerId = Int
 pub type RoomId = Int
+
+// Where a connection comes from. Those that have no network address all count as one.
+pub type Origin = Addr?
 
 // A connection that ends in any way but `quit` is a drop.
 pub type Departure = quit | drop
@@ -45,6 +49,8 @@ data Room {
   keys: Map<Seat, Text> = Map(),
   // What each person has heard lately of others' comings and goings, on any of their connections.
   announcements: Map<Name, Window> = Map(),
+  // While the game is paused, it counts against the last connection to leave it.
+  last_left_by: Origin = none,
 }
 
 data Place { room: RoomId, seat: Seat }
@@ -108,7 +114,7 @@ pub fn Club.rejoin(edit self, edit tx: Tx, key: Str) -> PlayerId {
   id
 }
 
-pub fn Club.leave(edit self, edit tx: Tx, id: PlayerId, departure: Departure) {
+pub fn Club.leave(edit self, edit tx: Tx, id: PlayerId, origin: Origin, departure: Departure) {
   claim if not (old @players).has(id) { identical(self, old self) }
 
   Player { name, room: room_id, seat, .. } = copy (@players.get(id) else return)
@@ -127,17 +133,40 @@ pub fn Club.leave(edit self, edit tx: Tx, id: PlayerId, departure: Departure) {
     @deliver_mail(edit tx, room_id)
   }
 
-  if @rooms.at(room_id).players.is_empty() { @pause_or_discard(room_id) }
+  if @rooms.at(room_id).players.is_empty() { @pause_or_discard(room_id, origin) }
 }
 
 // An empty room is kept only if someone has a key to it.
-fn Club.pause_or_discard(edit self, room_id: RoomId) {
+fn Club.pause_or_discard(edit self, room_id: RoomId, origin: Origin) {
   if @rooms.at(room_id).keys.is_empty() { return @discard_room(room_id) }
-  if @paused_rooms.size() == max_paused_games and @paused_rooms.first() is some(oldest) {
-    @discard_room(oldest)
+  @rooms.at_to_edit(room_id).last_left_by = origin
+  @paused_rooms.push_back(room_id)
+  if @paused_rooms.size() > max_paused_games {
+    paused = @paused_rooms.keys()
+    @discard_room(paused[game_to_discard(paused.map(id => @rooms.at(id).last_left_by))])
+  }
+}
+
+// Takes the origin of each paused game, starting with the oldest, and returns one's position.
+fn game_to_discard(origins: [Origin]) -> Size {
+  require not origins.is_empty()
+  claim result < origins.size
+
+  // Nobody loses a game while another address has more.
+  claim every other in origins {
+    share_of(other, origins) <= share_of(origins[result], origins)
   }
 
-  @paused_rooms.push_back(room_id)
+  // It's the oldest game of all the addresses that have most.
+  claim every older in origins[..result] {
+    share_of(older, origins) < share_of(origins[result], origins)
+  }
+
+  0
+}
+
+spec fn share_of(origin: Origin, origins: [Origin]) -> Int {
+  origins.count(other => other == origin)
 }
 
 pub fn Club.discard_abandoned_games(edit self, now: MonotonicTime) {
@@ -309,7 +338,7 @@ pub fn Club.tell(edit self, edit tx: Tx, id: PlayerId, text: Str) {
 
 // Tells a room that someone has come or gone. Anyone can do that as often as they like, so the
 // others only hear of it up to a limit.
-fn Club.announce(edit self, edit tx: Tx, room_id: RoomId, name: Name, event: Str) {
+fn Club.announce(edit self, edit tx: Tx, room_id: RoomId, name: Str, event: Str) {
   for id in copy @rooms.at(room_id).players {
     listener = copy @players.at(id).name
     if listener == name or @rooms.at_to_edit(room_id).admit_announcement(listener) {

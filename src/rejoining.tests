@@ -106,7 +106,7 @@ fn Model.let_strangers_visit(edit self, edit tx: Tx, edit rng: random.Rng) {
     expect @club.take_outbox(id).text.starts_with(@arrival_of(name))
     @check_waiting_table(@arrival_of(name))
     _ = tasks.sleep(1s * rng.below(3))
-    @club.leave(edit tx, id, if rng.chance(0.5) { :quit } else { :drop })
+    @club.leave(edit tx, id, none, if rng.chance(0.5) { :quit } else { :drop })
     @check_waiting_table("{name} leaves.")
   }
 }
@@ -164,7 +164,7 @@ fn Model.pass_a_second(edit self, edit tx: Tx) -> List<Text> {
 fn Model.disconnect(edit self, edit tx: Tx, seat: Size, is_quitting: Bool) -> List<Text> {
   edit person = @people[seat]
   id = person.connection() else return []
-  @club.leave(edit tx, id, if is_quitting { :quit } else { :drop })
+  @club.leave(edit tx, id, none, if is_quitting { :quit } else { :drop })
   person.presence = if is_quitting { :quit } else { :dropped(0) }
   person.seconds_held_up = 0
   if not is_quitting { return ["{person.name} lost the connection."] }
@@ -212,7 +212,7 @@ fn Model.use_old_connection(edit self, edit tx: Tx, edit rng: random.Rng) -> Lis
   expect @club.has_output(id)
   outbox = @club.take_outbox(id)
   expect outbox.text == "Your seat was taken by another connection.\n" and outbox.is_last
-  @club.leave(edit tx, id, if rng.chance(0.5) { :quit } else { :drop })
+  @club.leave(edit tx, id, none, if rng.chance(0.5) { :quit } else { :drop })
   expect @game() == before
   []
 }

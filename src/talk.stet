@@ -3,7 +3,7 @@ import net
 import shared_state
 import tasks
 import server/listener
-import ./club { Departure, PlayerId, Shared }
+import ./club { Departure, Origin, PlayerId, Shared }
 import ./command
 import ./help
 import ./refusal { Refusal }
@@ -22,20 +22,21 @@ pub const options: listener.Options = listener.Options {
 type Choice = stay | quit
 
 // However the connection ends, even in a panic, this is dropped and the player leaves the table.
-unique type Seated { id: PlayerId } cleanup leave(id, :drop)
+unique type Seated { id: PlayerId, origin: Origin } cleanup leave(id, origin, :drop)
 
-fn leave(id: PlayerId, departure: Departure) {
-  shared_state.change(Shared, (state, tx) => state.leave(edit tx, id, departure))
+fn leave(id: PlayerId, origin: Origin, departure: Departure) {
+  shared_state.change(Shared, (state, tx) => state.leave(edit tx, id, origin, departure))
 }
 
 pub fn handle_connection(edit connection: listener.Connection) {
+  origin = connection.address()  // It can't be asked for once the connection has closed.
   connection.send(greeting)
-  player = wait_for_join(edit connection) else return
-  serve_player(edit connection, player.id)
+  player = wait_for_join(edit connection, origin) else return
+  serve_player(edit connection, player.id, origin)
 }
 
 // Returns none if the visitor quits instead.
-fn wait_for_join(edit connection: listener.Connection) -> Seated? {
+fn wait_for_join(edit connection: listener.Connection, origin: Origin) -> Seated? {
   loop {
     connection.mark_idle()
     line = connection.read_line(max_line_size).utf8_lossy()
@@ -44,11 +45,11 @@ fn wait_for_join(edit connection: listener.Connection) -> Seated? {
       match command.parse(line) {
         :join(name, table_name) => {
           id = shared_state.change(Shared, (state, tx) => state.join(edit tx, name, table_name))
-          return Seated { id }
+          return Seated { id, origin }
         }
         :rejoin(key) => {
           id = shared_state.change(Shared, (state, tx) => state.rejoin(edit tx, key))
-          return Seated { id }
+          return Seated { id, origin }
         }
         :add_bots | :act(_) => fail Refusal.not_seated
         :help => connection.send(help.text())
@@ -60,7 +61,7 @@ fn wait_for_join(edit connection: listener.Connection) -> Seated? {
   }
 }
 
-fn serve_player(edit connection: listener.Connection, id: PlayerId) {
+fn serve_player(edit connection: listener.Connection, id: PlayerId, origin: Origin) {
   loop {
     outbox = shared_state.change(Shared, (state, _) => state.take_outbox(id))
     connection.send(outbox.text)
@@ -73,7 +74,7 @@ fn serve_player(edit connection: listener.Connection, id: PlayerId) {
       () => shared_state.read(Shared, state => state.has_output(id)),
     ) else continue
 
-    if handle_line(id, bytes.utf8_lossy()) == :quit { return leave(id, :quit) }
+    if handle_line(id, bytes.utf8_lossy()) == :quit { return leave(id, origin, :quit) }
   }
 }
 
