@@ -17,7 +17,7 @@
 10. If I've played honestly, nothing that's done for me while I'm gone gets me convicted or fined.
 11. Any hand that an acquittal shows fits all the plays and passes that I've seen, and all that the accuser cited.
 12. The first line that I type after running out of time never plays or passes a card.
-13. Other people's comings and goings can't flood my connection.
+13. Other people's comings and goings can't flood my connection, or push out my paused game while another address has more.
 
 ## Other rules
 - Who won a trick isn't evidence: an honest history needn't give each trick to the player who led the next.
@@ -40,7 +40,9 @@
 - If the first line after a timeout plays or passes a card, it gets `Sorry, your time ran out and the server moved for you.` and the player's prompt, whatever the card and whoever's turn it is. That holds after a last call's timeout too. Any line can be that first one, even a blank or one that can't be read, and so can a return.
 - When a game starts, each person is told a key of 12 random letters, new for each seat and game. It works in any case, any number of times, until the game ends or is discarded, its player types `quit`, or the server stops.
 - During a game, a connection that ends in any way but `quit` is a drop. For 60 seconds the player still counts as a person, and nobody moves for them unless their turn's time runs out. Then a stand-in takes over and plays honestly, as it does at once after `quit`.
-- While nobody is connected to a game, no move is made, even by a stand-in for the last to quit, and its clocks stand still, including those 60 seconds. It's discarded after 30 minutes of that in a row, or at once if everyone has quit. At most 1,000 games are paused: one more discards the one that's been paused longest.
+- While nobody is connected to a game, no move is made, even by a stand-in for the last to quit, and its clocks stand still, including those 60 seconds. It's discarded after 30 minutes of that in a row, or at once if everyone has quit.
+- A paused game counts against the network address of the last connection to leave it, by a drop or by `quit`, ignoring the port. Each IPv6 address counts by itself, and all connections that have no address count as one.
+- At most 1,000 games are paused. When one more would make 1,001, the address that has most, counting the new one, loses its game that's been paused longest. If addresses tie, it's whichever of their games has been paused longest.
 - `rejoin KEY`, on a connection that has no seat, takes the seat back, from a stand-in too. The table is told, and the player gets what `look` shows, any moves that a pause held back, and their prompt. All that happened stands.
 - If the seat's old connection is still open, it's told that its seat was taken, in place of any text that was waiting for it, and is closed. That isn't a drop, and nothing more that it sends counts.
 - Returning counts as typing a line. It never restarts the turn's clock, except that if only one person was left, the clock starts when a second comes back. A last call has one clock for everyone, so then the returner gets the new 2 minutes too, even if the other player has to wait past the time when it would have ended.

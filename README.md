@@ -38,7 +38,9 @@ Say that bob trumps a heart, swaps a card with ann, and then plays 9H. That play
 
 If you run out of time, the server moves for you. If your next line plays or passes a card, it's refused, since you may have meant it for the turn that's gone. Only that first line is held back: a second card is taken as usual, even if you sent both at once.
 
-If you lose your connection, the table waits 60 seconds for you, though your turn's time keeps running. Then an honest stand-in plays until you're back. Your key works until the game ends or you type `quit`, and anyone who has it can take your seat. A game that nobody is connected to is paused, and kept for 30 minutes, unless it's the oldest of more than 1,000.
+If you lose your connection, the table waits 60 seconds for you, though your turn's time keeps running. Then an honest stand-in plays until you're back. Your key works until the game ends or you type `quit`, and anyone who has it can take your seat. A game that nobody is connected to is paused, and kept for 30 minutes.
+
+The server keeps 1,000 paused games. Each counts against the network address of the last connection to leave it, and one more discards the oldest game of the address that has most. People who share an address share its count, and someone with many addresses can still push games out.
 
 You're told of at most 60 of other people's arrivals, departures, drops and returns in any 60 seconds, so that nobody can flood your connection. The rest are never announced, so a flood hides real arrivals too.
 

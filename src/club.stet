@@ -162,7 +162,14 @@ fn game_to_discard(origins: [Origin]) -> Size {
     share_of(older, origins) < share_of(origins[result], origins)
   }
 
-  0
+  var shares = Map<Origin, Int>()
+  for at, origin in origins {
+    invariant every other: Origin { (shares.get(other) else 0) == share_of(other, origins[..at]) }
+
+    shares.increment(origin)
+  }
+
+  origins.find_max_by(origin => shares[origin]) else panic("there's a paused game")
 }
 
 spec fn share_of(origin: Origin, origins: [Origin]) -> Int {
