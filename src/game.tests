@@ -232,6 +232,64 @@ test "an acquittal shows no hand if the plays that weren't cited prove the fib" 
   expect game.run(["ann accuse bob 1 played 7C"])[0].contains("GUILTY")
 }
 
+// Bob has fibbed in two tricks, and has just handed 9H to di.
+fn after_two_fibs_and_a_pass() -> Game {
+  var game = game_without_diamonds_for_bob()
+  game.play_in_turn(cards_named("AH 7C 10H QH  7H 8C JH KH"))
+  _ = game.run(["di pass KC bob", "bob pass 9H"])
+  game
+}
+
+test "an acquittal shows no hand if an earlier conviction's facts prove the fib" {
+  var game = after_two_fibs_and_a_pass()
+  expect game.run(["di accuse bob 2 held 9H"])[0].contains("bob must have held 9H in trick 2.")
+  expect game.run(["cy accuse bob 1 played 2"])[0].contains("""
+    NOT PROVED. Going only by what was cited, it could have been honest.
+    cy pays bob a fine of 2. Scores: ann 7, bob -1, cy -2, di 8.
+    """)
+}
+
+// Bob is honest in trick 1, and is convicted in trick 3 by the 9H that he hands to ann.
+fn after_conviction_by_a_held_card(cited: Str) -> Game {
+  var game = game_without_diamonds_for_bob()
+  game.play_in_turn(cards_named("AD 9S 9D QD  7C 10C JC AC  AH 8C 10H QH"))
+  expect game.run(["ann pass 7D bob", "bob pass 9H", "ann accuse bob 3 {cited}"])[0]
+    .contains("ann got 9H from bob in trick 4, and still holds it.")
+  game
+}
+
+// Returns the hand in the story, and the lines after it.
+fn Game.acquit_bob_in_trick_1(edit self) -> (List<Card>, List<Text>) {
+  lines = @run(["cy accuse bob 1 played 1"])[3].lines().map(line => copy line)
+  held = lines[3].strip_prefix("  In trick 1, bob held ")?.strip_suffix(", with no diamonds.")
+  (cards_named(held else panic("no hand")), copy lines[4..])
+}
+
+test "a story fits the held card that an earlier conviction listed" {
+  var game = after_conviction_by_a_held_card("held 9H")
+  (hand, rest) = game.acquit_bob_in_trick_1()
+  expect hand.size == 8 and hand.all(held => suit_of(held) != :diamonds)
+  expect count_among(hand, "9S 9H 7C 8C") == 4
+  expect rest[0] == "cy pays bob a fine of 2. Scores: ann 16, bob 6, cy -2, di 0."
+}
+
+test "a listed card may have moved on since its conviction" {
+  var game = after_conviction_by_a_held_card("held 9H")
+  game.play_in_turn(cards_named(each("9H", "7H")))
+  expect game.acquit_bob_in_trick_1().0.has(card("9H"))
+}
+
+test "a held card that was cited and not listed has no bearing on a later story" {
+  var plain = after_conviction_by_a_held_card("held 9H")
+  var wordy = after_conviction_by_a_held_card("held 9H 7S 8S")
+  expect wordy.acquit_bob_in_trick_1() == plain.acquit_bob_in_trick_1()
+
+  // Nor has one that was cited in an accusation that failed.
+  var after_acquittal = after_honest_plays(12), without = after_honest_plays(12)
+  _ = after_acquittal.acquit_bob("ann", "held 7S 8S")
+  expect after_acquittal.acquit_bob("cy", "played AC") == without.acquit_bob("cy", "played AC")
+}
+
 test "a conviction lists no play that wasn't cited" {
   var game = game_without_diamonds_for_bob()
   game.play_in_turn(cards_named("AC 9S 10C JC  7C"))
