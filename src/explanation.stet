@@ -1,11 +1,14 @@
-// Explains a verdict. It's given only the case, what the search made of it and the plays that
-// everyone has seen, so it can't let slip a hidden card that wasn't cited.
+// Explains a verdict. It's given only the case, what the search made of it and the facts that
+// everyone knows, so it can't let slip a hidden card that wasn't cited.
 import ./cards { Card, suit_of }
 import ./evidence { Case, Clue }
 import ./history { History, Seat, seat_count }
 import ./search { Finding }
 
-pub fn of(case: Case, finding: Finding, plays: [Clue], names: [Text]) -> Text {
+// `listed` has the facts that a conviction's text gives.
+pub data Explanation { text: Text, listed: List<Clue> = [] }
+
+pub fn of(case: Case, finding: Finding, known: [Clue], names: [Text]) -> Explanation {
   proved require finding is :alibi(_) or case.rules_out_honesty()
 
   // The facts that a conviction lists were all cited, and are enough by themselves.
@@ -18,30 +21,37 @@ pub fn of(case: Case, finding: Finding, plays: [Clue], names: [Text]) -> Text {
     last list_plays(plays_of, _) returned _ and listed == plays_of
   }
 
-  // An acquittal's story fits the case and the plays, and it's told whenever there is one.
-  claim before tell_alibi(told_of, told, _) { told_of == case and is_story(told, case, plays) }
+  claim if finding is :alibi(_) {
+    result.listed.is_empty()
+  } else {
+    last list_plays(told, _) returned _ and result.listed == told.clues
+  }
+
+  // An acquittal's story fits the case and what's known, and it's told whenever there is one.
+  claim before tell_alibi(told_of, told, _) { told_of == case and is_story(told, case, known) }
   claim every story: History {
-    if finding is :alibi(_) and is_story(story, case, plays) { tell_alibi called }
+    if finding is :alibi(_) and is_story(story, case, known) { tell_alibi called }
   }
 
   if finding is :alibi(_) {
-    // The plays that weren't cited may prove the fib, and then there's no story to tell.
-    :alibi(story) = search.find(Case { ..case, clues: case.clues + plays })
-      else return "NOT PROVED. Going only by what was cited, it could have been honest."
+    // The facts that weren't cited may prove the fib, and then there's no story to tell.
+    :alibi(story) = search.find(Case { ..case, clues: case.clues + known })
+      else return Explanation {
+        text: "NOT PROVED. Going only by what was cited, it could have been honest.",
+      }
+
     heading = "NOT PROVED. Going only by what was cited, it could have gone like this:"
-    return with_heading(heading, tell_alibi(case, story, names))
+    return Explanation { text: with_heading(heading, tell_alibi(case, story, names)) }
   }
 
   core = without_spare_clues(case)
   heading = "GUILTY. No honest history fits the evidence, of which this much is enough:"
-  with_heading(
-    heading,
-    list_plays(core, names) + list_holdings(core, names) + [conclusion(core, names)],
-  )
+  lines = list_plays(core, names) + list_holdings(core, names) + [conclusion(core, names)]
+  Explanation { text: with_heading(heading, lines), listed: core.clues }
 }
 
-spec fn is_story(story: History, case: Case, plays: [Clue]) -> Bool {
-  case.is_alibi(story) and every play in plays { play.holds_in(story) }
+spec fn is_story(story: History, case: Case, known: [Clue]) -> Bool {
+  case.is_alibi(story) and every clue in known { clue.holds_in(story) }
 }
 
 spec fn is_enough(core: Case, case: Case) -> Bool {

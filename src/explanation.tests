@@ -183,7 +183,7 @@ fn check_story(deal: Deal, accusation: Accusation, case: Case, story: History, l
 
 fn check_verdict(deal: Deal, accusation: Accusation, case: Case) {
   finding = search.find(case)
-  text = of(case, finding, deal.plays_so_far(), players)
+  text = of(case, finding, deal.plays_so_far(), players).text
   lines = text.lines().map(line => line.trim())
   expect lines[0].starts_with(if finding is :alibi(_) { "NOT PROVED." } else { "GUILTY." })
   if finding is :alibi(_) {

@@ -4,6 +4,7 @@ import ./bot
 import ./cards { Card, Suit, suit_of }
 import ./command { Action }
 import ./deal { Deal }
+import ./evidence { Clue }
 import ./explanation
 import ./history { Seat, seat_count, seats }
 import ./refusal { Refusal }
@@ -31,6 +32,8 @@ pub type Game {
   // This is set while nobody is connected.
   paused_at: MonotonicTime? = none,
   deal: Deal,
+  // The facts that this deal's convictions have told the table.
+  listed_facts: List<Clue> = [],
   // After the last trick, these players may still want to accuse someone.
   not_ready: List<Seat> = copy seats,
   deals_finished: Size = 0,
@@ -40,6 +43,12 @@ pub type Game {
   // A bot may fib and accuse, so it's never given a person's seat.
   claim every method {
     every seat in 0..seat_count { @controls[seat] != :bot or (old @controls)[seat] == :bot }
+  }
+  // No fact is forgotten until the deal is over.
+  claim every method {
+    @deals_finished > old @deals_finished
+      or (@deals_finished == old @deals_finished
+        and (old @listed_facts).is_prefix_of(@listed_facts))
   }
   // Only a line or a return ends a player's time away.
   claim every method except [mark_present, rejoin] {
@@ -282,18 +291,25 @@ fn Game.announce_pass(edit self, from: Seat, card: Card, to: Seat) {
 }
 
 fn Game.accuse(edit self, accusation: Accusation) {
-  // A verdict is explained from the case that was heard, and from every play so far.
-  claim before explanation.of(explained, _, plays, _) {
+  // A verdict is explained from the case that was heard, every play so far, and every fact that an
+  // earlier conviction listed.
+  claim before explanation.of(explained, _, known, _) {
     last Deal.accuse returned (heard, _)
       and explained == heard
       and last Deal.plays_so_far returned seen
-      and plays == seen
+      and known == seen + old @listed_facts
+  }
+
+  claim if succeeds {
+    last explanation.of returned told and @listed_facts == old @listed_facts + told.listed
   }
 
   owner_before = @deal.tricks.get(accusation.trick)?.owner
   (case, finding) = @deal.accuse(accusation)
   @tell_all(verdict.charge(@deal, @names, accusation))
-  @tell_all(explanation.of(case, finding, @deal.plays_so_far(), @names))
+  explained = explanation.of(case, finding, @deal.plays_so_far(), @names)
+  @tell_all(explained.text)
+  @listed_facts.extend(explained.listed)
   trick = @deal.tricks[accusation.trick]
   if trick.owner != owner_before {
     points = trick.points().with_noun("point", "points")
@@ -326,6 +342,7 @@ fn Game.finish_deal(edit self) {
 
   for seat in seats { @earlier_scores[seat] = @score(seat) }
   @deal = shuffled_deal(@deals_finished)
+  @listed_facts.clear()
   @not_ready = copy seats
   @waiting_since = Clock.monotonic()
   @announce_deal()
