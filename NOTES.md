@@ -1,8 +1,7 @@
 # Notes
 
 ## Open questions
-- **What should an acquittal say when no honest story fits the table?** That happens when the play was a fib and the accuser left out the plays that prove it. The accusation still has to fail (rule 1), and no hand may be shown (rule 11), so the verdict is one line that names no card. A sharp player can tell from the missing story that it was a fib, and accuse it with better evidence. The only way to hide that is to tell no stories at all.
-- **Should a story fit the cards of a pass, for the two who saw them?** I read "passes that I've seen" in rule 11 as who passed to whom and when. The whole table hears one story, so fitting it to an uncited face-down card would give that card away (rule 6). Someone who was in a pass may therefore know that the story isn't what happened. The alternative is a different story for each player.
+None.
 
 ## Rules that must always hold
 1. An accusation succeeds only when the cited evidence rules out honest play, whatever the server secretly knows.
@@ -15,9 +14,10 @@
 8. My seat answers to one connection at a time: the one that I joined on, or the latest to give my key. No other is sent my hand or my key, or can act for me.
 9. Dropping and returning gives me no extra pass or accusation, and can't hold up the others for longer than staying could.
 10. If I've played honestly, nothing that's done for me while I'm gone gets me convicted or fined.
-11. Any hand that an acquittal shows fits all the plays and passes that I've seen, and all that the accuser cited.
+11. Any hand that an acquittal shows fits all the plays, who passed to whom and when, and all that the accuser cited. It needn't fit a face-down card that's neither cited nor listed in a conviction.
 12. The first line that I type after running out of time never plays or passes a card.
 13. Other people's comings and goings can't flood my connection, or push out my paused game while another address has more.
+14. No story contradicts what a conviction has told the table in this deal.
 
 ## Other rules
 - Who won a trick isn't evidence: an honest history needn't give each trick to the player who led the next.
@@ -29,9 +29,10 @@
 - The led card and the accused play always count as cited, and so does the order of plays and passes, without their cards or who won. The accuser has to cite at least one thing.
 - A play can be cited if it came before the accusation, even if it came after the accused play.
 - Citing a held card tells the judge just when the accuser held it, and the verdict may tell the table.
-- An acquittal tells the whole table one honest story. It fits every card played so far in the deal, cited or not, including those in an unfinished trick, and who passed to whom and when. Of the cards that haven't been seen by everyone, it goes only by those that the accuser cited as held. Where several stories fit, any will do.
-- The story gives the accused's hand, and then a line for each cited card of the led suit that goes through that hand. An uncited card gets no line.
-- If no story fits, an acquittal says only `NOT PROVED. Going only by what was cited, it could have been honest.` The fine is the same, and others can still accuse the play.
+- An acquittal tells the whole table one honest story. It fits every card played so far in the deal, cited or not, including those in an unfinished trick, and who passed to whom and when. Of the cards that haven't been seen by everyone, it goes only by those that the accuser cited as held, and those that a conviction has listed earlier in the deal. So someone who was in a pass may know that the story isn't what happened. Where several stories fit, any will do.
+- A held card that a conviction listed binds later stories up to the time of that conviction, and says nothing of where it went afterwards. One that was cited earlier, and that no conviction listed, has no bearing on a story. Earlier convictions never change a verdict or a fine.
+- The story gives the accused's hand, and then a line for each cited card of the led suit that goes through that hand. A card that this accusation didn't cite gets no line, even if a conviction has listed it.
+- If no story fits, none is told, though a sharp player can then tell that the play was a fib. The acquittal says only `NOT PROVED. Going only by what was cited, it could have been honest.` The fine is the same, and others can still accuse the play.
 - Only a play in a finished trick that didn't follow suit can be accused, and never your own. Each player can accuse it once, until someone proves it. A refused accusation costs nothing.
 - The card that's handed back in a pass may be the one that was passed. Handing one back doesn't use up your own pass.
 - Scores can go below zero, and a tie shares the win.

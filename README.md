@@ -23,7 +23,7 @@ Everyone gets eight cards, from 7 up to A. The highest trump takes a trick, or e
 
 You can accuse at any time until the deal ends. The server looks for any way that the cards could have been dealt and passed that fits what you cited, and has the accused really out of the suit. If there's one, you pay the accused 2 points. If there's none, the fibber pays you 3, and a trick that they won goes to the best card that's left.
 
-When an accusation fails, the table is told how the play could have been honest, in a story that fits what you cited and every card that's been played. It may not fit a card that you hold or passed, unless you cited it. If plays that you didn't cite rule out every such story, you still pay, and no story is told.
+When an accusation fails, the table is told how the play could have been honest, in a story that fits what you cited, every card that's been played, and every fact that a conviction has listed in this deal. It may not fit a card that you hold or passed, unless you cited it or a conviction listed it. If facts that you didn't cite rule out every such story, you still pay, and no story is told.
 
 Say that bob trumps a heart, swaps a card with ann, and then plays 9H. That play alone proves nothing, since ann might have passed it to him. But ann knows what she passed:
 

@@ -7,7 +7,8 @@ pub const max_moves = 40
 
 pub type Fact =
   | played_at(Size)
-  // The seat held the card at just those times for which the list has true.
+  // The seat held the card at just those times for which the list has true. The list ends when
+  // the card was cited, and says nothing of where it went after that.
   | held_by(seat: Seat, times: List<Bool>)
 
 pub data Clue { card: Card, fact: Fact }
@@ -16,7 +17,7 @@ pub data Clue { card: Card, fact: Fact }
 pub fn Clue.allows(self, time: Size, place: Place) -> Bool {
   match @fact {
     :played_at(played_at) => (place == :played) == (time > played_at)
-    :held_by(seat, times) => (place == :hand(seat)) == (times.get(time) == true)
+    :held_by(seat, times) => time >= times.size or (place == :hand(seat)) == times[time]
   }
 }
 

@@ -307,7 +307,7 @@ fn Game.accuse(edit self, accusation: Accusation) {
   owner_before = @deal.tricks.get(accusation.trick)?.owner
   (case, finding) = @deal.accuse(accusation)
   @tell_all(verdict.charge(@deal, @names, accusation))
-  explained = explanation.of(case, finding, @deal.plays_so_far(), @names)
+  explained = explanation.of(case, finding, @deal.plays_so_far() + @listed_facts, @names)
   @tell_all(explained.text)
   @listed_facts.extend(explained.listed)
   trick = @deal.tricks[accusation.trick]

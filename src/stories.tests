@@ -27,7 +27,7 @@ fn Listener.hear_conviction(edit self, truth: History, accused: Seat, time: Size
   for line in lines {
     if line.contains("must have held") {
       @conclusions.push(Conclusion { suspects: cards_in(line), seat: accused, time })
-    } else if players.find(line.trim().cut(' ').0) is some(seat) {
+    } else if players.find_where(name => line.starts_with("  {name} ")) is some(seat) {
       card = cards_in(line)[0]
       @holdings.push(Holding {
         card,
