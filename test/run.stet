@@ -1,6 +1,6 @@
 // Runs the built server on real sockets. Many tables play whole games at once, in which everyone
 // passes, fibs, and makes the longest accusations that a line can hold. Then more games are
-// paused than the server keeps, and their players return.
+// paused than the server keeps, and their players return. Last, a stranger floods a waiting table.
 import exec
 import net
 import settings
@@ -34,6 +34,7 @@ fn main() {
   }
 
   check_paused_games(port)
+  check_flood(port)
   if exec.stop(server, :term, 10s) is not :exited(0) { panic("the server didn't stop cleanly") }
 }
 
@@ -95,6 +96,24 @@ fn check_paused_games(port: net.Port) {
   for key in keys[1..] {
     if not visit(port, "rejoin {key}\n").has("ann is back.") { panic("a paused game was lost") }
   }
+}
+
+fn check_flood(port: net.Port) {
+  ann = net.connect("127.0.0.1", port)
+  ann.add("join ann porch\n")
+  var lines = streams.LineReader.new_fail_fast(max_line_bytes: max_line_size)
+  while ann.next_line(edit lines) and not lines.line().starts_with("Wait for the others") {}
+
+  for _ in 0..2000 {
+    if not visit(port, "join x porch\n").has("x sits down at table porch (2 of 4: ann, x).") {
+      panic("a visitor wasn't seated with ann")
+    }
+  }
+
+  ann.add("quit\n")
+  var told = 0
+  while ann.next_line(edit lines) { told += 1 }
+  if told != 60 { panic("ann wasn't told of just 60 comings and goings") }
 }
 
 // Sends the commands, and then a line that's too long, which is a drop. Returns the server's lines
