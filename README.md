@@ -53,7 +53,7 @@ The proofs are about one deal or one step of a game. Reading your command, choos
 - The deal's rules refuse to hear an accusation only for the reasons in NOTES.md, such as citing a card that the accuser never held.
 - An honest player is never convicted: whoever is convicted really held the suit that was led, and played another.
 - The facts that explain a conviction come from the evidence, and are enough to convict. If the verdict is that the accused must have held one of the cited cards, they must have. If it counts cards instead, its numbers are only tested.
-- An acquittal's story has the accused out of the suit, and fits the evidence and every card that's been played, cited or not. It's left out only if no such story exists.
+- An acquittal's story has the accused out of the suit, and fits the evidence, every card that's been played, cited or not, and every play and held card that a conviction has listed in this deal. It's left out only if no such story exists. That a listed card binds a story only up to its conviction, and not at all in the next deal, is only tested.
 
 **Tricks and points**
 - Play goes round the table. The highest trump wins a trick, or else the highest card of the suit that was led, and the winner leads next.
@@ -62,6 +62,7 @@ The proofs are about one deal or one step of a game. Reading your command, choos
 - A score is the tricks that a player has, plus or minus their fines. A deal's scores add up to what its tricks are worth. What a trick is worth is only tested.
 - A player can play any card that they hold on their turn, unless they owe a card back. Nobody plays or passes a card that they don't hold.
 - A player whose pass is on the deal's record can't start another. That the record keeps every pass is only tested.
+- While the game has a player marked as having run out of time, it refuses their plays and passes, and nothing changes. Only a line or a return lifts a mark, and a line's command is heard first. That the right player is marked and unmarked, at the right time, is only tested.
 
 **Hidden cards**
 - Cards that you can't see make no difference to whether or why your play, pass or accusation is refused, to your prompt for a turn, or to the cards, passes and accusations that `look` lists. Nor do they change which plays an acquittal's story has to fit. That announcements and verdicts give nothing away is only tested.
@@ -73,20 +74,24 @@ The proofs are about one deal or one step of a game. Reading your command, choos
 - A return to a game that isn't paused changes none of those either, with one exception: taking a seat back from a stand-in may restart the clock, if only one person was left.
 - When the last connected player drops, the game is paused. If they quit instead, their stand-in doesn't move straight away. Nobody runs out of time during a pause. That the clocks go on from where they stopped, and the rest of a return to a paused game, are only tested.
 - If you have no seat, `rejoin KEY` works just when the key is on the server's list, and a wrong key changes nothing. A connection that's off the server's list of players can't act, quit or drop. That a key leads to the right seat, and that using it takes the old connection off that list, are only tested.
+- Given the addresses of the paused games, oldest first, the one that's chosen to make room is the oldest of those whose address has most. So it's never one whose address has fewer than another. Keeping that list, and discarding the game, are only tested.
 
-**Checked on every call:** two of the rules above hold because the server checks its own answer, and panics if it's wrong. Before an accusation fails, an honest history is checked against the evidence. Before a story is told, it's checked against the evidence and all the plays.
+**Checked on every call:** two of the rules above hold because the server checks its own answer, and panics if it's wrong. Before an accusation fails, an honest history is checked against the evidence. Before a story is told, it's checked against the evidence, all the plays and the listed facts.
 
 **Only tested, on drawn games:**
 - Nothing that a player is told changes when the cards that they can't see are moved, through refusals, passes, verdicts, bots, timeouts, leavers and returns. That leaves out the fibs that are told once a deal is over, and how long a reply takes.
 - A bot's choice doesn't change when the other hands do.
 - Each sentence of a verdict is read back, and compared with what happened and what was cited.
+- No story's hand contradicts a held card that a conviction listed in its deal, or what a conviction said that someone must have held. An honest play always gets a story.
 - An onlooker who shares no code with the server agrees about who leads each deal, trumps, every trick, rewind and fine, the totals and the winner.
 - A game ends even if everyone falls silent, so long as two people are connected.
 - A player has 2 minutes for a turn, or 10 seconds if they've typed nothing since they last ran out of time.
-- A plain model agrees about who is told of each drop and return, when a stand-in takes over, when a turn runs out, and when a game is paused or discarded. Nobody waits more than 2 minutes for someone else's move, unless an accusation restarts the clock.
+- A card is held back just when it's the first line since its player ran out of time. Their prompt is repeated, and nobody else is told anything.
+- A plain model agrees about who is told of each arrival, departure, drop and return, even in a flood, when a stand-in takes over, when a turn runs out, and when a game is paused or discarded. Nobody waits more than 2 minutes for someone else's move, unless an accusation restarts the clock.
+- With 1,000 games paused, a plain model agrees about which one is discarded, whoever left each game last and however they left.
 - Only a seat's latest connection can act for it or is sent its hand, and no key is sent after the game's start.
 
-**Only tested, on examples:** the commands, the shuffle, the letters of a key and who is told it, the limit on paused games, the other time limits, simultaneous accusations and returns, that each connection gets its own seat's text, and what ends a connection, including falling behind in reading.
+**Only tested, on examples:** the commands, the shuffle, the letters of a key and who is told it, that a connection's address is the one that's counted, the other time limits, simultaneous accusations and returns, that each connection gets its own seat's text, and what ends a connection, including falling behind in reading.
 
 ## Where things are
-In src/, history.stet says how cards can be dealt and moved, evidence.stet what it means to fit the evidence, and search.stet looks for a history that does. deal.stet and accusing.stet have the rules, game.stet runs a table, and club.stet and talk.stet connect the players. club.stet also keeps the keys and the paused games. The proofs about hidden cards are in secrecy.stet and at the end of view.stet.
+In src/, history.stet says how cards can be dealt and moved, evidence.stet what it means to fit the evidence, and search.stet looks for a history that does. deal.stet and accusing.stet have the rules, game.stet runs a table, and club.stet and talk.stet connect the players. club.stet also keeps the keys and the paused games, and announces who comes and goes. The proofs about hidden cards are in secrecy.stet and at the end of view.stet.

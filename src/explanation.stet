@@ -21,6 +21,7 @@ pub fn of(case: Case, finding: Finding, known: [Clue], names: [Text]) -> Explana
     last list_plays(plays_of, _) returned _ and listed == plays_of
   }
 
+  // What's kept for later stories is just what was listed.
   claim if finding is :alibi(_) {
     result.listed.is_empty()
   } else {
