@@ -88,6 +88,18 @@ test "only the two players in a pass see its cards" {
   expect game.run(["di look"])[3].contains("trick 1, ann passed a card to cy, and got one back.")
 }
 
+test "handing a card back, even the one that was passed, doesn't use up a pass" {
+  var game = game_without_diamonds_for_bob()
+  _ = game.run(["ann pass AH bob", "bob pass AH", "ann AH", "bob pass 8H cy"])
+  expect game.run(["ann look"])[0].ends_with("""
+    Before playing in trick 1, ann passed AH to bob, and got AH back.
+    Before playing in trick 1, bob passed a card to cy.
+    Earlier you held AH
+    You hold 7S 8S | 7H | 7D 8D AD | AC
+
+    """)
+}
+
 test "everyone hears a verdict, and look recalls it" {
   var game = after_fib()
   mail = game.run(["bob 9H", "di accuse bob 1 played 9H"])
@@ -300,6 +312,20 @@ test "a conviction lists no play that wasn't cited" {
     Trick 1 is rewound, and ann gets its 6 points.
     bob pays ann a fine of 3. Scores: ann 9, bob -3, cy 0, di 0.
     """)
+}
+
+test "a pass explains only one of two cards, and a fib that lost its trick rewinds nothing" {
+  var game = game_without_diamonds_for_bob()
+  game.play_in_turn(cards_named("AH 7C 10H QH"))
+  _ = game.run(["ann pass 7D bob", "bob pass 8C"])
+  game.play_in_turn(cards_named("7H 8H JH KH  KD 8D 9H 9D"))
+  expect game.run(["cy accuse bob 1 played 8H 9H"]).all(heard => heard.contains("""
+    GUILTY. No honest history fits the evidence, of which this much is enough:
+      In trick 2, bob played 8H.
+      In trick 3, bob played 9H.
+      Whatever else went face down, bob must have held 8H or 9H in trick 1.
+    bob pays cy a fine of 3. Scores: ann 7, bob -3, cy 3, di 9.
+    """))
 }
 
 test "a conviction by counting gives the count" {

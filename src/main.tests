@@ -66,6 +66,19 @@ test "a mistake is explained, and the connection stays open" with scenarios {
   })
 }
 
+test "names are letters in any case, and a table isn't told of a visitor who is refused"
+    with scenarios {
+  with_server(() => {
+    expect send("ann", "join Ann ATTIC\n")
+      .starts_with("{greeting}ann sits down at table attic (1 of 4: ann).\n")
+    expect send("bob", "join bob attic2\n") == "{greeting}Sorry, a name is 1 to 12 letters.\n"
+    expect send("bob", "join ANN attic\n") == "Sorry, someone at that table has that name.\n"
+    reply = write_bytes("bob", "quit\n", 1s)
+    expect reply.is_closed() and reply.bytes().is_empty()
+    expect receive("ann") == ""
+  })
+}
+
 test "help is there before and after joining" with scenarios {
   with_server(() => {
     expect send("ann", "help\n") == "{greeting}{help.text()}"
@@ -307,6 +320,24 @@ test "a late card is refused as late on someone else's turn too"
   })
 }
 
+test "a card is held back after a last call's time has run out too" with scenarios {
+  with_server(() => {
+    var heard = seat_four()
+    for _ in 0..32 {
+      seat = prompted_seat(heard)
+      heard = play(seat, last_hand(heard[seat])[0])
+    }
+
+    wait(2m)
+    told = receive("bob")
+    prompt = told.lines().last() else ""
+    expect told.contains("== Deal 2 of 4") and prompt.starts_with("> Your turn to lead")
+    card = last_hand(told)[0]
+    expect send("bob", "{card}\n") == "{too_late}{prompt}\n"
+    expect send("bob", "{card}\n") == "bob plays {card}.\nWaiting for cy.\n"
+  })
+}
+
 fn cards_in(text: Str) -> List<Card> {
   text.words().filter_map(word => cards.parse(word.trim_chars(ascii_set(",.*"))))
 }
@@ -505,6 +536,25 @@ test "a shutdown doesn't wait for an idle player" with scenarios {
     send_sigterm()
     expect since.exit_codes() == [0]
     expect checkpoint().at - since.at < 1000
+  })
+}
+
+test "a shutdown is announced to players and visitors alike" with scenarios {
+  with_server(() => {
+    _ = send("ann", "join ann\n")
+    _ = receive("visitor")
+    send_sigterm()
+    for name in ["ann", "visitor"] { expect receive(name) == "The server is shutting down.\n" }
+  })
+}
+
+test "the exit code is 2 for a bad option, and 1 for a port that's in use" with scenarios {
+  with_server(() => {
+    for arguments in ["", "--bogus", "--listen 0.0.0.0:8091 --bogus"] {
+      expect scenarios.run_command(arguments).exit_code == 2
+    }
+
+    expect scenarios.run_command("--listen 0.0.0.0:8090").exit_code == 1
   })
 }
 
@@ -848,6 +898,27 @@ test "someone who keeps joining and hanging up can't flood a waiting player" wit
     wait(61s)
     _ = send("bob", "join bob\n")
     expect receive("ann") == "bob sits down at table main (2 of 4: ann, bob).\n"
+  })
+}
+
+test "a flood hides a real arrival and departure, but not the bots, the deal or a stand-in"
+    with scenarios {
+  with_server(() => {
+    _ = send("ann", "join ann\n")
+    for _ in 0..30 {
+      _ = send("x", "join x\nquit\n")
+      close("x")
+    }
+
+    _ = send("bob", "join bob\nbots\nquit\n")
+
+    visit = "x sits down at table main (2 of 4: ann, x).\nx leaves.\n"
+    bots = "fox, a bot, sits down.\nowl, a bot, sits down.\n"
+    heard = receive("ann")
+    expect heard.starts_with("{visit.repeat(30)}{bots}{key_notice}")
+    expect dealt_hand(heard).size == 8
+    expect heard.lines().filter(line => line.contains("bob")).join("\n")
+      == "An honest stand-in takes over for bob."
   })
 }
 
