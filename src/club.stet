@@ -4,24 +4,19 @@ import addr { Addr }
 import clock { random_id }
 import rate_limit { Window, WindowLimit }
 import shared_state { KeyQueue, SharedState, Table, Tx, Visitor }
-import tasks
 import ./command { Action, Name }
 import ./game { Game }
 import ./history { Seat, seat_count, seats }
+import ./ids { PlayerId, RoomId }
+import ./outboxes { Outbox, Outboxes }
 import ./refusal { Refusal }
 
-const max_outbox_size = 64 << 10  // A player who falls further behind than this is disconnected.
 const announcement_limit = WindowLimit { n: 60, per: 60s }
 const key_size = 12
 const max_pause = 30m
 const max_paused_games = 1000
-const output_added = tasks.Notify.new()
 
 pub shared port Shared = SharedState<Club>
-
-// This stands for one connection, so a person who rejoins gets a new one.
-pub type PlayerId = Int
-pub type RoomId = Int
 
 // Where a connection comes from. Those that have no network address all count as one.
 pub type Origin = Addr?
@@ -29,17 +24,8 @@ pub type Origin = Addr?
 // A connection that ends in any way but `quit` is a drop.
 pub type Departure = quit | drop
 
-// What a player has yet to be sent. If `is_last` is set, the connection ends after that.
-pub data Outbox { text: Text = "", is_last: Bool = false }
-
-fn Outbox.add(edit self, text: Str) {
-  if @is_last { return }
-  @is_last = @text.size + text.size > max_outbox_size
-  @text.add(if @is_last { "You fell too far behind.\n" } else { text })
-}
-
 // `seat` is none until the game starts.
-data Player { name: Name, room: RoomId, seat: Seat? = none, outbox: Outbox = Outbox {} }
+data Player { name: Name, room: RoomId, seat: Seat? = none }
 
 // What players call a table. `players` are connected to it, and `keys` are those that still work.
 data Room {
@@ -58,6 +44,7 @@ data Place { room: RoomId, seat: Seat }
 pub type Club {
   // A connection whose seat is taken is removed at once, so that it can't act or be told anything.
   players: Table<PlayerId, Player> = Table(),
+  outboxes: Outboxes = Outboxes(),
   rooms: Table<RoomId, Room> = Table(),
   // A room gives up its name when its game starts, so that the next four can use it.
   open_rooms: Table<Text, RoomId> = Table(),
@@ -69,6 +56,7 @@ pub type Club {
 
 fn Club.visit_tables(edit self, edit visitor: Visitor) {
   @players.visit(edit visitor)
+  @outboxes.visit(edit visitor)
   @rooms.visit(edit visitor)
   @open_rooms.visit(edit visitor)
   @places_by_key.visit(edit visitor)
@@ -100,8 +88,7 @@ pub fn Club.rejoin(edit self, edit tx: Tx, key: Str) -> PlayerId {
 
   Place { room: room_id, seat } = @places_by_key.get(key) else fail Refusal.unknown_key
   if @rooms.at(room_id).players.first_where(id => @players.at(id).seat == seat) is some(old_id) {
-    @remove_player(old_id)
-    tx.wake_all(output_signal(old_id))
+    @remove_player(edit tx, old_id)
   }
 
   @paused_rooms.remove(room_id)
@@ -118,7 +105,7 @@ pub fn Club.leave(edit self, edit tx: Tx, id: PlayerId, origin: Origin, departur
   claim if not (old @players).has(id) { identical(self, old self) }
 
   Player { name, room: room_id, seat, .. } = copy (@players.get(id) else return)
-  @remove_player(id)
+  @remove_player(edit tx, id)
   is_for_good = departure == :quit or seat is none
   @announce(edit tx, room_id, name, if is_for_good { "leaves" } else { "lost the connection" })
   if is_for_good { @rooms.at_to_edit(room_id).announcements.swap_remove(name) }
@@ -270,11 +257,9 @@ fn Club.deliver_mail(edit self, edit tx: Tx, room_id: RoomId) {
   edit room = @rooms.at_to_edit(room_id)
   edit game = room.game else return
   for id in room.players {
-    edit player = @players.at_to_edit(id)
-    seat = player.seat else panic("everyone in a game has a seat")
-    player.outbox.add(game.take_mail(seat))
-    if game.is_over() { player.outbox.is_last = true }
-    tx.wake_all(output_signal(id))
+    seat = @players.at(id).seat else panic("everyone in a game has a seat")
+    @outboxes.tell(edit tx, id, game.take_mail(seat))
+    if game.is_over() { @outboxes.close(edit tx, id) }
   }
 
   if game.is_over() { @revoke_keys(room_id) }
@@ -284,12 +269,14 @@ fn Club.add_player(edit self, take player: Player) -> PlayerId {
   id = @new_id()
   @rooms.at_to_edit(player.room).players.push(id)
   @players.put(id, player)
+  @outboxes.open(id)
   id
 }
 
-fn Club.remove_player(edit self, id: PlayerId) {
+fn Club.remove_player(edit self, edit tx: Tx, id: PlayerId) {
   @rooms.at_to_edit(@players.at(id).room).players.retain(other => other != id)
   @players.remove(id)
+  @outboxes.remove(edit tx, id)
 }
 
 fn Club.new_id(edit self) -> Int {
@@ -321,26 +308,14 @@ fn Club.names_in(self, room_id: RoomId) -> List<Text> {
   @rooms.at(room_id).players.map(id => @players.at(id).name)
 }
 
-// Is woken when something is added to this player's outbox.
-pub fn output_signal(id: PlayerId) -> tasks.Notify { output_added.derive(id) }
+pub fn Club.has_output(self, id: PlayerId) -> Bool { @outboxes.has_output(id) }
 
-pub fn Club.has_output(self, id: PlayerId) -> Bool {
-  player = @players.get(id) else return true
-  player.outbox != Outbox {}
-}
-
-pub fn Club.take_outbox(edit self, id: PlayerId) -> Outbox {
-  edit player = @players.get_to_edit(id)
-    else return Outbox { text: "Your seat was taken by another connection.\n", is_last: true }
-  replace(edit player.outbox, Outbox {})
-}
+pub fn Club.take_outbox(edit self, id: PlayerId) -> Outbox { @outboxes.collect(id) }
 
 pub fn Club.tell(edit self, edit tx: Tx, id: PlayerId, text: Str) {
   claim if not (old @players).has(id) { identical(self, old self) }
 
-  edit player = @players.get_to_edit(id) else return
-  player.outbox.add(text)
-  tx.wake_all(output_signal(id))
+  if @players.has(id) { @outboxes.tell(edit tx, id, text) }
 }
 
 // Tells a room that someone has come or gone. Anyone can do that as often as they like, so the

@@ -12,6 +12,7 @@ fn Club.seat_alone(edit self, edit tx: Tx) -> (PlayerId, Text) {
 
 fn Club.is_empty(self) -> Bool {
   @players.is_empty()
+    and @outboxes.by_player.is_empty()
     and @rooms.is_empty()
     and @open_rooms.is_empty()
     and @places_by_key.is_empty()

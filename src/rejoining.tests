@@ -3,10 +3,11 @@
 import random
 import shared_state { Tx }
 import tasks
-import ./club { Club, PlayerId, empty_club, game_in }
+import ./club { Club, empty_club, game_in }
 import ./command { Name }
 import ./examples { players }
 import ./game { Game, any_due_action, awaited_in, deal_of }
+import ./ids { PlayerId }
 import ./view
 
 type Presence = connected(PlayerId) | dropped(seconds: Int) | replaced | quit

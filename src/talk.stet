@@ -3,9 +3,11 @@ import net
 import shared_state
 import tasks
 import server/listener
-import ./club { Departure, Origin, PlayerId, Shared }
+import ./club { Departure, Origin, Shared }
 import ./command
 import ./help
+import ./ids { PlayerId }
+import ./outboxes
 import ./refusal { Refusal }
 
 const max_line_size = 1024
@@ -70,7 +72,7 @@ fn serve_player(edit connection: listener.Connection, id: PlayerId, origin: Orig
     connection.mark_idle()
     bytes = connection.read_line_or(
       max_line_size,
-      club.output_signal(id),
+      outboxes.signal(id),
       () => shared_state.read(Shared, state => state.has_output(id)),
     ) else continue
 
