@@ -1,18 +1,17 @@
 // The state that all connections share: the tables, and the text that's waiting for each player.
 // A change runs on a draft, so one that's refused, or panics, leaves everything as it was.
 import addr { Addr }
-import clock { random_id }
 import rate_limit { Window, WindowLimit }
 import shared_state { KeyQueue, SharedState, Table, Tx, Visitor }
 import ./command { Action, Name }
 import ./game { Game }
-import ./history { Seat, seat_count, seats }
-import ./ids { PlayerId, RoomId }
+import ./history { Seat, seat_count }
+import ./ids { PlayerId, RoomId, RoomSeat }
 import ./outboxes { Outbox, Outboxes }
 import ./refusal { Refusal }
+import ./seat_keys { SeatKeys }
 
 const announcement_limit = WindowLimit { n: 60, per: 60s }
-const key_size = 12
 const max_pause = 30m
 const max_paused_games = 1000
 
@@ -27,19 +26,16 @@ pub type Departure = quit | drop
 // `seat` is none until the game starts.
 data Player { name: Name, room: RoomId, seat: Seat? = none }
 
-// What players call a table. `players` are connected to it, and `keys` are those that still work.
+// What players call a table. `players` are connected to it.
 data Room {
   name: Name,
   players: List<PlayerId> = [],
   game: Game? = none,
-  keys: Map<Seat, Text> = Map(),
   // What each person has heard lately of others' comings and goings, on any of their connections.
   announcements: Map<Name, Window> = Map(),
   // While the game is paused, it counts against the last connection to leave it.
   last_left_by: Origin = none,
 }
-
-data Place { room: RoomId, seat: Seat }
 
 pub type Club {
   // A connection whose seat is taken is removed at once, so that it can't act or be told anything.
@@ -48,7 +44,7 @@ pub type Club {
   rooms: Table<RoomId, Room> = Table(),
   // A room gives up its name when its game starts, so that the next four can use it.
   open_rooms: Table<Text, RoomId> = Table(),
-  places_by_key: Table<Text, Place> = Table(),
+  keys: SeatKeys = SeatKeys(),
   // The rooms whose games have nobody connected, starting with the one that's been paused longest.
   paused_rooms: KeyQueue<RoomId> = KeyQueue(),
   last_id: Int = 0,
@@ -59,7 +55,7 @@ fn Club.visit_tables(edit self, edit visitor: Visitor) {
   @outboxes.visit(edit visitor)
   @rooms.visit(edit visitor)
   @open_rooms.visit(edit visitor)
-  @places_by_key.visit(edit visitor)
+  @keys.visit(edit visitor)
   @paused_rooms.visit(edit visitor)
 }
 
@@ -83,10 +79,10 @@ pub fn Club.join(edit self, edit tx: Tx, name: Name, table_name: Name) -> Player
 }
 
 pub fn Club.rejoin(edit self, edit tx: Tx, key: Str) -> PlayerId {
-  claim succeeds == (old @places_by_key).has(key)
+  claim succeeds == (old @keys).seat_by_key.has(key)
   claim if fails { identical(self, old self) }
 
-  Place { room: room_id, seat } = @places_by_key.get(key) else fail Refusal.unknown_key
+  RoomSeat { room: room_id, seat } = @keys.seat_by_key.get(key) else fail Refusal.unknown_key
   if @rooms.at(room_id).players.first_where(id => @players.at(id).seat == seat) is some(old_id) {
     @remove_player(edit tx, old_id)
   }
@@ -110,7 +106,7 @@ pub fn Club.leave(edit self, edit tx: Tx, id: PlayerId, origin: Origin, departur
   @announce(edit tx, room_id, name, if is_for_good { "leaves" } else { "lost the connection" })
   if is_for_good { @rooms.at_to_edit(room_id).announcements.swap_remove(name) }
   if seat is some(empty_seat) {
-    if departure == :quit { @revoke_key(room_id, empty_seat) }
+    if departure == :quit { @keys.revoke(RoomSeat { room: room_id, seat: empty_seat }) }
     edit game = @rooms.at_to_edit(room_id).game else panic("only a game gives out seats")
     match departure {
       :quit => game.replace_leaver(empty_seat)
@@ -125,7 +121,7 @@ pub fn Club.leave(edit self, edit tx: Tx, id: PlayerId, origin: Origin, departur
 
 // An empty room is kept only if someone has a key to it.
 fn Club.pause_or_discard(edit self, room_id: RoomId, origin: Origin) {
-  if @rooms.at(room_id).keys.is_empty() { return @discard_room(room_id) }
+  if not @keys.has_key_to(room_id) { return @discard_room(room_id) }
   @rooms.at_to_edit(room_id).last_left_by = origin
   @paused_rooms.push_back(room_id)
   if @paused_rooms.size() > max_paused_games {
@@ -221,34 +217,12 @@ fn Club.start_game(edit self, edit tx: Tx, room_id: RoomId) {
   var keys = List<Text>()
   for seat, id in copy @rooms.at(room_id).players {
     @players.at_to_edit(id).seat = seat
-    keys.push(@issue_key(room_id, seat))
+    keys.push(@keys.issue(RoomSeat { room: room_id, seat }))
   }
 
   game = Game(@names_in(room_id), keys)
   @rooms.at_to_edit(room_id).game = game
   @deliver_mail(edit tx, room_id)
-}
-
-fn random_key() -> Text {
-  var key = ""
-  for _ in 0..key_size { key.push(u8('a' + random_id(26))) }
-  key
-}
-
-fn Club.issue_key(edit self, room_id: RoomId, seat: Seat) -> Text {
-  var key = random_key()
-  while @places_by_key.has(key) { key = random_key() }
-  @places_by_key.put(key, Place { room: room_id, seat })
-  @rooms.at_to_edit(room_id).keys[seat] = key
-  key
-}
-
-fn Club.revoke_key(edit self, room_id: RoomId, seat: Seat) {
-  if @rooms.at_to_edit(room_id).keys.swap_remove(seat) is some(key) { @places_by_key.remove(key) }
-}
-
-fn Club.revoke_keys(edit self, room_id: RoomId) {
-  for seat in seats { @revoke_key(room_id, seat) }
 }
 
 // Moves what a room's game has said to its players' outboxes. Their connections and their keys end
@@ -262,7 +236,7 @@ fn Club.deliver_mail(edit self, edit tx: Tx, room_id: RoomId) {
     if game.is_over() { @outboxes.close(edit tx, id) }
   }
 
-  if game.is_over() { @revoke_keys(room_id) }
+  if game.is_over() { @keys.revoke_all(room_id) }
 }
 
 fn Club.add_player(edit self, take player: Player) -> PlayerId {
@@ -294,7 +268,7 @@ fn Club.find_or_open_room(edit self, name: Name) -> RoomId {
 
 fn Club.discard_room(edit self, room_id: RoomId) {
   @close_to_newcomers(room_id)
-  @revoke_keys(room_id)
+  @keys.revoke_all(room_id)
   @paused_rooms.remove(room_id)
   @rooms.remove(room_id)
 }

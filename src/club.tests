@@ -3,11 +3,16 @@ import tasks
 import ./deal { Deal }
 import ./game { with_deal }
 
+fn Club.key_of(self, id: PlayerId) -> Text {
+  Player { room, seat, .. } = @players.at(id)
+  @keys.key_by_seat.at(RoomSeat { room, seat: seat else panic("the game hasn't started") })
+}
+
 // Starts a game with bots, and returns its one player and their key.
 fn Club.seat_alone(edit self, edit tx: Tx) -> (PlayerId, Text) {
   id = @join(edit tx, "ann", "main")
   @start_with_bots(edit tx, id)
-  (id, @rooms.at(@players.at(id).room).keys.get(0) else panic("no key"))
+  (id, @key_of(id))
 }
 
 fn Club.is_empty(self) -> Bool {
@@ -15,7 +20,8 @@ fn Club.is_empty(self) -> Bool {
     and @outboxes.by_player.is_empty()
     and @rooms.is_empty()
     and @open_rooms.is_empty()
-    and @places_by_key.is_empty()
+    and @keys.seat_by_key.is_empty()
+    and @keys.key_by_seat.is_empty()
     and @paused_rooms.is_empty()
 }
 
@@ -48,14 +54,14 @@ test "of 1,001 games paused from different addresses, only the first is discarde
 
 // Two people start a game and leave it, each in any way that keeps it. Returns a key that works.
 fn Club.pause_new_game(edit self, edit tx: Tx, last: Origin, edit rng: random.Rng) -> Text {
-  ids = [@join(edit tx, "ann", "main"), @join(edit tx, "bob", "main")]
-  @start_with_bots(edit tx, ids[0])
-  keys = @rooms.at(@players.at(ids[0]).room).keys.values()
+  people = [@join(edit tx, "ann", "main"), @join(edit tx, "bob", "main")]
+  @start_with_bots(edit tx, people[0])
+  keys = people.map(id => @key_of(id))
   keeper = rng.below(2)
   for seat, origin in [address(rng.below(5)), last] {
     @leave(
       edit tx,
-      ids[seat],
+      people[seat],
       origin,
       if seat == keeper or rng.chance(0.5) { :drop } else { :quit },
     )
@@ -110,7 +116,7 @@ test "a key ends with its game, even while a connection is still being sent the 
   bob = club.join(edit tx, "bob", "main")
   club.start_with_bots(edit tx, ann)
   room_id = club.players.at(ann).room
-  keys = club.rooms.at(room_id).keys.values()
+  keys = [ann, bob].map(id => club.key_of(id))
   while club.rooms.at(room_id).game?.is_over() == false {
     club.move_for_overdue(edit tx, room_id, Clock.monotonic() + 2m)
   }
@@ -127,13 +133,6 @@ test "nothing is kept about someone who has left a waiting table" {
   _ = club.join(edit tx, "cy", "main")
   club.leave(edit tx, bob, none, each(:drop, :quit))
   expect club.rooms.at(club.players.at(ann).room).announcements.keys() == ["ann", "cy"]
-}
-
-test "every letter turns up at every place in a key" {
-  keys = List.filled_by(2000, _ => random_key())
-  for at in 0..12 {
-    expect Set.of(keys.map(key => key[at])) == Set.of("abcdefghijklmnopqrstuvwxyz".bytes)
-  }
 }
 
 // These let other tests see inside a club that has one table.
