@@ -1,24 +1,19 @@
 // The state that all connections share: the tables, and the text that's waiting for each player.
 // A change runs on a draft, so one that's refused, or panics, leaves everything as it was.
-import addr { Addr }
 import rate_limit { Window, WindowLimit }
-import shared_state { KeyQueue, SharedState, Table, Tx, Visitor }
+import shared_state { SharedState, Table, Tx, Visitor }
 import ./command { Action, Name }
 import ./game { Game }
 import ./history { Seat, seat_count }
 import ./ids { PlayerId, RoomId, RoomSeat }
 import ./outboxes { Outbox, Outboxes }
+import ./paused_games { Origin, PausedGames, max_pause }
 import ./refusal { Refusal }
 import ./seat_keys { SeatKeys }
 
 const announcement_limit = WindowLimit { n: 60, per: 60s }
-const max_pause = 30m
-const max_paused_games = 1000
 
 pub shared port Shared = SharedState<Club>
-
-// Where a connection comes from. Those that have no network address all count as one.
-pub type Origin = Addr?
 
 // A connection that ends in any way but `quit` is a drop.
 pub type Departure = quit | drop
@@ -33,8 +28,6 @@ data Room {
   game: Game? = none,
   // What each person has heard lately of others' comings and goings, on any of their connections.
   announcements: Map<Name, Window> = Map(),
-  // While the game is paused, it counts against the last connection to leave it.
-  last_left_by: Origin = none,
 }
 
 pub type Club {
@@ -45,8 +38,7 @@ pub type Club {
   // A room gives up its name when its game starts, so that the next four can use it.
   open_rooms: Table<Text, RoomId> = Table(),
   keys: SeatKeys = SeatKeys(),
-  // The rooms whose games have nobody connected, starting with the one that's been paused longest.
-  paused_rooms: KeyQueue<RoomId> = KeyQueue(),
+  paused: PausedGames = PausedGames(),
   last_id: Int = 0,
 }
 
@@ -56,7 +48,7 @@ fn Club.visit_tables(edit self, edit visitor: Visitor) {
   @rooms.visit(edit visitor)
   @open_rooms.visit(edit visitor)
   @keys.visit(edit visitor)
-  @paused_rooms.visit(edit visitor)
+  @paused.visit(edit visitor)
 }
 
 pub fn new() -> SharedState<Club> { shared_state.new(Club {}, Club.visit_tables) }
@@ -87,7 +79,7 @@ pub fn Club.rejoin(edit self, edit tx: Tx, key: Str) -> PlayerId {
     @remove_player(edit tx, old_id)
   }
 
-  @paused_rooms.remove(room_id)
+  @paused.remove(room_id)
   edit game = @rooms.at_to_edit(room_id).game else panic("only a game gives out keys")
   game.rejoin(seat)
   name = game.name_of(seat)
@@ -122,45 +114,12 @@ pub fn Club.leave(edit self, edit tx: Tx, id: PlayerId, origin: Origin, departur
 // An empty room is kept only if someone has a key to it.
 fn Club.pause_or_discard(edit self, room_id: RoomId, origin: Origin) {
   if not @keys.has_key_to(room_id) { return @discard_room(room_id) }
-  @rooms.at_to_edit(room_id).last_left_by = origin
-  @paused_rooms.push_back(room_id)
-  if @paused_rooms.size() > max_paused_games {
-    paused = @paused_rooms.keys()
-    @discard_room(paused[game_to_discard(paused.map(id => @rooms.at(id).last_left_by))])
-  }
-}
-
-// Takes the origin of each paused game, starting with the oldest, and returns one's position.
-fn game_to_discard(origins: [Origin]) -> Size {
-  require not origins.is_empty()
-  claim result < origins.size
-
-  // Nobody loses a game while another address has more.
-  claim every other in origins {
-    share_of(other, origins) <= share_of(origins[result], origins)
-  }
-
-  // It's the oldest game of all the addresses that have most.
-  claim every older in origins[..result] {
-    share_of(older, origins) < share_of(origins[result], origins)
-  }
-
-  var shares = Map<Origin, Int>()
-  for at, origin in origins {
-    invariant every other: Origin { (shares.get(other) else 0) == share_of(other, origins[..at]) }
-
-    shares.increment(origin)
-  }
-
-  origins.find_max_by(origin => shares[origin]) else panic("there's a paused game")
-}
-
-spec fn share_of(origin: Origin, origins: [Origin]) -> Int {
-  origins.count(other => other == origin)
+  @paused.add(room_id, origin)
+  if @paused.surplus() is some(surplus) { @discard_room(surplus) }
 }
 
 pub fn Club.discard_abandoned_games(edit self, now: MonotonicTime) {
-  while @paused_rooms.first() is some(oldest) {
+  while @paused.rooms.first() is some(oldest) {
     game = @rooms.at(oldest).game else panic("only a game is paused")
     if game.time_paused(now) < max_pause { return }
     @discard_room(oldest)
@@ -269,7 +228,7 @@ fn Club.find_or_open_room(edit self, name: Name) -> RoomId {
 fn Club.discard_room(edit self, room_id: RoomId) {
   @close_to_newcomers(room_id)
   @keys.revoke_all(room_id)
-  @paused_rooms.remove(room_id)
+  @paused.remove(room_id)
   @rooms.remove(room_id)
 }
 

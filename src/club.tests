@@ -1,3 +1,4 @@
+import addr { Addr }
 import random
 import tasks
 import ./deal { Deal }
@@ -22,7 +23,8 @@ fn Club.is_empty(self) -> Bool {
     and @open_rooms.is_empty()
     and @keys.seat_by_key.is_empty()
     and @keys.key_by_seat.is_empty()
-    and @paused_rooms.is_empty()
+    and @paused.rooms.is_empty()
+    and @paused.last_left_by.is_empty()
 }
 
 test "one paused game more than 1,000 discards the one that's been paused longest" {

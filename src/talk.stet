@@ -3,11 +3,12 @@ import net
 import shared_state
 import tasks
 import server/listener
-import ./club { Departure, Origin, Shared }
+import ./club { Departure, Shared }
 import ./command
 import ./help
 import ./ids { PlayerId }
 import ./outboxes
+import ./paused_games { Origin }
 import ./refusal { Refusal }
 
 const max_line_size = 1024
