@@ -1,7 +1,7 @@
 // Chooses moves for a seat that has no person in it. It looks at no hand but that seat's.
 import ./accusation { Accusation, Citation }
 import ./cards { Card, rank_of, suit_of }
-import ./command { Action }
+import ./command { Action, Name }
 import ./deal { Deal }
 import ./history { Seat, seat_count }
 import ./refusal { Refusal }
@@ -16,7 +16,7 @@ const percent_passing_as_a_decoy = 4
 
 fn chance(percent: Int) -> Bool { Random.below(100) < percent }
 
-pub fn action(deal: Deal, seat: Seat, names: [Text]) -> Action {
+pub fn action(deal: Deal, seat: Seat, names: [Name]) -> Action {
   // It only asks the deal for what this seat may know.
   claim before Deal.hand(_, holder) { holder == seat }
   claim before Deal.ever_held(_, holder) { holder == seat }

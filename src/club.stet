@@ -237,7 +237,7 @@ fn Club.close_to_newcomers(edit self, room_id: RoomId) {
   if @open_rooms.get(name) == room_id { @open_rooms.remove(name) }
 }
 
-fn Club.names_in(self, room_id: RoomId) -> List<Text> {
+fn Club.names_in(self, room_id: RoomId) -> List<Name> {
   @rooms.at(room_id).players.map(id => @players.at(id).name)
 }
 

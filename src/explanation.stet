@@ -1,6 +1,7 @@
 // Explains a verdict. It's given only the case, what the search made of it and the facts that
 // everyone knows, so it can't let slip a hidden card that wasn't cited.
 import ./cards { Card, suit_of }
+import ./command { Name }
 import ./evidence { Case, Clue }
 import ./history { History, Seat, seat_count }
 import ./search { Finding }
@@ -8,7 +9,7 @@ import ./search { Finding }
 // `listed` has the facts that a conviction's text gives.
 pub data Explanation { text: Text, listed: List<Clue> = [] }
 
-pub fn of(case: Case, finding: Finding, known: [Clue], names: [Text]) -> Explanation {
+pub fn of(case: Case, finding: Finding, known: [Clue], names: [Name]) -> Explanation {
   proved require finding is :alibi(_) or case.rules_out_honesty()
 
   // The facts that a conviction lists were all cited, and are enough by themselves.
@@ -78,7 +79,7 @@ fn without_spare_clues(case: Case) -> Case {
   core
 }
 
-fn conclusion(core: Case, names: [Text]) -> Text {
+fn conclusion(core: Case, names: [Name]) -> Text {
   accused = names[core.accused]
   match search.find(core) {
     :alibi(_) => panic("the clues that were kept still convict")
@@ -101,7 +102,7 @@ fn conclusion(core: Case, names: [Text]) -> Text {
 }
 
 // One line for each trick that has a cited play.
-fn list_plays(case: Case, names: [Text]) -> List<Text> {
+fn list_plays(case: Case, names: [Name]) -> List<Text> {
   plays = case.clues.filter_map(clue => {
     if clue.fact is :played_at(time) { (time, clue.card) } else { none }
   })
@@ -112,7 +113,7 @@ fn list_plays(case: Case, names: [Text]) -> List<Text> {
   })
 }
 
-fn list_holdings(case: Case, names: [Text]) -> List<Text> {
+fn list_holdings(case: Case, names: [Name]) -> List<Text> {
   case.clues.filter_map(clue => {
     :held_by(seat, times) = clue.fact else return none
     tell_holding(case, seat, clue.card, times, names)
@@ -120,7 +121,7 @@ fn list_holdings(case: Case, names: [Text]) -> List<Text> {
 }
 
 // How a card came into a hand and left it, given the times at which it was there.
-fn tell_holding(case: Case, seat: Seat, card: Card, times: [Bool], names: [Text]) -> Text {
+fn tell_holding(case: Case, seat: Seat, card: Card, times: [Bool], names: [Name]) -> Text {
   var events = List<Text>()
   if times[0] { events.push("was dealt {cards.name(card)}") }
   for time, move in case.moves {
@@ -140,7 +141,7 @@ fn tell_holding(case: Case, seat: Seat, card: Card, times: [Bool], names: [Text]
 }
 
 // The hand that the accused might have had, and how each telltale card might have missed it.
-fn tell_alibi(case: Case, story: History, names: [Text]) -> List<Text> {
+fn tell_alibi(case: Case, story: History, names: [Name]) -> List<Text> {
   hand = cards.names(story.hand(case.time, case.accused))
   var lines: List<Text> = [
     "In trick {trick_at(case, case.time)}, {names[case.accused]} held {hand}, with no {case.led.name}.",

@@ -2,7 +2,7 @@
 import ./accusation { Accusation }
 import ./bot
 import ./cards { Card, Suit, suit_of }
-import ./command { Action }
+import ./command { Action, Name }
 import ./deal { Deal }
 import ./evidence { Clue }
 import ./explanation
@@ -14,7 +14,7 @@ import ./view
 // Each suit is trumps once, and each player leads once.
 const deal_count = 4
 
-const bot_names: List<Text> = ["fox", "owl", "rook", "stoat"]
+const bot_names: List<Name> = ["fox", "owl", "rook", "stoat"]
 
 const turn_time = 2m
 const turn_time_when_away = 10s
@@ -24,7 +24,7 @@ const time_to_return = 60s
 type Control = person | dropped(since: MonotonicTime) | stand_in | bot
 
 pub type Game {
-  names: List<Text>,
+  names: List<Name>,
   controls: [Control; seat_count] = [:person; seat_count],
   // A player is away from when they run out of time until they next type something.
   is_away: [Bool; seat_count] = [false; seat_count],
@@ -56,7 +56,7 @@ pub type Game {
   }
 
 // Bots take the seats that are left over. Each key is told to the person at the same position.
-pub fn Game.new(people: [Text], keys: [Text] = []) -> Game {
+pub fn Game.new(people: [Name], keys: [Text] = []) -> Game {
   require 1 <= people.size <= seat_count
 
   names = copy people
@@ -82,7 +82,7 @@ fn Game.is_running(self) -> Bool { not @is_over() and @paused_at is none }
 
 pub fn Game.time_paused(self, now: MonotonicTime) -> Duration { now - (@paused_at else now) }
 
-pub fn Game.name_of(self, seat: Seat) -> Text { @names[seat] }
+pub fn Game.name_of(self, seat: Seat) -> Name { @names[seat] }
 
 // Returns what this seat has been told since the last call.
 pub fn Game.take_mail(edit self, seat: Seat) -> Text { replace(edit @mail[seat], "") }

@@ -1,9 +1,8 @@
 import random
 import tasks
-import ./command { Name }
 import ./examples { any_citations, any_move, card, cards_named, usual_layout }
 
-const names: List<Text> = ["ann", "bob", "cy", "di"]
+const names: List<Name> = ["ann", "bob", "cy", "di"]
 const punctuation = ascii_set(",.*")
 
 fn game_from(dealt: history.Layout) -> Game {

@@ -1,6 +1,7 @@
 // Describes a deal as one player sees it.
 import ./accusation { Ruling }
 import ./cards { Card, suit_of }
+import ./command { Name }
 import ./deal { Deal, Pass, a_hand_hides_the_others, a_pass_is_hidden_from_the_others }
 import ./history { Seat }
 import ./trick { Play }
@@ -11,7 +12,7 @@ pub fn hand(deal: Deal, viewer: Seat) -> Text {
   held.chunks_by(suit_of).map(suit => cards.names(suit)).join(" | ")
 }
 
-pub fn prompt(deal: Deal, names: [Text], turn: Seat, viewer: Seat) -> Text {
+pub fn prompt(deal: Deal, names: [Name], turn: Seat, viewer: Seat) -> Text {
   if turn != viewer { return "Waiting for {names[turn]}." }
   task = match (deal.open_pass(), deal.open_trick.first()) {
     (some(pass), _) => "hand {names[pass.from]} a card with pass CARD"
@@ -22,7 +23,7 @@ pub fn prompt(deal: Deal, names: [Text], turn: Seat, viewer: Seat) -> Text {
   "> Your turn to {task} ({deal.trumps.name} are trumps). You hold {hand(deal, viewer)}"
 }
 
-pub fn last_call(awaited: [Seat], names: [Text], viewer: Seat) -> Text {
+pub fn last_call(awaited: [Seat], names: [Name], viewer: Seat) -> Text {
   if awaited.has(viewer) {
     return "> Last call for accusations. Type look, accuse or ready."
   }
@@ -30,7 +31,7 @@ pub fn last_call(awaited: [Seat], names: [Text], viewer: Seat) -> Text {
   "Waiting for {awaited.map(seat => names[seat]).join(" and ")}."
 }
 
-pub fn deal_so_far(deal: Deal, names: [Text], viewer: Seat) -> List<Text> {
+pub fn deal_so_far(deal: Deal, names: [Name], viewer: Seat) -> List<Text> {
   list_tricks(deal, names)
     + deal.passes.map(pass => describe_pass(deal, pass, names, viewer))
     + deal.rulings.map(ruling => describe_ruling(ruling, names))
@@ -38,7 +39,7 @@ pub fn deal_so_far(deal: Deal, names: [Text], viewer: Seat) -> List<Text> {
     + ["You hold {hand(deal, viewer)}"]
 }
 
-fn list_tricks(deal: Deal, names: [Text]) -> List<Text> {
+fn list_tricks(deal: Deal, names: [Name]) -> List<Text> {
   var lines = List<Text>()
   for index, trick in deal.tricks {
     rewound = if trick.owner == trick.winner { "" } else { ", rewound from {names[trick.winner]}" }
@@ -58,20 +59,20 @@ fn list_given_up(ever_held: [Card], held: [Card]) -> List<Text> {
   if gone.is_empty() { [] } else { ["Earlier you held {cards.names(gone)}"] }
 }
 
-fn describe_pass(deal: Deal, pass: Pass, names: [Text], viewer: Seat) -> Text {
+fn describe_pass(deal: Deal, pass: Pass, names: [Name], viewer: Seat) -> Text {
   given = deal.passed_card(pass.time, viewer).map(cards.name) else "a card"
   returned = deal.passed_card(pass.time + 1, viewer).map(cards.name) else "one"
   outcome = if deal.open_pass() == pass { "" } else { ", and got {returned} back" }
   "Before playing in trick {pass.trick + 1}, {names[pass.from]} passed {given} to {names[pass.to]}{outcome}."
 }
 
-fn describe_ruling(ruling: Ruling, names: [Text]) -> Text {
+fn describe_ruling(ruling: Ruling, names: [Name]) -> Text {
   outcome = if ruling.is_guilty { "proved" } else { "failed to prove" }
   "{names[ruling.accuser]} {outcome} that {names[ruling.accused]} fibbed in trick {ruling.trick + 1}."
 }
 
 // A star marks each play that didn't follow suit.
-fn list_plays(plays: [Play], names: [Text]) -> Text {
+fn list_plays(plays: [Play], names: [Name]) -> Text {
   plays
     .map(play => {
       star = if suit_of(play.card) == suit_of(plays[0].card) { "" } else { "*" }
@@ -84,7 +85,7 @@ fn list_plays(plays: [Play], names: [Text]) -> Text {
 pub proof fn a_prompt_keeps_secrets(
   deal: Deal,
   twin: Deal,
-  names: [Text],
+  names: [Name],
   turn: Seat,
   viewer: Seat,
 ) {
@@ -94,7 +95,7 @@ pub proof fn a_prompt_keeps_secrets(
   a_hand_hides_the_others(deal, twin, viewer)
 }
 
-pub fn looking_keeps_secrets(deal: Deal, twin: Deal, names: [Text], viewer: Seat) -> Bool {
+pub fn looking_keeps_secrets(deal: Deal, twin: Deal, names: [Name], viewer: Seat) -> Bool {
   proved require deal.looks_like(twin, viewer)
   claim result
 
