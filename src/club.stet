@@ -1,17 +1,15 @@
 // The state that all connections share: the tables, and the text that's waiting for each player.
 // A change runs on a draft, so one that's refused, or panics, leaves everything as it was.
-import rate_limit { Window, WindowLimit }
 import shared_state { SharedState, Table, Tx, Visitor }
+import ./announcements { Announcements }
 import ./command { Action, Name }
 import ./game { Game }
 import ./history { Seat, seat_count }
-import ./ids { PlayerId, RoomId, RoomSeat }
+import ./ids { Person, PlayerId, RoomId, RoomSeat }
 import ./outboxes { Outbox, Outboxes }
 import ./paused_games { Origin, PausedGames, max_pause }
 import ./refusal { Refusal }
 import ./seat_keys { SeatKeys }
-
-const announcement_limit = WindowLimit { n: 60, per: 60s }
 
 pub shared port Shared = SharedState<Club>
 
@@ -26,8 +24,7 @@ data Room {
   name: Name,
   players: List<PlayerId> = [],
   game: Game? = none,
-  // What each person has heard lately of others' comings and goings, on any of their connections.
-  announcements: Map<Name, Window> = Map(),
+  announcements: Announcements = Announcements(),
 }
 
 pub type Club {
@@ -96,7 +93,7 @@ pub fn Club.leave(edit self, edit tx: Tx, id: PlayerId, origin: Origin, departur
   @remove_player(edit tx, id)
   is_for_good = departure == :quit or seat is none
   @announce(edit tx, room_id, name, if is_for_good { "leaves" } else { "lost the connection" })
-  if is_for_good { @rooms.at_to_edit(room_id).announcements.swap_remove(name) }
+  if is_for_good { @rooms.at_to_edit(room_id).announcements.forget(name) }
   if seat is some(empty_seat) {
     if departure == :quit { @keys.revoke(RoomSeat { room: room_id, seat: empty_seat }) }
     edit game = @rooms.at_to_edit(room_id).game else panic("only a game gives out seats")
@@ -251,18 +248,8 @@ pub fn Club.tell(edit self, edit tx: Tx, id: PlayerId, text: Str) {
   if @players.has(id) { @outboxes.tell(edit tx, id, text) }
 }
 
-// Tells a room that someone has come or gone. Anyone can do that as often as they like, so the
-// others only hear of it up to a limit.
-fn Club.announce(edit self, edit tx: Tx, room_id: RoomId, name: Str, event: Str) {
-  for id in copy @rooms.at(room_id).players {
-    listener = copy @players.at(id).name
-    if listener == name or @rooms.at_to_edit(room_id).admit_announcement(listener) {
-      @tell(edit tx, id, "{name} {event}.\n")
-    }
-  }
-}
-
-fn Room.admit_announcement(edit self, listener: Name) -> Bool {
-  edit heard = @announcements.get_or_insert(listener, Window())
-  heard.try_take(announcement_limit, Clock.monotonic()) == :allowed
+fn Club.announce(edit self, edit tx: Tx, room_id: RoomId, name: Name, event: Str) {
+  edit room = @rooms.at_to_edit(room_id)
+  audience = room.players.map(id => Person { id, name: @players.at(id).name })
+  room.announcements.announce(edit @outboxes, edit tx, audience, name, event)
 }

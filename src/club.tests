@@ -54,16 +54,16 @@ test "of 1,001 games paused from different addresses, only the first is discarde
   for (_, key) in games[1..] { _ = club.rejoin(edit tx, key) }
 }
 
-// Two people start a game and leave it, each in any way that keeps it. Returns a key that works.
+// Two players start a game and leave it, each in any way that keeps it. Returns a key that works.
 fn Club.pause_new_game(edit self, edit tx: Tx, last: Origin, edit rng: random.Rng) -> Text {
-  people = [@join(edit tx, "ann", "main"), @join(edit tx, "bob", "main")]
-  @start_with_bots(edit tx, people[0])
-  keys = people.map(id => @key_of(id))
+  players = [@join(edit tx, "ann", "main"), @join(edit tx, "bob", "main")]
+  @start_with_bots(edit tx, players[0])
+  keys = players.map(id => @key_of(id))
   keeper = rng.below(2)
   for seat, origin in [address(rng.below(5)), last] {
     @leave(
       edit tx,
-      people[seat],
+      players[seat],
       origin,
       if seat == keeper or rng.chance(0.5) { :drop } else { :quit },
     )
@@ -134,7 +134,7 @@ test "nothing is kept about someone who has left a waiting table" {
   bob = club.join(edit tx, "bob", "main")
   _ = club.join(edit tx, "cy", "main")
   club.leave(edit tx, bob, none, each(:drop, :quit))
-  expect club.rooms.at(club.players.at(ann).room).announcements.keys() == ["ann", "cy"]
+  expect club.rooms.at(club.players.at(ann).room).announcements.heard_by.keys() == ["ann", "cy"]
 }
 
 // These let other tests see inside a club that has one table.

@@ -1,8 +1,12 @@
 // How the parts of the club refer to its players and rooms.
+import ./command { Name }
 import ./history { Seat }
 
 // This stands for one connection, so a person who rejoins gets a new one.
 pub type PlayerId = Int
+
+// Someone who is connected to a room.
+pub data Person { id: PlayerId, name: Name }
 
 pub type RoomId = Int
 
