@@ -1,10 +1,10 @@
-// The state that all connections share: the tables, and the text that's waiting for each player.
+// The state that all connections share. It seats players, and moves them between tables and games.
 // A change runs on a draft, so one that's refused, or panics, leaves everything as it was.
 import shared_state { SharedState, Table, Tx, Visitor }
 import ./announcements { Announcements }
 import ./command { Action, Name }
 import ./game { Game }
-import ./history { Seat, seat_count }
+import ./history { seat_count, seats }
 import ./ids { Person, PlayerId, RoomId, RoomSeat }
 import ./outboxes { Outbox, Outboxes }
 import ./paused_games { Origin, PausedGames, max_pause }
@@ -16,24 +16,23 @@ pub shared port Shared = SharedState<Club>
 // A connection that ends in any way but `quit` is a drop.
 pub type Departure = quit | drop
 
-// `seat` is none until the game starts.
-data Player { name: Name, room: RoomId, seat: Seat? = none }
+type Player = waiting(table_name: Name) | playing(RoomSeat)
 
-// What players call a table. `players` are connected to it.
-data Room {
-  name: Name,
-  players: List<PlayerId> = [],
-  game: Game? = none,
-  announcements: Announcements = Announcements(),
+// A table whose game hasn't started. Its people are in the order that they sat down.
+data WaitingRoom { people: List<Person> = [], announcements: Announcements = Announcements() }
+
+data GameRoom { game: Game, connections: [PlayerId?; seat_count], announcements: Announcements }
+
+fn GameRoom.people(self) -> List<Person> {
+  seats.filter_map(seat => Person { id: try @connections[seat], name: @game.name_of(seat) })
 }
 
 pub type Club {
   // A connection whose seat is taken is removed at once, so that it can't act or be told anything.
   players: Table<PlayerId, Player> = Table(),
+  waiting_rooms: Table<Name, WaitingRoom> = Table(),
+  game_rooms: Table<RoomId, GameRoom> = Table(),
   outboxes: Outboxes = Outboxes(),
-  rooms: Table<RoomId, Room> = Table(),
-  // A room gives up its name when its game starts, so that the next four can use it.
-  open_rooms: Table<Text, RoomId> = Table(),
   keys: SeatKeys = SeatKeys(),
   paused: PausedGames = PausedGames(),
   last_id: Int = 0,
@@ -41,9 +40,9 @@ pub type Club {
 
 fn Club.visit_tables(edit self, edit visitor: Visitor) {
   @players.visit(edit visitor)
+  @waiting_rooms.visit(edit visitor)
+  @game_rooms.visit(edit visitor)
   @outboxes.visit(edit visitor)
-  @rooms.visit(edit visitor)
-  @open_rooms.visit(edit visitor)
   @keys.visit(edit visitor)
   @paused.visit(edit visitor)
 }
@@ -51,196 +50,76 @@ fn Club.visit_tables(edit self, edit visitor: Visitor) {
 pub fn new() -> SharedState<Club> { shared_state.new(Club {}, Club.visit_tables) }
 
 pub fn Club.join(edit self, edit tx: Tx, name: Name, table_name: Name) -> PlayerId {
-  room_id = @find_or_open_room(table_name)
-  if @names_in(room_id).has(name) { fail Refusal.name_taken }
+  if @waiting_rooms.get(table_name) is some(room) and room.people.any(other => other.name == name) {
+    fail Refusal.name_taken
+  }
 
-  id = @add_player(Player { name, room: room_id })
-  names = @names_in(room_id)
-  seated = "{names.size} of {seat_count}: {names.join(", ")}"
-  @announce(edit tx, room_id, name, "sits down at table {table_name} ({seated})")
+  id = @add_player(:waiting(table_name))
+  edit room = @waiting_rooms.get_or_insert(table_name, WaitingRoom {})
+  room.people.push(Person { id, name })
+  names = room.people.map(person => person.name)
+  event = "sits down at table {table_name} ({names.size} of {seat_count}: {names.join(", ")})"
+  room.announcements.announce(edit @outboxes, edit tx, room.people, name, event)
   if names.size == seat_count {
-    @start_game(edit tx, room_id)
+    @start_game(edit tx, table_name)
   } else {
-    @tell(edit tx, id, "Wait for the others, or type bots to start now.\n")
+    @outboxes.tell(edit tx, id, "Wait for the others, or type bots to start now.\n")
   }
 
   id
-}
-
-pub fn Club.rejoin(edit self, edit tx: Tx, key: Str) -> PlayerId {
-  claim succeeds == (old @keys).seat_by_key.has(key)
-  claim if fails { identical(self, old self) }
-
-  RoomSeat { room: room_id, seat } = @keys.seat_by_key.get(key) else fail Refusal.unknown_key
-  if @rooms.at(room_id).players.first_where(id => @players.at(id).seat == seat) is some(old_id) {
-    @remove_player(edit tx, old_id)
-  }
-
-  @paused.remove(room_id)
-  edit game = @rooms.at_to_edit(room_id).game else panic("only a game gives out keys")
-  game.rejoin(seat)
-  name = game.name_of(seat)
-  id = @add_player(Player { name, room: room_id, seat })
-  @announce(edit tx, room_id, name, "is back")
-  @deliver_mail(edit tx, room_id)
-  id
-}
-
-pub fn Club.leave(edit self, edit tx: Tx, id: PlayerId, origin: Origin, departure: Departure) {
-  claim if not (old @players).has(id) { identical(self, old self) }
-
-  Player { name, room: room_id, seat, .. } = copy (@players.get(id) else return)
-  @remove_player(edit tx, id)
-  is_for_good = departure == :quit or seat is none
-  @announce(edit tx, room_id, name, if is_for_good { "leaves" } else { "lost the connection" })
-  if is_for_good { @rooms.at_to_edit(room_id).announcements.forget(name) }
-  if seat is some(empty_seat) {
-    if departure == :quit { @keys.revoke(RoomSeat { room: room_id, seat: empty_seat }) }
-    edit game = @rooms.at_to_edit(room_id).game else panic("only a game gives out seats")
-    match departure {
-      :quit => game.replace_leaver(empty_seat)
-      :drop => game.lose_connection(empty_seat)
-    }
-
-    @deliver_mail(edit tx, room_id)
-  }
-
-  if @rooms.at(room_id).players.is_empty() { @pause_or_discard(room_id, origin) }
-}
-
-// An empty room is kept only if someone has a key to it.
-fn Club.pause_or_discard(edit self, room_id: RoomId, origin: Origin) {
-  if not @keys.has_key_to(room_id) { return @discard_room(room_id) }
-  @paused.add(room_id, origin)
-  if @paused.surplus() is some(surplus) { @discard_room(surplus) }
-}
-
-pub fn Club.discard_abandoned_games(edit self, now: MonotonicTime) {
-  while @paused.rooms.first() is some(oldest) {
-    game = @rooms.at(oldest).game else panic("only a game is paused")
-    if game.time_paused(now) < max_pause { return }
-    @discard_room(oldest)
-  }
 }
 
 pub fn Club.start_with_bots(edit self, edit tx: Tx, id: PlayerId) {
   claim if not (old @players).has(id) { identical(self, old self) }
 
-  room_id = @players.get(id)?.room else return
-  if @rooms.at(room_id).game is not none { fail Refusal.already_started }
-  @start_game(edit tx, room_id)
+  match copy (@players.get(id) else return) {
+    :waiting(table_name) => @start_game(edit tx, table_name)
+    :playing(_) => fail Refusal.already_started
+  }
+}
+
+// This frees the table's name for the next four.
+fn Club.start_game(edit self, edit tx: Tx, table_name: Name) {
+  WaitingRoom { people, announcements } = copy @waiting_rooms.at(table_name)
+  @waiting_rooms.remove(table_name)
+
+  room_id = @new_id()
+  var connections: [PlayerId?; seat_count] = [none; seat_count], keys = List<Text>()
+  for seat, person in people {
+    at = RoomSeat { room: room_id, seat }
+    @players.put(person.id, :playing(at))
+    connections[seat] = person.id
+    keys.push(@keys.issue(at))
+  }
+
+  game = Game(people.map(person => person.name), keys)
+  @game_rooms.put(room_id, GameRoom { game, connections, announcements })
+  @deliver_mail(edit tx, room_id)
 }
 
 pub fn Club.act(edit self, edit tx: Tx, id: PlayerId, action: Action) {
   claim if not (old @players).has(id) { identical(self, old self) }
 
-  Player { room: room_id, seat, .. } = @players.get(id) else return
-  edit game = @rooms.at_to_edit(room_id).game else fail Refusal.not_started
-  game.act(seat else panic("everyone in a game has a seat"), action)
-  @deliver_mail(edit tx, room_id)
+  if not @players.has(id) { return }
+  at = @seat_of(id) else fail Refusal.not_started
+  @game_rooms.at_to_edit(at.room).game.act(at.seat, action)
+  @deliver_mail(edit tx, at.room)
 }
 
 pub fn Club.mark_present(edit self, id: PlayerId) {
   claim if not (old @players).has(id) { identical(self, old self) }
 
-  Player { room: room_id, seat, .. } = @players.get(id) else return
-  edit game = @rooms.at_to_edit(room_id).game else return
-  game.mark_present(seat else panic("everyone in a game has a seat"))
+  at = @seat_of(id) else return
+  @game_rooms.at_to_edit(at.room).game.mark_present(at.seat)
 }
 
 pub fn Club.repeat_prompt(edit self, edit tx: Tx, id: PlayerId) {
   claim if not (old @players).has(id) { identical(self, old self) }
 
-  Player { room: room_id, seat, .. } = @players.get(id) else return
-  edit game = @rooms.at_to_edit(room_id).game else return
-  game.prompt(seat else panic("everyone in a game has a seat"))
-  @deliver_mail(edit tx, room_id)
+  at = @seat_of(id) else return
+  @game_rooms.at_to_edit(at.room).game.prompt(at.seat)
+  @deliver_mail(edit tx, at.room)
 }
-
-pub fn Club.overdue_rooms(self, now: MonotonicTime) -> List<RoomId> {
-  @rooms.keys_where((_, room) => room.game is some(game) and game.has_overdue(now))
-}
-
-pub fn Club.move_for_overdue(edit self, edit tx: Tx, room_id: RoomId, now: MonotonicTime) {
-  edit room = @rooms.get_to_edit(room_id) else return
-  edit game = room.game else return
-  game.move_for_overdue(now)
-  @deliver_mail(edit tx, room_id)
-}
-
-fn Club.start_game(edit self, edit tx: Tx, room_id: RoomId) {
-  @close_to_newcomers(room_id)
-  var keys = List<Text>()
-  for seat, id in copy @rooms.at(room_id).players {
-    @players.at_to_edit(id).seat = seat
-    keys.push(@keys.issue(RoomSeat { room: room_id, seat }))
-  }
-
-  game = Game(@names_in(room_id), keys)
-  @rooms.at_to_edit(room_id).game = game
-  @deliver_mail(edit tx, room_id)
-}
-
-// Moves what a room's game has said to its players' outboxes. Their connections and their keys end
-// with the game.
-fn Club.deliver_mail(edit self, edit tx: Tx, room_id: RoomId) {
-  edit room = @rooms.at_to_edit(room_id)
-  edit game = room.game else return
-  for id in room.players {
-    seat = @players.at(id).seat else panic("everyone in a game has a seat")
-    @outboxes.tell(edit tx, id, game.take_mail(seat))
-    if game.is_over() { @outboxes.close(edit tx, id) }
-  }
-
-  if game.is_over() { @keys.revoke_all(room_id) }
-}
-
-fn Club.add_player(edit self, take player: Player) -> PlayerId {
-  id = @new_id()
-  @rooms.at_to_edit(player.room).players.push(id)
-  @players.put(id, player)
-  @outboxes.open(id)
-  id
-}
-
-fn Club.remove_player(edit self, edit tx: Tx, id: PlayerId) {
-  @rooms.at_to_edit(@players.at(id).room).players.retain(other => other != id)
-  @players.remove(id)
-  @outboxes.remove(edit tx, id)
-}
-
-fn Club.new_id(edit self) -> Int {
-  @last_id += 1
-  @last_id
-}
-
-fn Club.find_or_open_room(edit self, name: Name) -> RoomId {
-  if @open_rooms.get(name) is some(id) { return id }
-  id = @new_id()
-  @rooms.put(id, Room { name })
-  @open_rooms.put(name, id)
-  id
-}
-
-fn Club.discard_room(edit self, room_id: RoomId) {
-  @close_to_newcomers(room_id)
-  @keys.revoke_all(room_id)
-  @paused.remove(room_id)
-  @rooms.remove(room_id)
-}
-
-fn Club.close_to_newcomers(edit self, room_id: RoomId) {
-  name = copy @rooms.at(room_id).name
-  if @open_rooms.get(name) == room_id { @open_rooms.remove(name) }
-}
-
-fn Club.names_in(self, room_id: RoomId) -> List<Name> {
-  @rooms.at(room_id).players.map(id => @players.at(id).name)
-}
-
-pub fn Club.has_output(self, id: PlayerId) -> Bool { @outboxes.has_output(id) }
-
-pub fn Club.take_outbox(edit self, id: PlayerId) -> Outbox { @outboxes.collect(id) }
 
 pub fn Club.tell(edit self, edit tx: Tx, id: PlayerId, text: Str) {
   claim if not (old @players).has(id) { identical(self, old self) }
@@ -248,8 +127,133 @@ pub fn Club.tell(edit self, edit tx: Tx, id: PlayerId, text: Str) {
   if @players.has(id) { @outboxes.tell(edit tx, id, text) }
 }
 
-fn Club.announce(edit self, edit tx: Tx, room_id: RoomId, name: Name, event: Str) {
-  edit room = @rooms.at_to_edit(room_id)
-  audience = room.players.map(id => Person { id, name: @players.at(id).name })
-  room.announcements.announce(edit @outboxes, edit tx, audience, name, event)
+pub fn Club.has_output(self, id: PlayerId) -> Bool { @outboxes.has_output(id) }
+
+pub fn Club.take_outbox(edit self, id: PlayerId) -> Outbox { @outboxes.collect(id) }
+
+pub fn Club.rejoin(edit self, edit tx: Tx, key: Str) -> PlayerId {
+  claim succeeds == (old @keys).seat_by_key.has(key)
+  claim if fails { identical(self, old self) }
+
+  at = copy (@keys.seat_by_key.get(key) else fail Refusal.unknown_key)
+  if @game_rooms.at(at.room).connections[at.seat] is some(old_id) {
+    @remove_player(edit tx, old_id)
+  }
+
+  @paused.remove(at.room)
+  id = @add_player(:playing(at))
+  edit room = @game_rooms.at_to_edit(at.room)
+  room.connections[at.seat] = id
+  room.game.rejoin(at.seat)
+  name = room.game.name_of(at.seat)
+  room.announcements.announce(edit @outboxes, edit tx, room.people(), name, "is back")
+  @deliver_mail(edit tx, at.room)
+  id
+}
+
+pub fn Club.leave(edit self, edit tx: Tx, id: PlayerId, origin: Origin, departure: Departure) {
+  claim if not (old @players).has(id) { identical(self, old self) }
+
+  match copy (@players.get(id) else return) {
+    :waiting(table_name) => @leave_waiting_room(edit tx, table_name, id)
+    :playing(at) => @leave_game(edit tx, at, origin, departure)
+  }
+
+  @remove_player(edit tx, id)
+}
+
+// There's no key yet, so even a drop is for good.
+fn Club.leave_waiting_room(edit self, edit tx: Tx, table_name: Name, id: PlayerId) {
+  edit room = @waiting_rooms.at_to_edit(table_name)
+  position = room.people.find_where(person => person.id == id) else panic("it lists its players")
+  name = room.people.remove(position).name
+  room.announcements.announce(edit @outboxes, edit tx, room.people, name, "leaves")
+  room.announcements.forget(name)
+  if room.people.is_empty() { @waiting_rooms.remove(table_name) }
+}
+
+fn Club.leave_game(edit self, edit tx: Tx, at: RoomSeat, origin: Origin, departure: Departure) {
+  edit room = @game_rooms.at_to_edit(at.room)
+  room.connections[at.seat] = none
+  name = room.game.name_of(at.seat)
+  others = room.people()
+  match departure {
+    :quit => {
+      room.announcements.announce(edit @outboxes, edit tx, others, name, "leaves")
+      room.announcements.forget(name)
+      @keys.revoke(at)
+      room.game.replace_leaver(at.seat)
+    }
+    :drop => {
+      room.announcements.announce(edit @outboxes, edit tx, others, name, "lost the connection")
+      room.game.lose_connection(at.seat)
+    }
+  }
+
+  @deliver_mail(edit tx, at.room)
+  if others.is_empty() { @pause_or_discard(at.room, origin) }
+}
+
+// A game that nobody is connected to is kept only if someone has a key to it.
+fn Club.pause_or_discard(edit self, room_id: RoomId, origin: Origin) {
+  if not @keys.has_key_to(room_id) { return @discard_game(room_id) }
+  @paused.add(room_id, origin)
+  if @paused.surplus() is some(surplus) { @discard_game(surplus) }
+}
+
+pub fn Club.discard_abandoned_games(edit self, now: MonotonicTime) {
+  while @paused.rooms.first() is some(oldest) {
+    if @game_rooms.at(oldest).game.time_paused(now) < max_pause { return }
+    @discard_game(oldest)
+  }
+}
+
+fn Club.discard_game(edit self, room_id: RoomId) {
+  @keys.revoke_all(room_id)
+  @paused.remove(room_id)
+  @game_rooms.remove(room_id)
+}
+
+pub fn Club.overdue_rooms(self, now: MonotonicTime) -> List<RoomId> {
+  @game_rooms.keys_where((_, room) => room.game.has_overdue(now))
+}
+
+pub fn Club.move_for_overdue(edit self, edit tx: Tx, room_id: RoomId, now: MonotonicTime) {
+  edit room = @game_rooms.get_to_edit(room_id) else return
+  room.game.move_for_overdue(now)
+  @deliver_mail(edit tx, room_id)
+}
+
+// Moves what a game has said to its players' outboxes. Their connections and their keys end with
+// the game.
+fn Club.deliver_mail(edit self, edit tx: Tx, room_id: RoomId) {
+  edit room = @game_rooms.at_to_edit(room_id)
+  for seat in seats {
+    id = room.connections[seat] else continue
+    @outboxes.tell(edit tx, id, room.game.take_mail(seat))
+    if room.game.is_over() { @outboxes.close(edit tx, id) }
+  }
+
+  if room.game.is_over() { @keys.revoke_all(room_id) }
+}
+
+fn Club.seat_of(self, id: PlayerId) -> RoomSeat? {
+  if @players.get(id) is some(:playing(at)) { at } else { none }
+}
+
+fn Club.add_player(edit self, take player: Player) -> PlayerId {
+  id = @new_id()
+  @players.put(id, player)
+  @outboxes.open(id)
+  id
+}
+
+fn Club.remove_player(edit self, edit tx: Tx, id: PlayerId) {
+  @players.remove(id)
+  @outboxes.remove(edit tx, id)
+}
+
+fn Club.new_id(edit self) -> Int {
+  @last_id += 1
+  @last_id
 }

@@ -5,8 +5,7 @@ import ./deal { Deal }
 import ./game { with_deal }
 
 fn Club.key_of(self, id: PlayerId) -> Text {
-  Player { room, seat, .. } = @players.at(id)
-  @keys.key_by_seat.at(RoomSeat { room, seat: seat else panic("the game hasn't started") })
+  @keys.key_by_seat.at(@seat_of(id) else panic("the game hasn't started"))
 }
 
 // Starts a game with bots, and returns its one player and their key.
@@ -16,11 +15,13 @@ fn Club.seat_alone(edit self, edit tx: Tx) -> (PlayerId, Text) {
   (id, @key_of(id))
 }
 
+fn Club.room_count(self) -> Size { @waiting_rooms.size() + @game_rooms.size() }
+
 fn Club.is_empty(self) -> Bool {
   @players.is_empty()
     and @outboxes.by_player.is_empty()
-    and @rooms.is_empty()
-    and @open_rooms.is_empty()
+    and @waiting_rooms.is_empty()
+    and @game_rooms.is_empty()
     and @keys.seat_by_key.is_empty()
     and @keys.key_by_seat.is_empty()
     and @paused.rooms.is_empty()
@@ -35,10 +36,10 @@ test "one paused game more than 1,000 discards the one that's been paused longes
   // Game 0 goes to the back of the line, and game 1001 is never paused.
   club.leave(edit tx, club.rejoin(edit tx, games[0].1), none, :drop)
   club.leave(edit tx, games[1001].0, none, :quit)
-  expect club.rooms.size() == 1001
+  expect club.room_count() == 1001
 
   club.leave(edit tx, games[1000].0, none, :drop)
-  expect club.rooms.size() == 1000
+  expect club.room_count() == 1000
   expect club.rejoin(edit tx, games[1].1) fails :unknown_key
   for (_, key) in games[..1] + games[2..1001] { _ = club.rejoin(edit tx, key) }
 }
@@ -91,7 +92,7 @@ test "whoever pauses and returns, a game is discarded just as the rule says" {
       expect club.rejoin(edit tx, paused.remove(oldest).0) fails :unknown_key
     }
 
-    expect club.rooms.size() == paused.size
+    expect club.room_count() == paused.size
   }
 }
 
@@ -107,7 +108,7 @@ test "nothing is left of a game once everyone has quit, or after a pause of 30 m
   }
 
   club.discard_abandoned_games(Clock.monotonic() + 30m - 1s)
-  expect club.rooms.size() == 1
+  expect club.room_count() == 1
   club.discard_abandoned_games(Clock.monotonic() + 30m)
   expect club.is_empty()
 }
@@ -117,9 +118,9 @@ test "a key ends with its game, even while a connection is still being sent the 
   ann = club.join(edit tx, "ann", "main")
   bob = club.join(edit tx, "bob", "main")
   club.start_with_bots(edit tx, ann)
-  room_id = club.players.at(ann).room
+  room_id = club.game_rooms.keys()[0]
   keys = [ann, bob].map(id => club.key_of(id))
-  while club.rooms.at(room_id).game?.is_over() == false {
+  while not club.game_rooms.at(room_id).game.is_over() {
     club.move_for_overdue(edit tx, room_id, Clock.monotonic() + 2m)
   }
 
@@ -130,21 +131,23 @@ test "a key ends with its game, even while a connection is still being sent the 
 
 test "nothing is kept about someone who has left a waiting table" {
   var club = Club {}, tx = Tx.for_test()
-  ann = club.join(edit tx, "ann", "main")
+  _ = club.join(edit tx, "ann", "main")
   bob = club.join(edit tx, "bob", "main")
   _ = club.join(edit tx, "cy", "main")
   club.leave(edit tx, bob, none, each(:drop, :quit))
-  expect club.rooms.at(club.players.at(ann).room).announcements.heard_by.keys() == ["ann", "cy"]
+  expect club.waiting_rooms.at("main").announcements.heard_by.keys() == ["ann", "cy"]
 }
 
 // These let other tests see inside a club that has one table.
-pub fn game_in(club: Club) -> Game? { club.rooms.get(try club.rooms.keys().first())?.game }
+pub fn game_in(club: Club) -> Game? {
+  club.game_rooms.get(try club.game_rooms.keys().first())?.game
+}
 
 pub fn empty_club() -> Club { Club {} }
 
 pub fn replace_deal(edit club: Club, take deal: Deal) {
-  edit room = club.rooms.at_to_edit(club.rooms.keys()[0])
-  room.game = with_deal(room.game else panic("the game hasn't started"), deal)
+  edit room = club.game_rooms.at_to_edit(club.game_rooms.keys()[0])
+  room.game = with_deal(room.game, deal)
 }
 
 pub fn tell_everyone(edit club: Club, edit tx: Tx, text: Str) {

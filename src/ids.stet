@@ -8,6 +8,7 @@ pub type PlayerId = Int
 // Someone who is connected to a room.
 pub data Person { id: PlayerId, name: Name }
 
+// A room gets an id when its game starts. Until then it goes by its name.
 pub type RoomId = Int
 
 pub data RoomSeat { room: RoomId, seat: Seat }
