@@ -327,7 +327,7 @@ fn Game.mark_ready(edit self, seat: Seat) {
   @not_ready.retain(other => other != seat)
 }
 
-fn Game.seat_of(self, name: Str) -> Seat { @names.find(name) else fail Refusal.unknown_player }
+fn Game.seat_of(self, name: Name) -> Seat { @names.find(name) else fail Refusal.unknown_player }
 
 fn Game.finish_deal(edit self) {
   @tell_all("Deal {@deals_finished + 1} is over. {@score_line()}")
