@@ -106,11 +106,11 @@ pub fn Club.act(edit self, edit tx: Tx, id: PlayerId, action: Action) {
   @deliver_mail(edit tx, at.room)
 }
 
-pub fn Club.mark_present(edit self, id: PlayerId) {
+pub fn Club.note_line(edit self, id: PlayerId) {
   claim if not (old @players).has(id) { identical(self, old self) }
 
   at = @seat_of(id) else return
-  @game_rooms.at_to_edit(at.room).game.mark_present(at.seat)
+  @game_rooms.at_to_edit(at.room).game.note_line(at.seat)
 }
 
 pub fn Club.repeat_prompt(edit self, edit tx: Tx, id: PlayerId) {
@@ -182,7 +182,7 @@ fn Club.leave_game(edit self, edit tx: Tx, at: RoomSeat, origin: Origin, departu
       room.announcements.announce(edit @outboxes, edit tx, others, name, "leaves")
       room.announcements.forget(name)
       @keys.revoke(at)
-      room.game.replace_leaver(at.seat)
+      room.game.hand_to_stand_in(at.seat)
     }
     :drop => {
       room.announcements.announce(edit @outboxes, edit tx, others, name, "lost the connection")
@@ -214,13 +214,13 @@ fn Club.discard_game(edit self, room_id: RoomId) {
   @game_rooms.remove(room_id)
 }
 
-pub fn Club.overdue_rooms(self, now: MonotonicTime) -> List<RoomId> {
-  @game_rooms.keys_where((_, room) => room.game.has_overdue(now))
+pub fn Club.rooms_with_expired_clocks(self, now: MonotonicTime) -> List<RoomId> {
+  @game_rooms.keys_where((_, room) => room.game.has_expired_clock(now))
 }
 
-pub fn Club.move_for_overdue(edit self, edit tx: Tx, room_id: RoomId, now: MonotonicTime) {
+pub fn Club.enforce_clocks(edit self, edit tx: Tx, room_id: RoomId, now: MonotonicTime) {
   edit room = @game_rooms.get_to_edit(room_id) else return
-  room.game.move_for_overdue(now)
+  room.game.enforce_clocks(now)
   @deliver_mail(edit tx, room_id)
 }
 

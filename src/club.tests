@@ -121,7 +121,7 @@ test "a key ends with its game, even while a connection is still being sent the 
   room_id = club.game_rooms.keys()[0]
   keys = [ann, bob].map(id => club.key_of(id))
   while not club.game_rooms.at(room_id).game.is_over() {
-    club.move_for_overdue(edit tx, room_id, Clock.monotonic() + 2m)
+    club.enforce_clocks(edit tx, room_id, Clock.monotonic() + 2m)
   }
 
   for key in keys { expect club.rejoin(edit tx, key) fails :unknown_key }

@@ -17,18 +17,18 @@ const deal_count = 4
 const bot_names: List<Name> = ["fox", "owl", "rook", "stoat"]
 
 const turn_time = 2m
-const turn_time_when_away = 10s
+const turn_time_after_timeout = 10s
 const time_to_return = 60s
 
 // Who makes a seat's decisions. A person who has dropped is waited for like one who is connected.
-type Control = person | dropped(since: MonotonicTime) | stand_in | bot
+type Control = connected | dropped(since: MonotonicTime) | stand_in | bot
 
 pub type Game {
   names: List<Name>,
-  controls: [Control; seat_count] = [:person; seat_count],
-  // A player is away from when they run out of time until they next type something.
-  is_away: [Bool; seat_count] = [false; seat_count],
-  waiting_since: MonotonicTime,
+  controls: [Control; seat_count] = [:connected; seat_count],
+  // This is set from when a player runs out of time until they next type something.
+  has_timed_out: [Bool; seat_count] = [false; seat_count],
+  turn_started_at: MonotonicTime,
   // This is set while nobody is connected.
   paused_at: MonotonicTime? = none,
   deal: Deal,
@@ -50,9 +50,9 @@ pub type Game {
       or (@deals_finished == old @deals_finished
         and (old @listed_facts).is_prefix_of(@listed_facts))
   }
-  // Only a line or a return ends a player's time away.
-  claim every method except [mark_present, rejoin] {
-    every seat in 0..seat_count { @is_away[seat] or not (old @is_away)[seat] }
+  // Only a line or a return clears a timeout.
+  claim every method except [note_line, rejoin] {
+    every seat in 0..seat_count { @has_timed_out[seat] or not (old @has_timed_out)[seat] }
   }
 
 // Bots take the seats that are left over. Each key is told to the person at the same position.
@@ -61,9 +61,9 @@ pub fn Game.new(people: [Name], keys: [Text] = []) -> Game {
 
   names = copy people
     + bot_names.filter(name => not people.has(name)).first_items(seat_count - people.size)
-  var controls: [Control; seat_count] = [:person; seat_count]
+  var controls: [Control; seat_count] = [:connected; seat_count]
   for seat in people.size..seat_count { controls[seat] = :bot }
-  var game = Game { names, controls, waiting_since: Clock.monotonic(), deal: shuffled_deal(0) }
+  var game = Game { names, controls, turn_started_at: Clock.monotonic(), deal: shuffled_deal(0) }
   for name in names[people.size..] { game.tell_all("{name}, a bot, sits down.") }
   for seat, key in keys {
     game.tell(seat, "If you lose your connection, come back and type: rejoin {key}")
@@ -89,23 +89,23 @@ pub fn Game.take_mail(edit self, seat: Seat) -> Text { replace(edit @mail[seat],
 
 pub fn Game.act(edit self, seat: Seat, action: Action) {
   // A card that may have been meant for a turn that's gone is never played or passed.
-  claim if (old @is_away)[seat] and action is :play(_) | :pass(_, _) {
+  claim if (old @has_timed_out)[seat] and action is :play(_) | :pass(_, _) {
     fails and identical(self, old self)
   }
 
   if @is_over() { fail Refusal.game_over }
-  if @is_away[seat] and action is :play(_) | :pass(_, _) { fail Refusal.too_late }
+  if @has_timed_out[seat] and action is :play(_) | :pass(_, _) { fail Refusal.too_late }
   @carry_out(seat, action)
   if action != :look { @advance() }
 }
 
-pub fn Game.mark_present(edit self, seat: Seat) { @is_away[seat] = false }
+pub fn Game.note_line(edit self, seat: Seat) { @has_timed_out[seat] = false }
 
 // A player who is alone with the server holds nobody up, so they have no time limit.
-pub fn Game.overdue(self, now: MonotonicTime) -> List<Seat> {
+pub fn Game.out_of_time(self, now: MonotonicTime) -> List<Seat> {
   if not @is_running() or @person_count() < 2 { return [] }
   @awaited_people().filter(seat => {
-    now - @waiting_since >= if @is_away[seat] { turn_time_when_away } else { turn_time }
+    now - @turn_started_at >= if @has_timed_out[seat] { turn_time_after_timeout } else { turn_time }
   })
 }
 
@@ -114,18 +114,18 @@ fn Game.gone_too_long(self, now: MonotonicTime) -> List<Seat> {
   seats.filter(seat => @controls[seat] is :dropped(since) and now - since >= time_to_return)
 }
 
-pub fn Game.has_overdue(self, now: MonotonicTime) -> Bool {
-  not @gone_too_long(now).is_empty() or not @overdue(now).is_empty()
+pub fn Game.has_expired_clock(self, now: MonotonicTime) -> Bool {
+  not @gone_too_long(now).is_empty() or not @out_of_time(now).is_empty()
 }
 
-pub fn Game.move_for_overdue(edit self, now: MonotonicTime) {
+pub fn Game.enforce_clocks(edit self, now: MonotonicTime) {
   claim if old @paused_at is not none { identical(self, old self) }
 
-  for seat in @gone_too_long(now) { @replace_leaver(seat) }
-  late = @overdue(now)
+  for seat in @gone_too_long(now) { @hand_to_stand_in(seat) }
+  late = @out_of_time(now)
   if late.is_empty() { return }
   for seat in late {
-    @is_away[seat] = true
+    @has_timed_out[seat] = true
     @tell_all("{@names[seat]} is out of time, so the server makes an honest move.")
     @act_for(seat, bot.honest_action(@deal, seat))
   }
@@ -153,7 +153,7 @@ spec fn is_blameless(deal: Deal, seat: Seat, action: Action) -> Bool {
   }
 }
 
-pub fn Game.replace_leaver(edit self, seat: Seat) {
+pub fn Game.hand_to_stand_in(edit self, seat: Seat) {
   claim if (old self).has_nobody_but(seat) { @has_same_play_as(old self) }
 
   if @is_over() { return }
@@ -164,7 +164,7 @@ pub fn Game.replace_leaver(edit self, seat: Seat) {
 }
 
 spec fn Game.has_nobody_but(self, seat: Seat) -> Bool {
-  every other in 0..seat_count { other == seat or @controls[other] != :person }
+  every other in 0..seat_count { other == seat or @controls[other] != :connected }
 }
 
 spec fn Game.has_same_play_as(self, other: Game) -> Bool {
@@ -175,7 +175,7 @@ spec fn Game.has_same_play_as(self, other: Game) -> Bool {
 }
 
 pub fn Game.lose_connection(edit self, seat: Seat) {
-  claim @has_same_play_as(old self) and @waiting_since == old @waiting_since
+  claim @has_same_play_as(old self) and @turn_started_at == old @turn_started_at
   claim if not @is_over() and (old self).has_nobody_but(seat) { @paused_at is not none }
 
   if @is_over() { return }
@@ -184,14 +184,14 @@ pub fn Game.lose_connection(edit self, seat: Seat) {
 }
 
 fn Game.pause_if_deserted(edit self) {
-  if not @controls.has(:person) { @paused_at = Clock.monotonic() }
+  if not @controls.has(:connected) { @paused_at = Clock.monotonic() }
 }
 
 // Sets every clock to what it read when the pause began.
 fn Game.resume(edit self) {
   pause = @time_paused(Clock.monotonic())
   @paused_at = none
-  @waiting_since += pause
+  @turn_started_at += pause
   for edit control in @controls {
     if control is :dropped(since) { control = :dropped(since + pause) }
   }
@@ -200,27 +200,27 @@ fn Game.resume(edit self) {
 // Gives a seat back to its person, who may not have been seen to go.
 pub fn Game.rejoin(edit self, seat: Seat) {
   claim if old @paused_at is none { @has_same_play_as(old self) }
-  claim if old @paused_at is none and @waiting_since != old @waiting_since {
+  claim if old @paused_at is none and @turn_started_at != old @turn_started_at {
     (old @controls)[seat] is :stand_in | :bot
-      and (old @controls).count(control => control is :person | :dropped(_)) == 1
+      and (old @controls).count(control => control is :connected | :dropped(_)) == 1
   }
 
   was_paused = @paused_at is not none
   if was_paused { @resume() }
 
   // Until now, the last person at the table had no time limit.
-  if not @counts_as_person(seat) and @person_count() == 1 { @waiting_since = Clock.monotonic() }
-  @controls[seat] = :person
-  @mark_present(seat)
+  if not @has_person(seat) and @person_count() == 1 { @turn_started_at = Clock.monotonic() }
+  @controls[seat] = :connected
+  @note_line(seat)
   @tell(seat, @overview(seat))
 
   // If the last to go quit on their turn, their stand-in has yet to move.
   if was_paused { @advance() } else { @prompt(seat) }
 }
 
-fn Game.counts_as_person(self, seat: Seat) -> Bool { @controls[seat] is :person | :dropped(_) }
+fn Game.has_person(self, seat: Seat) -> Bool { @controls[seat] is :connected | :dropped(_) }
 
-fn Game.person_count(self) -> Size { seats.count(seat => @counts_as_person(seat)) }
+fn Game.person_count(self) -> Size { seats.count(seat => @has_person(seat)) }
 
 fn Game.carry_out(edit self, seat: Seat, action: Action) {
   match action {
@@ -234,7 +234,7 @@ fn Game.carry_out(edit self, seat: Seat, action: Action) {
   }
 
   // Looking doesn't restart the clock, and everyone shares the time for a last call.
-  if action is not :look | :ready { @waiting_since = Clock.monotonic() }
+  if action is not :look | :ready { @turn_started_at = Clock.monotonic() }
 }
 
 // Moves on to the next decision that a person has to make.
@@ -259,7 +259,7 @@ fn Game.awaited(self) -> List<Seat> {
   if @deal.turn() is some(seat) { [seat] } else { copy @not_ready }
 }
 
-fn Game.awaited_people(self) -> List<Seat> { @awaited().filter(seat => @counts_as_person(seat)) }
+fn Game.awaited_people(self) -> List<Seat> { @awaited().filter(seat => @has_person(seat)) }
 
 fn Game.play(edit self, seat: Seat, card: Card) {
   led = suit_of(@deal.open_trick.first()?.card else card)
@@ -344,7 +344,7 @@ fn Game.finish_deal(edit self) {
   @deal = shuffled_deal(@deals_finished)
   @listed_facts.clear()
   @not_ready = copy seats
-  @waiting_since = Clock.monotonic()
+  @turn_started_at = Clock.monotonic()
   @announce_deal()
 }
 
@@ -386,7 +386,7 @@ fn Game.prompt_all(edit self) {
 }
 
 fn Game.tell(edit self, seat: Seat, line: Str) {
-  if @controls[seat] == :person { @mail[seat].add("{line}\n") }
+  if @controls[seat] == :connected { @mail[seat].add("{line}\n") }
 }
 
 fn Game.tell_all(edit self, line: Str) {

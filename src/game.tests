@@ -6,7 +6,7 @@ const names: List<Name> = ["ann", "bob", "cy", "di"]
 const punctuation = ascii_set(",.*")
 
 fn game_from(dealt: history.Layout) -> Game {
-  Game { names, waiting_since: Clock.monotonic(), deal: Deal(dealt, :spades, 0) }
+  Game { names, turn_started_at: Clock.monotonic(), deal: Deal(dealt, :spades, 0) }
 }
 
 fn usual_game() -> Game { game_from(usual_layout()) }
@@ -358,7 +358,7 @@ test "the table hears the same from a real fib as from an honest play with the s
 test "a stand-in answers a pass that was waiting for the leaver, and doesn't hold up the last call" {
   var game = usual_game()
   _ = game.run(["ann pass AH cy"])
-  game.replace_leaver(2)
+  game.hand_to_stand_in(2)
   expect game.mail[0].contains("takes over for cy.\ncy passes JD face down to ann.\n> Your turn")
 
   game.play_out_tricks()
@@ -368,24 +368,24 @@ test "a stand-in answers a pass that was waiting for the leaver, and doesn't hol
 
 test "a player who ran out of time gets less of it, until they type something" {
   var game = usual_game()
-  expect game.overdue(Clock.monotonic() + 119s).is_empty()
-  game.move_for_overdue(Clock.monotonic() + 2m)
+  expect game.out_of_time(Clock.monotonic() + 119s).is_empty()
+  game.enforce_clocks(Clock.monotonic() + 2m)
   expect game.mail[1].starts_with(
     "ann is out of time, so the server makes an honest move.\nann plays AH."
   )
 
   _ = game.run(["bob 9H", "cy JC", "di 7H"])
-  expect game.overdue(Clock.monotonic() + 10s) == [0]
-  game.mark_present(0)
-  expect game.overdue(Clock.monotonic() + 119s).is_empty()
+  expect game.out_of_time(Clock.monotonic() + 10s) == [0]
+  game.note_line(0)
+  expect game.out_of_time(Clock.monotonic() + 119s).is_empty()
 }
 
 test "an accusation that's heard starts the clock again, whoever makes it" {
   var game = after_fib()
   _ = tasks.sleep(1m)
   _ = game.run(["{each("bob", "di")} accuse cy 1 played 1"])
-  expect game.overdue(Clock.monotonic() + 119s).is_empty()
-  expect game.overdue(Clock.monotonic() + 2m) == [1]
+  expect game.out_of_time(Clock.monotonic() + 119s).is_empty()
+  expect game.out_of_time(Clock.monotonic() + 2m) == [1]
 }
 
 test "the last call can't be dragged out by looking, or by others getting ready" {
@@ -393,28 +393,28 @@ test "the last call can't be dragged out by looking, or by others getting ready"
   game.play_out_tricks()
   _ = tasks.sleep(1m)
   _ = game.run(["ann ready", "bob look"])
-  expect game.overdue(Clock.monotonic() + 1m) == [1, 2, 3]
-  game.move_for_overdue(Clock.monotonic() + 1m)
-  expect game.deals_finished == 1 and game.overdue(Clock.monotonic() + 9s).is_empty()
+  expect game.out_of_time(Clock.monotonic() + 1m) == [1, 2, 3]
+  game.enforce_clocks(Clock.monotonic() + 1m)
+  expect game.deals_finished == 1 and game.out_of_time(Clock.monotonic() + 9s).is_empty()
 }
 
 test "the last person at a table has no time limit" {
   var game = usual_game()
-  for seat in 1..4 { game.replace_leaver(seat) }
-  expect game.overdue(Clock.monotonic() + 24h).is_empty()
+  for seat in 1..4 { game.hand_to_stand_in(seat) }
+  expect game.out_of_time(Clock.monotonic() + 24h).is_empty()
 }
 
 test "a return starts the clock only if one person was left, and ends the short limit" {
   var game = usual_game()
-  game.is_away[0] = true
+  game.has_timed_out[0] = true
   leavers = each(1, 2, 3)
-  for seat in 1..=leavers { game.replace_leaver(seat) }
+  for seat in 1..=leavers { game.hand_to_stand_in(seat) }
   _ = tasks.sleep(1m)
   game.rejoin(0)
   game.rejoin(1)
   time_left = if leavers == 3 { 2m } else { 1m }
-  expect game.overdue(Clock.monotonic() + time_left - 1s).is_empty()
-  expect game.overdue(Clock.monotonic() + time_left) == [0]
+  expect game.out_of_time(Clock.monotonic() + time_left - 1s).is_empty()
+  expect game.out_of_time(Clock.monotonic() + time_left) == [0]
 }
 
 test "a player who returns for the last call is asked, unless they were ready" {
@@ -422,7 +422,7 @@ test "a player who returns for the last call is asked, unless they were ready" {
   game.play_out_tricks()
   _ = game.run(["ann ready"])
   for seat in 0..2 {
-    game.replace_leaver(seat)
+    game.hand_to_stand_in(seat)
     game.rejoin(seat)
   }
 
@@ -496,10 +496,10 @@ pub type Step =
 pub fn take_step(edit game: Game, step: Step) {
   match step {
     :act(seat, action) => game.act(seat, action)
-    :type_a_line(seat) => game.mark_present(seat)
-    :run_out_of_time => game.move_for_overdue(Clock.monotonic() + 2m)
-    :wait_briefly => game.move_for_overdue(Clock.monotonic() + 10s)
-    :leave(seat) => game.replace_leaver(seat)
+    :type_a_line(seat) => game.note_line(seat)
+    :run_out_of_time => game.enforce_clocks(Clock.monotonic() + 2m)
+    :wait_briefly => game.enforce_clocks(Clock.monotonic() + 10s)
+    :leave(seat) => game.hand_to_stand_in(seat)
     :drop(seat) => game.lose_connection(seat)
     :rejoin(seat) => game.rejoin(seat)
   }
@@ -527,7 +527,7 @@ pub fn any_step(game: Game, staying: Seat, edit rng: random.Rng) -> Step {
         return if rng.chance(0.5) { :rejoin(awaited) } else { :wait_briefly }
       }
 
-      if game.is_away[awaited] and rng.chance(0.8) { return :type_a_line(awaited) }
+      if game.has_timed_out[awaited] and rng.chance(0.8) { return :type_a_line(awaited) }
       :act(awaited, any_due_action(game, awaited, edit rng))
     }
   }
@@ -555,7 +555,9 @@ fn wild_action(game: Game, edit rng: random.Rng) -> Action {
   }
 }
 
-pub fn people_in(game: Game) -> List<Seat> { seats.filter(seat => game.controls[seat] == :person) }
+pub fn people_in(game: Game) -> List<Seat> {
+  seats.filter(seat => game.controls[seat] == :connected)
+}
 
 pub fn bots_in(game: Game) -> List<Seat> { seats.filter(seat => game.controls[seat] == :bot) }
 

@@ -129,7 +129,10 @@ fn Model.pass_a_second(edit self, edit tx: Tx) -> List<Text> {
   awaited = awaited_in(@game())
   _ = tasks.sleep(1s)
   now = Clock.monotonic()
-  for room_id in @club.overdue_rooms(now) { @club.move_for_overdue(edit tx, room_id, now) }
+  for room_id in @club.rooms_with_expired_clocks(now) {
+    @club.enforce_clocks(edit tx, room_id, now)
+  }
+
   @club.discard_abandoned_games(now)
   if @is_paused() {
     @paused_seconds += 1
@@ -190,7 +193,7 @@ fn Model.rejoin(edit self, edit tx: Tx, seat: Size) -> List<Text> {
 
 fn Model.move(edit self, edit tx: Tx, seat: Size, edit rng: random.Rng) -> List<Text> {
   id = @people[seat].connection() else return []
-  @club.mark_present(id)
+  @club.note_line(id)
   @people[seat].is_silent = false
   game = @game()
   if awaited_in(game).has(seat) { @club.act(edit tx, id, any_due_action(game, seat, edit rng)) }
@@ -201,7 +204,7 @@ fn Model.move(edit self, edit tx: Tx, seat: Size, edit rng: random.Rng) -> List<
 fn Model.use_old_connection(edit self, edit tx: Tx, edit rng: random.Rng) -> List<Text> {
   id = rng.choice(@old_connections) else return []
   before = @game()
-  @club.mark_present(id)
+  @club.note_line(id)
   for seat in awaited_in(before) {
     @club.act(edit tx, id, any_due_action(before, seat, edit rng))
   }

@@ -83,12 +83,12 @@ fn serve_player(edit connection: listener.Connection, id: PlayerId, origin: Orig
 
 fn handle_line(id: PlayerId, line: Str) -> Choice {
   // The game hears an action while it can still tell that it's the first line since a timeout.
-  claim before club.Club.act { club.Club.mark_present never called }
+  claim before club.Club.act { club.Club.note_line never called }
 
   if not line.is_blank() and obey(id, line) == :quit { return :quit }
 
   // This is a change of its own, so that it stands even if the command is refused.
-  shared_state.change(Shared, (state, _) => state.mark_present(id))
+  shared_state.change(Shared, (state, _) => state.note_line(id))
   :stay
 }
 

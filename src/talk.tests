@@ -31,7 +31,9 @@ fn let_time_pass(time: Duration) {
   _ = tasks.sleep(time)
   now = Clock.monotonic()
   shared_state.change(Shared, (state, tx) => {
-    for room_id in state.overdue_rooms(now) { state.move_for_overdue(edit tx, room_id, now) }
+    for room_id in state.rooms_with_expired_clocks(now) {
+      state.enforce_clocks(edit tx, room_id, now)
+    }
   })
 }
 
