@@ -1,5 +1,8 @@
 // A game of four deals. It carries out the players' actions, and words what each of them is told.
+part absence
+
 import ./accusation { Accusation }
+import ./attendance { Attendance }
 import ./bot
 import ./cards { Card, Suit, suit_of }
 import ./command { Action, Name }
@@ -16,21 +19,9 @@ const deal_count = 4
 
 const bot_names: List<Name> = ["fox", "owl", "rook", "stoat"]
 
-const turn_time = 2m
-const turn_time_after_timeout = 10s
-const time_to_return = 60s
-
-// Who makes a seat's decisions. A person who has dropped is waited for like one who is connected.
-type Control = connected | dropped(since: MonotonicTime) | stand_in | bot
-
 pub type Game {
   names: List<Name>,
-  controls: [Control; seat_count] = [:connected; seat_count],
-  // This is set from when a player runs out of time until they next type something.
-  has_timed_out: [Bool; seat_count] = [false; seat_count],
-  turn_started_at: MonotonicTime,
-  // This is set while nobody is connected.
-  paused_at: MonotonicTime? = none,
+  attendance: Attendance,
   deal: Deal,
   // The facts that this deal's convictions have told the table.
   listed_facts: List<Clue> = [],
@@ -42,7 +33,9 @@ pub type Game {
 }
   // A bot may fib and accuse, so it's never given a person's seat.
   claim every method {
-    every seat in 0..seat_count { @controls[seat] != :bot or (old @controls)[seat] == :bot }
+    every seat in 0..seat_count {
+      @attendance.controls[seat] != :bot or (old @attendance).controls[seat] == :bot
+    }
   }
   // No fact is forgotten until the deal is over.
   claim every method {
@@ -52,7 +45,9 @@ pub type Game {
   }
   // Only a line or a return clears a timeout.
   claim every method except [note_line, rejoin] {
-    every seat in 0..seat_count { @has_timed_out[seat] or not (old @has_timed_out)[seat] }
+    every seat in 0..seat_count {
+      @attendance.has_timed_out[seat] or not (old @attendance).has_timed_out[seat]
+    }
   }
 
 // Bots take the seats that are left over. Each key is told to the person at the same position.
@@ -61,9 +56,7 @@ pub fn Game.new(people: [Name], keys: [Text] = []) -> Game {
 
   names = copy people
     + bot_names.filter(name => not people.has(name)).first_items(seat_count - people.size)
-  var controls: [Control; seat_count] = [:connected; seat_count]
-  for seat in people.size..seat_count { controls[seat] = :bot }
-  var game = Game { names, controls, turn_started_at: Clock.monotonic(), deal: shuffled_deal(0) }
+  var game = Game { names, attendance: Attendance(people.size), deal: shuffled_deal(0) }
   for name in names[people.size..] { game.tell_all("{name}, a bot, sits down.") }
   for seat, key in keys {
     game.tell(seat, "If you lose your connection, come back and type: rejoin {key}")
@@ -78,9 +71,7 @@ fn shuffled_deal(number: Size) -> Deal { Deal(history.shuffled_layout(), Suit.al
 
 pub fn Game.is_over(self) -> Bool { @deals_finished == deal_count }
 
-fn Game.is_running(self) -> Bool { not @is_over() and @paused_at is none }
-
-pub fn Game.time_paused(self, now: MonotonicTime) -> Duration { now - (@paused_at else now) }
+fn Game.is_running(self) -> Bool { not @is_over() and not @attendance.is_paused() }
 
 pub fn Game.name_of(self, seat: Seat) -> Name { @names[seat] }
 
@@ -89,52 +80,18 @@ pub fn Game.take_mail(edit self, seat: Seat) -> Text { replace(edit @mail[seat],
 
 pub fn Game.act(edit self, seat: Seat, action: Action) {
   // A card that may have been meant for a turn that's gone is never played or passed.
-  claim if (old @has_timed_out)[seat] and action is :play(_) | :pass(_, _) {
+  claim if (old @attendance).has_timed_out[seat] and action is :play(_) | :pass(_, _) {
     fails and identical(self, old self)
   }
 
   if @is_over() { fail Refusal.game_over }
-  if @has_timed_out[seat] and action is :play(_) | :pass(_, _) { fail Refusal.too_late }
+  if @attendance.has_timed_out[seat] and action is :play(_) | :pass(_, _) { fail Refusal.too_late }
   @carry_out(seat, action)
   if action != :look { @advance() }
 }
 
-pub fn Game.note_line(edit self, seat: Seat) { @has_timed_out[seat] = false }
-
-// A player who is alone with the server holds nobody up, so they have no time limit.
-pub fn Game.out_of_time(self, now: MonotonicTime) -> List<Seat> {
-  if not @is_running() or @person_count() < 2 { return [] }
-  @awaited_people().filter(seat => {
-    now - @turn_started_at >= if @has_timed_out[seat] { turn_time_after_timeout } else { turn_time }
-  })
-}
-
-fn Game.gone_too_long(self, now: MonotonicTime) -> List<Seat> {
-  if not @is_running() { return [] }
-  seats.filter(seat => @controls[seat] is :dropped(since) and now - since >= time_to_return)
-}
-
-pub fn Game.has_expired_clock(self, now: MonotonicTime) -> Bool {
-  not @gone_too_long(now).is_empty() or not @out_of_time(now).is_empty()
-}
-
-pub fn Game.enforce_clocks(edit self, now: MonotonicTime) {
-  claim if old @paused_at is not none { identical(self, old self) }
-
-  for seat in @gone_too_long(now) { @hand_to_stand_in(seat) }
-  late = @out_of_time(now)
-  if late.is_empty() { return }
-  for seat in late {
-    @has_timed_out[seat] = true
-    @tell_all("{@names[seat]} is out of time, so the server makes an honest move.")
-    @act_for(seat, bot.honest_action(@deal, seat))
-  }
-
-  @advance()
-}
-
 fn Game.act_for(edit self, seat: Seat, action: Action) {
-  proved require @controls[seat] == :bot or is_blameless(@deal, seat, action)
+  proved require @attendance.controls[seat] == :bot or is_blameless(@deal, seat, action)
 
   @carry_out(seat, action) catch Refusal(_) { panic("the server only chooses legal moves") }
 }
@@ -153,75 +110,6 @@ spec fn is_blameless(deal: Deal, seat: Seat, action: Action) -> Bool {
   }
 }
 
-pub fn Game.hand_to_stand_in(edit self, seat: Seat) {
-  claim if (old self).has_nobody_but(seat) { @has_same_play_as(old self) }
-
-  if @is_over() { return }
-  @controls[seat] = :stand_in
-  @tell_all("An honest stand-in takes over for {@names[seat]}.")
-  @pause_if_deserted()
-  @advance()
-}
-
-spec fn Game.has_nobody_but(self, seat: Seat) -> Bool {
-  every other in 0..seat_count { other == seat or @controls[other] != :connected }
-}
-
-spec fn Game.has_same_play_as(self, other: Game) -> Bool {
-  @deal == other.deal
-    and @not_ready == other.not_ready
-    and @deals_finished == other.deals_finished
-    and @earlier_scores == other.earlier_scores
-}
-
-pub fn Game.lose_connection(edit self, seat: Seat) {
-  claim @has_same_play_as(old self) and @turn_started_at == old @turn_started_at
-  claim if not @is_over() and (old self).has_nobody_but(seat) { @paused_at is not none }
-
-  if @is_over() { return }
-  @controls[seat] = :dropped(Clock.monotonic())
-  @pause_if_deserted()
-}
-
-fn Game.pause_if_deserted(edit self) {
-  if not @controls.has(:connected) { @paused_at = Clock.monotonic() }
-}
-
-// Sets every clock to what it read when the pause began.
-fn Game.resume(edit self) {
-  pause = @time_paused(Clock.monotonic())
-  @paused_at = none
-  @turn_started_at += pause
-  for edit control in @controls {
-    if control is :dropped(since) { control = :dropped(since + pause) }
-  }
-}
-
-// Gives a seat back to its person, who may not have been seen to go.
-pub fn Game.rejoin(edit self, seat: Seat) {
-  claim if old @paused_at is none { @has_same_play_as(old self) }
-  claim if old @paused_at is none and @turn_started_at != old @turn_started_at {
-    (old @controls)[seat] is :stand_in | :bot
-      and (old @controls).count(control => control is :connected | :dropped(_)) == 1
-  }
-
-  was_paused = @paused_at is not none
-  if was_paused { @resume() }
-
-  // Until now, the last person at the table had no time limit.
-  if not @has_person(seat) and @person_count() == 1 { @turn_started_at = Clock.monotonic() }
-  @controls[seat] = :connected
-  @note_line(seat)
-  @tell(seat, @overview(seat))
-
-  // If the last to go quit on their turn, their stand-in has yet to move.
-  if was_paused { @advance() } else { @prompt(seat) }
-}
-
-fn Game.has_person(self, seat: Seat) -> Bool { @controls[seat] is :connected | :dropped(_) }
-
-fn Game.person_count(self) -> Size { seats.count(seat => @has_person(seat)) }
-
 fn Game.carry_out(edit self, seat: Seat, action: Action) {
   match action {
     :look => @tell(seat, @overview(seat))
@@ -234,17 +122,17 @@ fn Game.carry_out(edit self, seat: Seat, action: Action) {
   }
 
   // Looking doesn't restart the clock, and everyone shares the time for a last call.
-  if action is not :look | :ready { @turn_started_at = Clock.monotonic() }
+  if action is not :look | :ready { @attendance.restart_turn() }
 }
 
 // Moves on to the next decision that a person has to make.
 fn Game.advance(edit self) {
-  claim if old @paused_at is not none { identical(self, old self) }
+  claim if (old @attendance).paused_at is not none { identical(self, old self) }
 
   while @is_running() {
     if not @awaited_people().is_empty() { return @prompt_all() }
     if @awaited().first() is some(seat) {
-      is_bot = @controls[seat] == :bot
+      is_bot = @attendance.controls[seat] == :bot
       @act_for(
         seat,
         if is_bot { bot.action(@deal, seat, @names) } else { bot.honest_action(@deal, seat) },
@@ -259,7 +147,9 @@ fn Game.awaited(self) -> List<Seat> {
   if @deal.turn() is some(seat) { [seat] } else { copy @not_ready }
 }
 
-fn Game.awaited_people(self) -> List<Seat> { @awaited().filter(seat => @has_person(seat)) }
+fn Game.awaited_people(self) -> List<Seat> {
+  @awaited().filter(seat => @attendance.has_person(seat))
+}
 
 fn Game.play(edit self, seat: Seat, card: Card) {
   led = suit_of(@deal.open_trick.first()?.card else card)
@@ -344,7 +234,7 @@ fn Game.finish_deal(edit self) {
   @deal = shuffled_deal(@deals_finished)
   @listed_facts.clear()
   @not_ready = copy seats
-  @turn_started_at = Clock.monotonic()
+  @attendance.restart_turn()
   @announce_deal()
 }
 
@@ -386,7 +276,7 @@ fn Game.prompt_all(edit self) {
 }
 
 fn Game.tell(edit self, seat: Seat, line: Str) {
-  if @controls[seat] == :connected { @mail[seat].add("{line}\n") }
+  if @attendance.controls[seat] == :connected { @mail[seat].add("{line}\n") }
 }
 
 fn Game.tell_all(edit self, line: Str) {

@@ -6,7 +6,7 @@ const names: List<Name> = ["ann", "bob", "cy", "di"]
 const punctuation = ascii_set(",.*")
 
 fn game_from(dealt: history.Layout) -> Game {
-  Game { names, turn_started_at: Clock.monotonic(), deal: Deal(dealt, :spades, 0) }
+  Game { names, attendance: Attendance(4), deal: Deal(dealt, :spades, 0) }
 }
 
 fn usual_game() -> Game { game_from(usual_layout()) }
@@ -406,7 +406,7 @@ test "the last person at a table has no time limit" {
 
 test "a return starts the clock only if one person was left, and ends the short limit" {
   var game = usual_game()
-  game.has_timed_out[0] = true
+  game.attendance.record_timeout(0)
   leavers = each(1, 2, 3)
   for seat in 1..=leavers { game.hand_to_stand_in(seat) }
   _ = tasks.sleep(1m)
@@ -527,7 +527,7 @@ pub fn any_step(game: Game, staying: Seat, edit rng: random.Rng) -> Step {
         return if rng.chance(0.5) { :rejoin(awaited) } else { :wait_briefly }
       }
 
-      if game.has_timed_out[awaited] and rng.chance(0.8) { return :type_a_line(awaited) }
+      if game.attendance.has_timed_out[awaited] and rng.chance(0.8) { return :type_a_line(awaited) }
       :act(awaited, any_due_action(game, awaited, edit rng))
     }
   }
@@ -556,10 +556,12 @@ fn wild_action(game: Game, edit rng: random.Rng) -> Action {
 }
 
 pub fn people_in(game: Game) -> List<Seat> {
-  seats.filter(seat => game.controls[seat] == :connected)
+  seats.filter(seat => game.attendance.controls[seat] == :connected)
 }
 
-pub fn bots_in(game: Game) -> List<Seat> { seats.filter(seat => game.controls[seat] == :bot) }
+pub fn bots_in(game: Game) -> List<Seat> {
+  seats.filter(seat => game.attendance.controls[seat] == :bot)
+}
 
 pub fn awaited_in(game: Game) -> List<Seat> { game.awaited() }
 
