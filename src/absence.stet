@@ -14,7 +14,7 @@ pub fn Game.enforce_clocks(edit self, now: MonotonicTime) {
   if late.is_empty() { return }
   for seat in late {
     @attendance.record_timeout(seat)
-    @tell_all("{@names[seat]} is out of time, so the server makes an honest move.")
+    @tell_all(commentary.out_of_time(@names[seat]))
     @act_for(seat, bot.honest_action(@deal, seat))
   }
 
@@ -47,7 +47,7 @@ pub fn Game.hand_to_stand_in(edit self, seat: Seat) {
 
   if @is_over() { return }
   @attendance.hand_to_stand_in(seat)
-  @tell_all("An honest stand-in takes over for {@names[seat]}.")
+  @tell_all(commentary.stand_in_takes_over(@names[seat]))
   @advance()
 }
 

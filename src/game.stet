@@ -1,4 +1,4 @@
-// A game of four deals. It carries out the players' actions, and words what each of them is told.
+// A game of four deals. It carries out the players' actions, and decides who is told what.
 part absence
 
 import ./accusation { Accusation }
@@ -6,6 +6,7 @@ import ./attendance { Attendance }
 import ./bot
 import ./cards { Card, Suit, suit_of }
 import ./command { Action, Name }
+import ./commentary
 import ./deal { Deal }
 import ./evidence { Clue }
 import ./explanation
@@ -57,11 +58,8 @@ pub fn Game.new(people: [Name], keys: [Text] = []) -> Game {
   names = copy people
     + bot_names.filter(name => not people.has(name)).first_items(seat_count - people.size)
   var game = Game { names, attendance: Attendance(people.size), deal: shuffled_deal(0) }
-  for name in names[people.size..] { game.tell_all("{name}, a bot, sits down.") }
-  for seat, key in keys {
-    game.tell(seat, "If you lose your connection, come back and type: rejoin {key}")
-  }
-
+  for name in names[people.size..] { game.tell_all(commentary.bot_sits_down(name)) }
+  for seat, key in keys { game.tell(seat, commentary.key_notice(key)) }
   game.announce_deal()
   game.advance()
   game
@@ -154,11 +152,9 @@ fn Game.awaited_people(self) -> List<Seat> {
 fn Game.play(edit self, seat: Seat, card: Card) {
   led = suit_of(@deal.open_trick.first()?.card else card)
   @deal.play(seat, card)
-  excuse = if suit_of(card) == led { "" } else { ", claiming to have no {led.name}" }
-  @tell_all("{@names[seat]} plays {cards.name(card)}{excuse}.")
+  @tell_all(commentary.play(@names[seat], card, led))
   if @deal.open_trick.is_empty() and @deal.tricks.last() is some(trick) {
-    points = trick.points().with_noun("point", "points")
-    @tell_all("{@names[trick.winner]} takes trick {@deal.tricks.size} for {points}.\n")
+    @tell_all(commentary.trick_taken(@names[trick.winner], @deal.tricks.size, trick.points()))
   }
 }
 
@@ -175,8 +171,8 @@ fn Game.pass_back(edit self, seat: Seat, card: Card) {
 
 fn Game.announce_pass(edit self, from: Seat, card: Card, to: Seat) {
   for viewer in seats {
-    shown = if viewer == from or viewer == to { cards.name(card) } else { "a card" }
-    @tell(viewer, "{@names[from]} passes {shown} face down to {@names[to]}.")
+    shown = if viewer == from or viewer == to { card } else { none }
+    @tell(viewer, commentary.pass(@names[from], shown, @names[to]))
   }
 }
 
@@ -208,7 +204,9 @@ fn Game.accuse(edit self, accusation: Accusation) {
     )
   }
 
-  @tell_all("{verdict.fine(@deal.rulings[@deal.rulings.size - 1], @names)} {@score_line()}\n")
+  @tell_all(
+    "{verdict.fine(@deal.rulings[@deal.rulings.size - 1], @names)} {commentary.score_line(@names, @scores())}\n"
+  )
 }
 
 fn Game.mark_ready(edit self, seat: Seat) {
@@ -220,10 +218,10 @@ fn Game.mark_ready(edit self, seat: Seat) {
 fn Game.seat_of(self, name: Name) -> Seat { @names.find(name) else fail Refusal.unknown_player }
 
 fn Game.finish_deal(edit self) {
-  @tell_all("Deal {@deals_finished + 1} is over. {@score_line()}")
+  @tell_all(commentary.deal_over(@deals_finished + 1, @names, @scores()))
   for index in 0..@deal.tricks.size {
     for seat in @deal.unproved_fibbers(index) {
-      @tell_all("Now it can be told: {@names[seat]} got away with a fib in trick {index + 1}.")
+      @tell_all(commentary.fib_got_away(@names[seat], index + 1))
     }
   }
 
@@ -240,27 +238,26 @@ fn Game.finish_deal(edit self) {
 
 fn Game.score(self, seat: Seat) -> Int { @earlier_scores[seat] + @deal.score(seat) }
 
-fn Game.score_line(self) -> Text {
-  "Scores: {seats.map(seat => "{@names[seat]} {@score(seat)}").join(", ")}."
-}
+fn Game.scores(self) -> List<Int> { seats.map(seat => @score(seat)) }
 
 fn Game.deal_title(self) -> Text {
-  "== Deal {@deals_finished + 1} of {deal_count}: {@deal.trumps.name} are trumps =="
+  commentary.deal_title(@deals_finished + 1, deal_count, @deal.trumps)
 }
 
 fn Game.overview(self, seat: Seat) -> Text {
-  lines = [@deal_title(), @score_line()] + view.deal_so_far(@deal, @names, seat)
+  lines = [@deal_title(), commentary.score_line(@names, @scores())]
+    + view.deal_so_far(@deal, @names, seat)
   lines.join("\n")
 }
 
 fn Game.announce_deal(edit self) {
   @tell_all("\n{@deal_title()}")
-  for seat in seats { @tell(seat, "You're dealt {view.hand(@deal, seat)}") }
+  for seat in seats { @tell(seat, commentary.dealt(view.hand(@deal, seat))) }
 }
 
 fn Game.announce_winners(edit self) {
   winners = seats.filter(seat => seats.all(other => @score(other) <= @score(seat)))
-  @tell_all("The game goes to {winners.map(seat => @names[seat]).join(" and ")}!")
+  @tell_all(commentary.game_over(winners.map(seat => @names[seat])))
 }
 
 pub fn Game.prompt(edit self, seat: Seat) {
