@@ -1,8 +1,10 @@
 // Reads verdicts back as a player would, and checks each sentence against what really happened.
 import random
 import ./accusation { Accusation, Citation }
+import ./cards { Card }
 import ./deal { Deal, any_deal, truth_of }
 import ./examples { any_citations, players }
+import ./history { Seat }
 import ./refusal { Refusal }
 import ./trick { Play }
 
@@ -182,14 +184,13 @@ fn check_story(deal: Deal, accusation: Accusation, case: Case, story: History, l
 }
 
 fn check_verdict(deal: Deal, accusation: Accusation, case: Case) {
-  finding = search.find(case)
-  text = of(case, finding, deal.plays_so_far(), players).text
-  lines = text.lines().map(line => line.trim())
-  expect lines[0].starts_with(if finding is :alibi(_) { "NOT PROVED." } else { "GUILTY." })
-  if finding is :alibi(_) {
-    check_acquittal(deal, accusation, case, lines)
+  if search.find(case) is :alibi(_) {
+    text = of_acquittal(case, deal.plays_so_far(), players)
+    check_acquittal(deal, accusation, case, text.lines().map(line => line.trim()))
   } else {
-    check_conviction(deal, accusation, case, lines[1..])
+    text = of_conviction(case, players).text
+    expect text.starts_with("GUILTY.")
+    check_conviction(deal, accusation, case, text.lines()[1..].map(line => line.trim()))
   }
 }
 

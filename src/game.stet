@@ -177,36 +177,43 @@ fn Game.announce_pass(edit self, from: Seat, card: Card, to: Seat) {
 }
 
 fn Game.accuse(edit self, accusation: Accusation) {
-  // A verdict is explained from the case that was heard, every play so far, and every fact that an
-  // earlier conviction listed.
-  claim before explanation.of(explained, _, known, _) {
-    last Deal.accuse returned (heard, _)
-      and explained == heard
-      and last Deal.plays_so_far returned seen
-      and known == seen + old @listed_facts
+  // A conviction is explained from the case that was heard.
+  claim before explanation.of_conviction(case, _) {
+    last Deal.accuse returned (heard, finding) and finding is not :alibi(_) and case == heard
   }
 
+  // An acquittal also goes by every play so far, and every fact that a conviction has listed.
+  claim before explanation.of_acquittal(case, public_facts, _) {
+    last Deal.accuse returned (heard, :alibi(_))
+      and case == heard
+      and last Deal.plays_so_far returned plays
+      and public_facts == plays + old @listed_facts
+  }
+
+  // Every verdict is explained, and only a conviction adds to the listed facts.
   claim if succeeds {
-    last explanation.of returned told and @listed_facts == old @listed_facts + told.listed
+    (last explanation.of_conviction returned conviction
+        and @listed_facts == old @listed_facts + conviction.listed_facts)
+      or (explanation.of_acquittal called and @listed_facts == old @listed_facts)
   }
 
   owner_before = @deal.tricks.get(accusation.trick)?.owner
   (case, finding) = @deal.accuse(accusation)
   @tell_all(verdict.charge(@deal, @names, accusation))
-  explained = explanation.of(case, finding, @deal.plays_so_far() + @listed_facts, @names)
-  @tell_all(explained.text)
-  @listed_facts.extend(explained.listed)
-  trick = @deal.tricks[accusation.trick]
-  if trick.owner != owner_before {
-    points = trick.points().with_noun("point", "points")
-    @tell_all(
-      "Trick {accusation.trick + 1} is rewound, and {@names[trick.owner]} gets its {points}."
-    )
+  if finding is :alibi(_) {
+    @tell_all(explanation.of_acquittal(case, @deal.plays_so_far() + @listed_facts, @names))
+  } else {
+    conviction = explanation.of_conviction(case, @names)
+    @tell_all(conviction.text)
+    @listed_facts.extend(conviction.listed_facts)
   }
 
-  @tell_all(
-    "{verdict.fine(@deal.rulings[@deal.rulings.size - 1], @names)} {commentary.score_line(@names, @scores())}\n"
-  )
+  trick = @deal.tricks[accusation.trick]
+  if trick.owner != owner_before {
+    @tell_all(verdict.rewind(accusation.trick + 1, @names[trick.owner], trick.points()))
+  }
+
+  @tell_all(verdict.fine(@deal.rulings[@deal.rulings.size - 1], @names, @scores()))
 }
 
 fn Game.mark_ready(edit self, seat: Seat) {
