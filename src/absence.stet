@@ -31,6 +31,8 @@ fn Game.out_of_time(self, now: MonotonicTime) -> List<Seat> {
   seats.filter(seat => @attendance.is_past_turn_limit(seat, now) and @awaited().has(seat))
 }
 
+// This is for a line that doesn't reach `act`, or is refused there. It too shows that its player is
+// present.
 pub fn Game.note_line(edit self, seat: Seat) { @attendance.clear_timeout(seat) }
 
 pub fn Game.lose_connection(edit self, seat: Seat) {

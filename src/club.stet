@@ -100,31 +100,18 @@ fn Club.start_game(edit self, edit tx: Tx, table_name: Name) {
 pub fn Club.act(edit self, edit tx: Tx, id: PlayerId, action: Action) {
   claim if not (old @players).has(id) { identical(self, old self) }
 
-  if not @players.has(id) { return }
-  at = @seat_of(id) else fail Refusal.not_started
+  :playing(at) = copy (@players.get(id) else return) else fail Refusal.not_started
   @game_rooms.at_to_edit(at.room).game.act(at.seat, action)
   @deliver_mail(edit tx, at.room)
 }
 
-pub fn Club.note_line(edit self, id: PlayerId) {
+// Answers a line that wasn't carried out. The text follows whatever the player was told before.
+pub fn Club.reply(edit self, edit tx: Tx, id: PlayerId, text: Str) {
   claim if not (old @players).has(id) { identical(self, old self) }
 
-  at = @seat_of(id) else return
-  @game_rooms.at_to_edit(at.room).game.note_line(at.seat)
-}
-
-pub fn Club.repeat_prompt(edit self, edit tx: Tx, id: PlayerId) {
-  claim if not (old @players).has(id) { identical(self, old self) }
-
-  at = @seat_of(id) else return
-  @game_rooms.at_to_edit(at.room).game.prompt(at.seat)
-  @deliver_mail(edit tx, at.room)
-}
-
-pub fn Club.tell(edit self, edit tx: Tx, id: PlayerId, text: Str) {
-  claim if not (old @players).has(id) { identical(self, old self) }
-
-  if @players.has(id) { @outboxes.tell(edit tx, id, text) }
+  player = @players.get(id) else return
+  if player is :playing(at) { @game_rooms.at_to_edit(at.room).game.note_line(at.seat) }
+  @outboxes.tell(edit tx, id, text)
 }
 
 pub fn Club.has_output(self, id: PlayerId) -> Bool { @outboxes.has_output(id) }
@@ -235,10 +222,6 @@ fn Club.deliver_mail(edit self, edit tx: Tx, room_id: RoomId) {
   }
 
   if room.game.is_over() { @keys.revoke_all(room_id) }
-}
-
-fn Club.seat_of(self, id: PlayerId) -> RoomSeat? {
-  if @players.get(id) is some(:playing(at)) { at } else { none }
 }
 
 fn Club.add_player(edit self, take player: Player) -> PlayerId {

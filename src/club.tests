@@ -5,7 +5,8 @@ import ./deal { Deal }
 import ./game { with_deal }
 
 fn Club.key_of(self, id: PlayerId) -> Text {
-  @keys.key_by_seat.at(@seat_of(id) else panic("the game hasn't started"))
+  :playing(at) = @players.at(id) else panic("the game hasn't started")
+  @keys.key_by_seat.at(at)
 }
 
 // Starts a game with bots, and returns its one player and their key.
@@ -151,5 +152,5 @@ pub fn replace_deal(edit club: Club, take deal: Deal) {
 }
 
 pub fn tell_everyone(edit club: Club, edit tx: Tx, text: Str) {
-  for id in club.players.keys() { club.tell(edit tx, id, text) }
+  for id in club.players.keys() { club.outboxes.tell(edit tx, id, text) }
 }

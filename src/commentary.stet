@@ -34,6 +34,8 @@ pub fn out_of_time(name: Name) -> Text {
   "{name} is out of time, so the server makes an honest move."
 }
 
+pub const card_too_late = "Sorry, your time ran out and the server moved for you."
+
 pub fn stand_in_takes_over(name: Name) -> Text { "An honest stand-in takes over for {name}." }
 
 pub fn score_line(names: [Name], scores: [Int]) -> Text {

@@ -45,7 +45,7 @@ pub type Game {
         and (old @listed_facts).is_prefix_of(@listed_facts))
   }
   // Only a line or a return clears a timeout.
-  claim every method except [note_line, rejoin] {
+  claim every method except [act, note_line, rejoin] {
     every seat in 0..seat_count {
       @attendance.has_timed_out[seat] or not (old @attendance).has_timed_out[seat]
     }
@@ -76,16 +76,38 @@ pub fn Game.name_of(self, seat: Seat) -> Name { @names[seat] }
 // Returns what this seat has been told since the last call.
 pub fn Game.take_mail(edit self, seat: Seat) -> Text { replace(edit @mail[seat], "") }
 
+// A card that's the first line since its player ran out of time may have been meant for the turn
+// that's gone, so it's held back. That isn't a failure, which would undo clearing the timeout.
 pub fn Game.act(edit self, seat: Seat, action: Action) {
-  // A card that may have been meant for a turn that's gone is never played or passed.
+  // Such a card is never played or passed, and nobody else hears of it.
   claim if (old @attendance).has_timed_out[seat] and action is :play(_) | :pass(_, _) {
-    fails and identical(self, old self)
+    @has_only_answered(seat, old self)
+  }
+
+  // Nobody else's timeout is cleared.
+  claim every other in 0..seat_count {
+    other == seat or @attendance.has_timed_out[other] == (old @attendance).has_timed_out[other]
   }
 
   if @is_over() { fail Refusal.game_over }
-  if @attendance.has_timed_out[seat] and action is :play(_) | :pass(_, _) { fail Refusal.too_late }
-  @carry_out(seat, action)
-  if action != :look { @advance() }
+  if @attendance.has_timed_out[seat] and action is :play(_) | :pass(_, _) {
+    @tell(seat, commentary.card_too_late)
+    @prompt(seat)
+  } else {
+    @carry_out(seat, action)
+    if action != :look { @advance() }
+  }
+
+  @attendance.clear_timeout(seat)
+}
+
+// Whether nothing has changed since `before` but this seat's mail, and who has timed out.
+spec fn Game.has_only_answered(self, seat: Seat, before: Game) -> Bool {
+  identical(self, Game { ..before, attendance: @attendance, mail: @mail })
+    and @attendance.controls == before.attendance.controls
+    and @attendance.turn_started_at == before.attendance.turn_started_at
+    and @attendance.paused_at == before.attendance.paused_at
+    and every other in 0..seat_count { other == seat or @mail.get(other) == before.mail.get(other) }
 }
 
 fn Game.act_for(edit self, seat: Seat, action: Action) {
@@ -267,7 +289,7 @@ fn Game.announce_winners(edit self) {
   @tell_all(commentary.game_over(winners.map(seat => @names[seat])))
 }
 
-pub fn Game.prompt(edit self, seat: Seat) {
+fn Game.prompt(edit self, seat: Seat) {
   if @deal.turn() is some(turn) {
     @tell(seat, view.prompt(@deal, @names, turn, seat))
   } else {

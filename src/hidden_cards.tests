@@ -79,7 +79,8 @@ fn check_against_twin(trial: Trial, viewer: Seat, edit rng: random.Rng) {
   seen = seen_moving(before, after, witnesses)
   kept = seen + cited_as_held(step, viewer)
   twin = with_deal(before, twin_of(deal_of(before), witnesses, kept, edit rng))
-  twin_step = if refusal is none { step_in(twin, step, seen, edit rng) } else { step }
+  has_moved = deeds(after) != deeds(before)
+  twin_step = if has_moved { step_in(twin, step, seen, edit rng) } else { step }
   var twin_after = copy twin
   expect try_step(edit twin_after, twin_step, luck) == refusal
 

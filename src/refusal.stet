@@ -14,7 +14,6 @@ pub table Refusal    | reason: Str {
   game_over          | "the game is over"
   bad_card           | "a card is written like 10H or QS, from 7 up to A"
   not_your_turn      | "it isn't your turn"
-  too_late           | "your time ran out and the server moved for you"
   bad_pass           | "type pass CARD NAME, or pass CARD to hand one back"
   unknown_player     | "nobody at this table has that name"
   pass_to_self       | "you can't pass to yourself"

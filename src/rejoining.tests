@@ -193,7 +193,7 @@ fn Model.rejoin(edit self, edit tx: Tx, seat: Size) -> List<Text> {
 
 fn Model.move(edit self, edit tx: Tx, seat: Size, edit rng: random.Rng) -> List<Text> {
   id = @people[seat].connection() else return []
-  @club.note_line(id)
+  @club.reply(edit tx, id, "")
   @people[seat].is_silent = false
   game = @game()
   if awaited_in(game).has(seat) { @club.act(edit tx, id, any_due_action(game, seat, edit rng)) }
@@ -204,15 +204,14 @@ fn Model.move(edit self, edit tx: Tx, seat: Size, edit rng: random.Rng) -> List<
 fn Model.use_old_connection(edit self, edit tx: Tx, edit rng: random.Rng) -> List<Text> {
   id = rng.choice(@old_connections) else return []
   before = @game()
-  @club.note_line(id)
+  @club.reply(edit tx, id, "")
   for seat in awaited_in(before) {
     @club.act(edit tx, id, any_due_action(before, seat, edit rng))
   }
 
   @club.act(edit tx, id, :look)
   @club.start_with_bots(edit tx, id)
-  @club.tell(edit tx, id, "a reply\n")
-  @club.repeat_prompt(edit tx, id)
+  @club.reply(edit tx, id, "a reply\n")
   expect @club.has_output(id)
   outbox = @club.take_outbox(id)
   expect outbox.text == "Your seat was taken by another connection.\n" and outbox.is_last

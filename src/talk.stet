@@ -82,13 +82,11 @@ fn serve_player(edit connection: listener.Connection, id: PlayerId, origin: Orig
 }
 
 fn handle_line(id: PlayerId, line: Str) -> Choice {
-  // The game hears an action while it can still tell that it's the first line since a timeout.
-  claim before club.Club.act { club.Club.note_line never called }
+  // A reply counts the line as typed, so it mustn't come before the game has heard the line.
+  claim before club.Club.act { club.Club.reply never called }
 
-  if not line.is_blank() and obey(id, line) == :quit { return :quit }
-
-  // This is a change of its own, so that it stands even if the command is refused.
-  shared_state.change(Shared, (state, _) => state.note_line(id))
+  if not line.is_blank() { return obey(id, line) }
+  reply(id, "")
   :stay
 }
 
@@ -103,9 +101,6 @@ fn obey(id: PlayerId, line: Str) -> Choice {
     }
   } catch Refusal(refused) {
     reply(id, refusal_line(refused))
-    if refused == :too_late {
-      shared_state.change(Shared, (state, tx) => state.repeat_prompt(edit tx, id))
-    }
   }
 
   :stay
@@ -113,7 +108,7 @@ fn obey(id: PlayerId, line: Str) -> Choice {
 
 // A reply goes through the outbox, so that it follows whatever happened before the command.
 fn reply(id: PlayerId, text: Str) {
-  shared_state.change(Shared, (state, tx) => state.tell(edit tx, id, text))
+  shared_state.change(Shared, (state, tx) => state.reply(edit tx, id, text))
 }
 
 fn refusal_line(refused: Refusal) -> Text { "Sorry, {refused.reason}.\n" }
