@@ -1,10 +1,11 @@
-// Handles one connection: it reads each line, and sends what's in the player's outbox.
+// Handles one connection: it reads each line, and sends what's in the player's outbox. Its
+// `player` is none while it's a visitor, who has no seat yet.
 import net
 import shared_state
 import tasks
 import server/listener
 import ./club { Departure, Shared }
-import ./command
+import ./command { Command }
 import ./help
 import ./ids { PlayerId }
 import ./outboxes
@@ -22,8 +23,6 @@ pub const options: listener.Options = listener.Options {
   limits: tasks.Limits { cpu: :per_slice(10s), memory: 32 << 20 },
 }
 
-type Choice = stay | quit
-
 // However the connection ends, even in a panic, this is dropped and the player leaves the table.
 unique type Seated { id: PlayerId, origin: Origin } cleanup leave(id, origin, :drop)
 
@@ -31,44 +30,37 @@ fn leave(id: PlayerId, origin: Origin, departure: Departure) {
   shared_state.change(Shared, (state, tx) => state.leave(edit tx, id, origin, departure))
 }
 
+// What a connection has to do about a line that's been handled.
+type Outcome = carry_on | send(Text) | sit_down(PlayerId) | quit
+
 pub fn handle_connection(edit connection: listener.Connection) {
   origin = connection.address()  // It can't be asked for once the connection has closed.
   connection.send(greeting)
-  player = wait_for_join(edit connection, origin) else return
-  serve_player(edit connection, player.id, origin)
-}
-
-// Returns none if the visitor quits instead.
-fn wait_for_join(edit connection: listener.Connection, origin: Origin) -> Seated? {
-  loop {
-    connection.mark_idle()
-    line = connection.read_line(max_line_size).utf8_lossy()
-    if line.is_blank() { continue }
-    {
-      match command.parse(line) {
-        :join(name, table_name) => {
-          id = shared_state.change(Shared, (state, tx) => state.join(edit tx, name, table_name))
-          return Seated { id, origin }
-        }
-        :rejoin(key) => {
-          id = shared_state.change(Shared, (state, tx) => state.rejoin(edit tx, key))
-          return Seated { id, origin }
-        }
-        :add_bots | :act(_) => fail Refusal.not_seated
-        :help => connection.send(help.text())
-        :quit => return none
+  var seated: Seated? = none
+  while next_line(edit connection, seated?.id) is some(line) {
+    match handle_line(seated?.id, line) {
+      :carry_on => {}
+      :send(text) => connection.send(text)
+      :sit_down(id) => seated = Seated { id, origin }
+      :quit => {
+        if seated is some(player) { leave(player.id, player.origin, :quit) }
+        return
       }
-    } catch Refusal(refused) {
-      connection.send(refusal_line(refused))
     }
   }
 }
 
-fn serve_player(edit connection: listener.Connection, id: PlayerId, origin: Origin) {
+// Sends a player whatever reaches their outbox meanwhile, and returns none after the last of it.
+fn next_line(edit connection: listener.Connection, player: PlayerId?) -> Text? {
+  id = player else {
+    connection.mark_idle()
+    return connection.read_line(max_line_size).utf8_lossy()
+  }
+
   loop {
     outbox = shared_state.change(Shared, (state, _) => state.take_outbox(id))
     connection.send(outbox.text)
-    if outbox.is_last { return }
+    if outbox.is_last { return none }
 
     connection.mark_idle()
     bytes = connection.read_line_or(
@@ -77,41 +69,47 @@ fn serve_player(edit connection: listener.Connection, id: PlayerId, origin: Orig
       () => shared_state.read(Shared, state => state.has_output(id)),
     ) else continue
 
-    if handle_line(id, bytes.utf8_lossy()) == :quit { return leave(id, origin, :quit) }
+    return bytes.utf8_lossy()
   }
 }
 
-fn handle_line(id: PlayerId, line: Str) -> Choice {
+fn handle_line(player: PlayerId?, line: Str) -> Outcome {
   // A reply counts the line as typed, so it mustn't come before the game has heard the line.
   claim before club.Club.act { club.Club.reply never called }
 
-  if not line.is_blank() { return obey(id, line) }
-  reply(id, "")
-  :stay
-}
-
-fn obey(id: PlayerId, line: Str) -> Choice {
-  {
-    match command.parse(line) {
-      :join(_, _) | :rejoin(_) => fail Refusal.already_seated
-      :add_bots => shared_state.change(Shared, (state, tx) => state.start_with_bots(edit tx, id))
-      :act(action) => shared_state.change(Shared, (state, tx) => state.act(edit tx, id, action))
-      :help => reply(id, help.text())
-      :quit => return :quit
-    }
-  } catch Refusal(refused) {
-    reply(id, refusal_line(refused))
+  if line.is_blank() { return reply(player, "") }
+  obey(player, command.parse(line)) catch Refusal(refusal) {
+    reply(player, "Sorry, {refusal.reason}.\n")
   }
-
-  :stay
 }
 
-// A reply goes through the outbox, so that it follows whatever happened before the command.
-fn reply(id: PlayerId, text: Str) {
+fn obey(player: PlayerId?, typed: Command) -> Outcome {
+  match (player, typed) {
+    (_, :help) => reply(player, help.text())
+    (_, :quit) => :quit
+    (none, :join(name, table_name)) =>
+      :sit_down(shared_state.change(Shared, (state, tx) => state.join(edit tx, name, table_name)))
+    (none, :rejoin(key)) =>
+      :sit_down(shared_state.change(Shared, (state, tx) => state.rejoin(edit tx, key)))
+    (none, :add_bots | :act(_)) => fail Refusal.not_seated
+    (some(_), :join(_, _) | :rejoin(_)) => fail Refusal.already_seated
+    (some(id), :add_bots) => {
+      shared_state.change(Shared, (state, tx) => state.start_with_bots(edit tx, id))
+      :carry_on
+    }
+    (some(id), :act(action)) => {
+      shared_state.change(Shared, (state, tx) => state.act(edit tx, id, action))
+      :carry_on
+    }
+  }
+}
+
+// A player's reply goes through their outbox, so that it follows what happened before their line.
+fn reply(player: PlayerId?, text: Str) -> Outcome {
+  id = player else return :send(text)
   shared_state.change(Shared, (state, tx) => state.reply(edit tx, id, text))
+  :carry_on
 }
-
-fn refusal_line(refused: Refusal) -> Text { "Sorry, {refused.reason}.\n" }
 
 // The listener calls this whenever a connection ends, unless handle_connection returned normally.
 pub fn send_goodbye(socket: net.Conn, reason: listener.EndReason) {
