@@ -12,7 +12,7 @@ pub fn Deal.accuse(edit self, accusation: Accusation) -> (Case, Finding) {
   // An accusation succeeds just when what it cites rules out honest play.
   claim if succeeds {
     (result.1 is not :alibi(_))
-      == every story: History { not (old self).clears_accused(accusation, story) }
+      == every candidate: History { not (old self).clears_accused(accusation, candidate) }
   }
 
   // The verdict is guilty just when no honest history fits the case.
@@ -21,7 +21,7 @@ pub fn Deal.accuse(edit self, accusation: Accusation) -> (Case, Finding) {
       and @rulings == old @rulings + [ruling]
       and (ruling.accuser, ruling.accused, ruling.trick)
         == (accusation.accuser, accusation.accused, accusation.trick)
-      and ruling.is_guilty == every story: History { not result.0.is_alibi(story) }
+      and ruling.is_guilty == every candidate: History { not result.0.is_alibi(candidate) }
   }
 
   // A convicted winner's trick goes to the strongest card of those who haven't been convicted in
@@ -86,7 +86,9 @@ pub fn Deal.case_for(self, accusation: Accusation) -> Case {
 
   // Nothing that was cited is left out, so the case allows just the histories that the words do.
   claim if succeeds {
-    every story: History { result.is_alibi(story) == @clears_accused(accusation, story) }
+    every candidate: History {
+      result.is_alibi(candidate) == @clears_accused(accusation, candidate)
+    }
   }
 
   claim succeeds == (@objection_to(accusation) is none)
@@ -106,13 +108,13 @@ pub fn Deal.case_for(self, accusation: Accusation) -> Case {
   var clues: List<Clue> = [@play_clue(trick.plays[0].card), @play_clue(play.card)]
   for index, citation in accusation.citations {
     invariant every earlier in accusation.citations[..index] { @can_cite(accuser, earlier) }
-    invariant every story: History {
-      if story.moves == @history.moves {
-        (every clue in clues { clue.holds_in(story) })
-          == (@agrees_on_play(story, trick.plays[0].card)
-            and @agrees_on_play(story, play.card)
+    invariant every candidate: History {
+      if candidate.moves == @history.moves {
+        (every clue in clues { clue.holds_in(candidate) })
+          == (@agrees_on_play(candidate, trick.plays[0].card)
+            and @agrees_on_play(candidate, play.card)
             and every earlier in accusation.citations[..index] {
-              @agrees_on_citation(story, accuser, earlier)
+              @agrees_on_citation(candidate, accuser, earlier)
             })
       }
     }
@@ -126,91 +128,97 @@ pub fn Deal.case_for(self, accusation: Accusation) -> Case {
 // A clue for each card that's been played, including those in an unfinished trick.
 pub fn Deal.plays_so_far(self) -> List<Clue> {
   // They allow just the histories in which each play is of the card that the table saw.
-  claim every story: History {
-    if story.moves == @history.moves {
-      (every clue in result { clue.holds_in(story) }) == @fits_table(story)
+  claim every candidate: History {
+    if candidate.moves == @history.moves {
+      (every clue in result { clue.holds_in(candidate) }) == @fits_table(candidate)
     }
   }
 
   clues = cards.deck.filter_map(card => evidence.play_clue(@history, card))
   prove every card: Card { cards.deck[card] == card }
-  prove every story: History {
-    if story.moves == @history.moves and (every clue in clues { clue.holds_in(story) }) {
+  prove every candidate: History {
+    if candidate.moves == @history.moves and (every clue in clues { clue.holds_in(candidate) }) {
       every time, move in @history.moves {
-        move.to != :played or @agrees_on_play(story, @history.moved_cards[time])
+        move.to != :played or @agrees_on_play(candidate, @history.moved_cards[time])
       }
     }
   }
 
-  prove every story: History {
-    if @fits_table(story) {
-      every card: Card { @agrees_on_play(story, card) }
+  prove every candidate: History {
+    if @fits_table(candidate) {
+      every card: Card { @agrees_on_play(candidate, card) }
     }
   } by {
-    the_same_cards_are_on_the_table(self, story, @history.moves.size)
+    the_same_cards_are_on_the_table(self, candidate, @history.moves.size)
   }
 
   clues
 }
 
-spec fn Deal.fits_table(self, story: History) -> Bool {
-  story.moves == @history.moves and every time, move in @history.moves {
-    move.to != :played or story.moved_cards[time] == @history.moved_cards[time]
+spec fn Deal.fits_table(self, candidate: History) -> Bool {
+  candidate.moves == @history.moves and every time, move in @history.moves {
+    move.to != :played or candidate.moved_cards[time] == @history.moved_cards[time]
   }
 }
 
-proof fn the_same_cards_are_on_the_table(deal: Deal, story: History, until: Size) {
-  require deal.fits_table(story), until <= story.moves.size
+proof fn the_same_cards_are_on_the_table(deal: Deal, candidate: History, until: Size) {
+  require deal.fits_table(candidate), until <= candidate.moves.size
   claim every time in 0..=until {
     every card in 0..deck_size {
-      (story.layouts[time][card] == :played) == (deal.history.layouts[time][card] == :played)
+      (candidate.layouts[time][card] == :played) == (deal.history.layouts[time][card] == :played)
     }
   }
 
-  if until > 0 { the_same_cards_are_on_the_table(deal, story, until - 1) }
+  if until > 0 { the_same_cards_are_on_the_table(deal, candidate, until - 1) }
 }
 
 fn add_new_clues(edit clues: List<Clue>, more: [Clue]) {
   claim every clue in clues { (old clues).has(clue) or more.has(clue) }
-  claim every story: History {
-    (every clue in clues { clue.holds_in(story) })
-      == ((every clue in old clues { clue.holds_in(story) })
-        and every clue in more { clue.holds_in(story) })
+  claim every candidate: History {
+    (every clue in clues { clue.holds_in(candidate) })
+      == ((every clue in old clues { clue.holds_in(candidate) })
+        and every clue in more { clue.holds_in(candidate) })
   }
 
   for clue in more { clues.push_unique(clue) }
 }
 
-// Whether the story is an honest history that fits what the accuser said. It has the real deal's
+// Whether the candidate is an alibi for what the accuser said. It has the real deal's
 // moves, it agrees about the lead, the accused play and every citation, and in it the accused is
 // out of the suit.
-spec fn Deal.clears_accused(self, accusation: Accusation, story: History) -> Bool {
+spec fn Deal.clears_accused(self, accusation: Accusation, candidate: History) -> Bool {
   trick = @tricks.get(accusation.trick) else return false
   lead = trick.plays[0].card
   play = trick.plays.first_where(play => play.seat == accusation.accused) else return false
-  story.moves == @history.moves
-    and @agrees_on_play(story, lead)
-    and @agrees_on_play(story, play.card)
+  candidate.moves == @history.moves
+    and @agrees_on_play(candidate, lead)
+    and @agrees_on_play(candidate, play.card)
     and (every citation in accusation.citations {
-      @agrees_on_citation(story, accusation.accuser, citation)
+      @agrees_on_citation(candidate, accusation.accuser, citation)
     })
-    and play.time < story.layouts.size
+    and play.time < candidate.layouts.size
     and every card in 0..deck_size {
-      suit_of(card) != suit_of(lead) or story.layouts[play.time][card] != :hand(accusation.accused)
+      suit_of(card) != suit_of(lead)
+        or candidate.layouts[play.time][card] != :hand(accusation.accused)
     }
 }
 
-spec fn Deal.agrees_on_citation(self, story: History, accuser: Seat, citation: Citation) -> Bool {
+spec fn Deal.agrees_on_citation(
+  self,
+  candidate: History,
+  accuser: Seat,
+  citation: Citation,
+) -> Bool {
   match citation {
-    :play(card) => @agrees_on_play(story, card)
+    :play(card) => @agrees_on_play(candidate, card)
     :whole_trick(index) => index < @tricks.size
-      and every play in @tricks[index].plays { @agrees_on_play(story, play.card) }
-    :held(card) => evidence.agree_on(@history, story, card, :hand(accuser))
+      and every play in @tricks[index].plays { @agrees_on_play(candidate, play.card) }
+    :held(card) => evidence.agree_on(@history, candidate, card, :hand(accuser))
   }
 }
 
-spec fn Deal.agrees_on_play(self, story: History, card: Card) -> Bool {
-  evidence.agree_on(@history, story, card, :played)
+spec fn Deal.agrees_on_play(self, candidate: History, card: Card) -> Bool {
+  evidence.agree_on(@history, candidate, card, :played)
 }
 
 // Why the accusation can't be heard, or none if it has to be.
@@ -284,10 +292,10 @@ fn Deal.clues_for(self, accuser: Seat, citation: Citation) -> List<Clue> {
   claim succeeds == @can_cite(accuser, citation)
   claim if fails Refusal(refusal) { refusal == objection_to_citing(citation) }
   claim if succeeds {
-    every story: History {
-      if story.moves == @history.moves {
-        (every clue in result { clue.holds_in(story) })
-          == @agrees_on_citation(story, accuser, citation)
+    every candidate: History {
+      if candidate.moves == @history.moves {
+        (every clue in result { clue.holds_in(candidate) })
+          == @agrees_on_citation(candidate, accuser, citation)
       }
     }
   }

@@ -21,8 +21,8 @@ pub fn Clue.allows(self, time: Size, place: Place) -> Bool {
   }
 }
 
-pub spec fn Clue.holds_in(self, story: History) -> Bool {
-  every time, layout in story.layouts { @allows(time, layout[@card]) }
+pub spec fn Clue.holds_in(self, candidate: History) -> Bool {
+  every time, layout in candidate.layouts { @allows(time, layout[@card]) }
 }
 
 pub fn Clue.is_true_of(self, history: History) -> Bool {
@@ -36,16 +36,18 @@ pub fn Clue.is_true_of(self, history: History) -> Bool {
 }
 
 // Whether the two histories have this card in this place at just the same times.
-pub spec fn agree_on(truth: History, story: History, card: Card, place: Place) -> Bool {
-  story.layouts.size == truth.layouts.size and every time, layout in story.layouts {
+pub spec fn agree_on(truth: History, candidate: History, card: Card, place: Place) -> Bool {
+  candidate.layouts.size == truth.layouts.size and every time, layout in candidate.layouts {
     (layout[card] == place) == (truth.layouts[time][card] == place)
   }
 }
 
 // Whether a history fits the clue just when it agrees with the truth about that card and place.
 pub spec fn Clue.pins_down(self, truth: History, card: Card, place: Place) -> Bool {
-  every story: History {
-    if story.moves == truth.moves { @holds_in(story) == agree_on(truth, story, card, place) }
+  every candidate: History {
+    if candidate.moves == truth.moves {
+      @holds_in(candidate) == agree_on(truth, candidate, card, place)
+    }
   }
 }
 
@@ -85,18 +87,18 @@ pub fn Case.fits(self, history: History) -> Bool {
   history.moves == @moves and @clues.all(clue => clue.is_true_of(history))
 }
 
-// Whether the history fits the evidence, and has the accused really out of the suit that was led.
-// The other plays in it may be fibs.
-pub spec fn Case.is_alibi(self, story: History) -> Bool {
-  story.moves == @moves
-    and (every clue in @clues { clue.holds_in(story) })
+// An alibi is a history that fits the evidence, and has the accused really out of the suit that was
+// led. The other plays in it may be fibs.
+pub spec fn Case.is_alibi(self, candidate: History) -> Bool {
+  candidate.moves == @moves
+    and (every clue in @clues { clue.holds_in(candidate) })
     and every card in 0..deck_size {
-      suit_of(card) != @led or story.layouts[@time][card] != :hand(@accused)
+      suit_of(card) != @led or candidate.layouts[@time][card] != :hand(@accused)
     }
 }
 
 pub spec fn Case.rules_out_honesty(self) -> Bool {
-  every story: History { not @is_alibi(story) }
+  every candidate: History { not @is_alibi(candidate) }
 }
 
 pub fn Case.has_alibi(self, history: History) -> Bool {

@@ -10,6 +10,7 @@ import ./evidence { Case, max_moves }
 import ./history { History, Layout, Move, Place, Seat, hand_size, seat_count }
 
 pub type Finding =
+  // This decides the verdict, and isn't told. For the story that is, see explanation.stet.
   | alibi(History)
   // Wherever the cited cards went, one of the led suit was in the accused's hand.
   | cited_card_was_held
@@ -34,15 +35,15 @@ type Choices = [u16; deck_size]
 pub fn find(case: Case) -> Finding {
   // Nobody is convicted while any history at all fits the evidence and has them honest.
   claim if result is not :alibi(_) {
-    every story: History { not case.is_alibi(story) }
+    every candidate: History { not case.is_alibi(candidate) }
   }
 
   // And nobody is let off without one.
-  claim if result is :alibi(story) { case.is_alibi(story) }
+  claim if result is :alibi(alibi) { case.is_alibi(alibi) }
 
   // A verdict may say that a cited card was in the hand, and that's so in every history that fits.
   claim if result is :cited_card_was_held {
-    every story: History { not keeps_cited_cards_away(case, story) }
+    every candidate: History { not keeps_cited_cards_away(case, candidate) }
   }
 
   var ways = Map.of_pairs([(Usage {}, [u16(0); deck_size])])
@@ -50,33 +51,34 @@ pub fn find(case: Case) -> Finding {
 
   // A card that was last seen in a hand has the most trails, so those wait until the end.
   for clue in case.clues.sorted_by(clue => clue.fact is :held_by(_, _)) {
-    invariant every story: History {
-      if keeps_cited_cards_away(case, story) { ways.has(usage_in(story, cited)) }
+    invariant every candidate: History {
+      if keeps_cited_cards_away(case, candidate) { ways.has(usage_in(candidate, cited)) }
     }
 
     if cited[clue.card] { continue }
     spec cited_before = cited
     ways = add_card(ways, clue.card, trails_of(case, clue.card))
     cited[clue.card] = true
-    prove every story: History {
-      if keeps_cited_cards_away(case, story) { ways.has(usage_in(story, cited)) }
+    prove every candidate: History {
+      if keeps_cited_cards_away(case, candidate) { ways.has(usage_in(candidate, cited)) }
     } by {
-      citing_adds_its_trail(story, cited_before, cited, clue.card)
+      citing_adds_its_trail(candidate, cited_before, cited, clue.card)
     }
   }
 
   fill_in_uncited(case, ways, cited)
 }
 
-// Whether the story fits the case, and has no cited card of the led suit in the accused's hand.
-spec fn keeps_cited_cards_away(case: Case, story: History) -> Bool {
-  story.moves == case.moves and every clue in case.clues { keeps_away(case, story, clue.card) }
+// Whether the candidate fits the case, and has no cited card of the led suit in the accused's hand.
+spec fn keeps_cited_cards_away(case: Case, candidate: History) -> Bool {
+  candidate.moves == case.moves
+    and every clue in case.clues { keeps_away(case, candidate, clue.card) }
 }
 
-spec fn keeps_away(case: Case, story: History, card: Card) -> Bool {
-  story.moves == case.moves
-    and (every clue in case.clues { clue.holds_in(story) })
-    and (suit_of(card) != case.led or story.layouts[case.time][card] != :hand(case.accused))
+spec fn keeps_away(case: Case, candidate: History, card: Card) -> Bool {
+  candidate.moves == case.moves
+    and (every clue in case.clues { clue.holds_in(candidate) })
+    and (suit_of(card) != case.led or candidate.layouts[case.time][card] != :hand(case.accused))
 }
 
 // Whether the card could have been there at that time, if the accused was honest.
@@ -89,33 +91,33 @@ fn is_allowed(case: Case, card: Card, time: Size, place: Place) -> Bool {
 }
 
 fn trails_of(case: Case, card: Card) -> List<Trail> {
-  claim every story: History {
-    if keeps_away(case, story, card) { result.has(trail_in(story, card, case.moves.size)) }
+  claim every candidate: History {
+    if keeps_away(case, candidate, card) { result.has(trail_in(candidate, card, case.moves.size)) }
   }
 
   var trails = history.seats
     .map(seat => Trail { start: :hand(seat), place: :hand(seat) })
     .filter(trail => is_allowed(case, card, 0, trail.place))
-  prove every story: History {
-    if keeps_away(case, story, card) { trails.has(trail_in(story, card, 0)) }
+  prove every candidate: History {
+    if keeps_away(case, candidate, card) { trails.has(trail_in(candidate, card, 0)) }
   } by {
-    trail_starts(story, card)
-    alibi_is_allowed(case, story, card, 0)
+    trail_starts(candidate, card)
+    alibi_is_allowed(case, candidate, card, 0)
   }
 
   for time, move in case.moves {
-    invariant every story: History {
-      if keeps_away(case, story, card) { trails.has(trail_in(story, card, time)) }
+    invariant every candidate: History {
+      if keeps_away(case, candidate, card) { trails.has(trail_in(candidate, card, time)) }
     }
 
     moved =
       trails.filter(trail => trail.place == :hand(move.from)).map(trail => trail.after(time, move))
     trails = (trails + moved).filter(trail => is_allowed(case, card, time + 1, trail.place))
-    prove every story: History {
-      if keeps_away(case, story, card) { trails.has(trail_in(story, card, time + 1)) }
+    prove every candidate: History {
+      if keeps_away(case, candidate, card) { trails.has(trail_in(candidate, card, time + 1)) }
     } by {
-      trail_goes_on(story, card, time)
-      alibi_is_allowed(case, story, card, time + 1)
+      trail_goes_on(candidate, card, time)
+      alibi_is_allowed(case, candidate, card, time + 1)
     }
   }
 
@@ -179,33 +181,33 @@ fn Usage.plus(self, trail: Trail) -> Usage? {
 }
 
 fn fill_in_uncited(case: Case, ways: Map<Usage, Choices>, cited: CardSet) -> Finding {
-  claim if result is :alibi(story) { case.is_alibi(story) }
-  claim every story: History {
-    if case.is_alibi(story) and ways.has(usage_in(story, cited)) { result is :alibi(_) }
+  claim if result is :alibi(alibi) { case.is_alibi(alibi) }
+  claim every candidate: History {
+    if case.is_alibi(candidate) and ways.has(usage_in(candidate, cited)) { result is :alibi(_) }
   }
 
-  claim every story: History {
-    if story.moves == case.moves and ways.has(usage_in(story, cited)) {
+  claim every candidate: History {
+    if candidate.moves == case.moves and ways.has(usage_in(candidate, cited)) {
       result is not :cited_card_was_held
     }
   }
 
   spare = cards.deck.count(card => not cited[card] and suit_of(card) != case.led)
-  prove every story: History {
-    if case.is_alibi(story) {
-      uncited_count(story.layouts[case.time], cited, case.accused) <= spare
+  prove every candidate: History {
+    if case.is_alibi(candidate) {
+      uncited_count(candidate.layouts[case.time], cited, case.accused) <= spare
     }
   } by {
-    an_honest_hand_has_spare_cards(case, story, cited)
+    an_honest_hand_has_spare_cards(case, candidate, cited)
   }
 
   var fewest: Int? = none
   for usage, choices in ways {
-    invariant every story: History {
-      if story.moves == case.moves
-          and ways.has(usage_in(story, cited))
-          and not _rest.has(usage_in(story, cited)) {
-        fewest is not none and not case.is_alibi(story)
+    invariant every candidate: History {
+      if candidate.moves == case.moves
+          and ways.has(usage_in(candidate, cited))
+          and not _rest.has(usage_in(candidate, cited)) {
+        fewest is not none and not case.is_alibi(candidate)
       }
     }
 
@@ -219,40 +221,40 @@ fn fill_in_uncited(case: Case, ways: Map<Usage, Choices>, cited: CardSet) -> Fin
 
 // Uncited cards make all the moves that are left. Returns none if some hand would run out of them.
 fn uncited_in_accused_hand(case: Case, usage: Usage, cited: ProofOnly<CardSet>) -> Int? {
-  claim every story: History {
-    if is_way_of(story, case, cited, usage) {
-      result == uncited_count(story.layouts[case.time], cited, case.accused)
+  claim every candidate: History {
+    if is_way_of(candidate, case, cited, usage) {
+      result == uncited_count(candidate.layouts[case.time], cited, case.accused)
     }
   }
 
   var counts: [Int; seat_count] = [hand_size; seat_count]
   for seat in 0..seat_count { counts[seat] -= Int(usage.dealt[seat]) }
-  prove every story: History {
+  prove every candidate: History {
     every seat in 0..seat_count {
-      if is_way_of(story, case, cited, usage) {
-        counts[seat] == uncited_count(story.layouts[0], cited, seat)
+      if is_way_of(candidate, case, cited, usage) {
+        counts[seat] == uncited_count(candidate.layouts[0], cited, seat)
       }
     }
   } by {
-    hands_start_full(story, cited, seat)
+    hands_start_full(candidate, cited, seat)
   }
 
   var answer = 0
   for time, move in case.moves {
-    invariant every story: History {
-      if is_way_of(story, case, cited, usage) {
+    invariant every candidate: History {
+      if is_way_of(candidate, case, cited, usage) {
         (every seat in 0..seat_count {
-          counts[seat] == uncited_count(story.layouts[time], cited, seat)
+          counts[seat] == uncited_count(candidate.layouts[time], cited, seat)
         })
           and (time <= case.time
-            or answer == uncited_count(story.layouts[case.time], cited, case.accused))
+            or answer == uncited_count(candidate.layouts[case.time], cited, case.accused))
       }
     }
 
-    prove every story: History {
-      if is_way_of(story, case, cited, usage) { shifts_one_card(story, cited, time) }
+    prove every candidate: History {
+      if is_way_of(candidate, case, cited, usage) { shifts_one_card(candidate, cited, time) }
     } by {
-      a_move_shifts_one_card(story, cited, time)
+      a_move_shifts_one_card(candidate, cited, time)
     }
 
     if time == case.time { answer = counts[case.accused] }
@@ -292,9 +294,9 @@ fn build_alibi(case: Case, cited: CardSet, choices: Choices) -> History {
 
   // Uncited cards can trade identities, so give the accused's to cards of other suits.
   holds = uncited.filter(card => draft.holds(case.time, case.accused, card))
-  stand_ins = uncited.filter(card => not holds.has(card) and suit_of(card) != case.led)
+  spare_cards = uncited.filter(card => not holds.has(card) and suit_of(card) != case.led)
   for index, card in holds.filter(card => suit_of(card) == case.led) {
-    draft = draft.with_swapped(card, stand_ins[index])
+    draft = draft.with_swapped(card, spare_cards[index])
   }
 
   if not case.has_alibi(draft) { panic("the search found a history that doesn't fit") }

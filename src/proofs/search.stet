@@ -4,48 +4,48 @@
 part of search
 
 // The trail that a card takes through a history, up to some time.
-spec fn trail_in(story: History, card: Card, until: Int) -> Trail {
+spec fn trail_in(candidate: History, card: Card, until: Int) -> Trail {
   Trail {
-    start: story.layouts[0][card],
-    place: story.layouts.get(until).map(layout => layout[card]) else :played,
-    moves: moves_of_card(story, card, until),
+    start: candidate.layouts[0][card],
+    place: candidate.layouts.get(until).map(layout => layout[card]) else :played,
+    moves: moves_of_card(candidate, card, until),
   }
 }
 
 // What the cited cards use up in a history.
-spec fn usage_in(story: History, cited: CardSet) -> Usage {
+spec fn usage_in(candidate: History, cited: CardSet) -> Usage {
   Usage {
-    moves: moves_of_cited(story, cited),
+    moves: moves_of_cited(candidate, cited),
     dealt: [
-      u8(cited_count(story.layouts[0], cited, 0)),
-      u8(cited_count(story.layouts[0], cited, 1)),
-      u8(cited_count(story.layouts[0], cited, 2)),
-      u8(cited_count(story.layouts[0], cited, 3)),
+      u8(cited_count(candidate.layouts[0], cited, 0)),
+      u8(cited_count(candidate.layouts[0], cited, 1)),
+      u8(cited_count(candidate.layouts[0], cited, 2)),
+      u8(cited_count(candidate.layouts[0], cited, 3)),
     ],
   }
 }
 
-spec fn moves_of_card(story: History, card: Card, until: Int) -> [Bool; max_moves] {
+spec fn moves_of_card(candidate: History, card: Card, until: Int) -> [Bool; max_moves] {
   claim every time in 0..max_moves {
-    result[time] == (time < until and story.moved_cards.get(time) == card)
+    result[time] == (time < until and candidate.moved_cards.get(time) == card)
   }
 
   var marks = [false; max_moves]
   for time in 0..max_moves {
-    marks[time] = time < until and story.moved_cards.get(time) == card
+    marks[time] = time < until and candidate.moved_cards.get(time) == card
   }
 
   marks
 }
 
-spec fn moves_of_cited(story: History, cited: CardSet) -> [Bool; max_moves] {
+spec fn moves_of_cited(candidate: History, cited: CardSet) -> [Bool; max_moves] {
   claim every time in 0..max_moves {
-    result[time] == (story.moved_cards.get(time) is some(card) and cited[card])
+    result[time] == (candidate.moved_cards.get(time) is some(card) and cited[card])
   }
 
   var marks = [false; max_moves]
   for time in 0..max_moves {
-    marks[time] = story.moved_cards.get(time) is some(card) and cited[card]
+    marks[time] = candidate.moved_cards.get(time) is some(card) and cited[card]
   }
 
   marks
@@ -63,32 +63,32 @@ spec fn uncited_count(layout: Layout, cited: CardSet, seat: Int) -> Int {
   range_list(0, deck_size).count(card => not cited[card] and is_in_hand(layout[card], seat))
 }
 
-spec fn is_way_of(story: History, case: Case, cited: CardSet, usage: Usage) -> Bool {
-  story.moves == case.moves and usage == usage_in(story, cited)
+spec fn is_way_of(candidate: History, case: Case, cited: CardSet, usage: Usage) -> Bool {
+  candidate.moves == case.moves and usage == usage_in(candidate, cited)
 }
 
 spec fn is_in_hand(place: Place, seat: Int) -> Bool { place is :hand(holder) and holder == seat }
 
-proof fn alibi_is_allowed(case: Case, story: History, card: Card, time: Size) {
-  require keeps_away(case, story, card), time <= case.moves.size
-  claim is_allowed(case, card, time, story.layouts[time][card])
+proof fn alibi_is_allowed(case: Case, candidate: History, card: Card, time: Size) {
+  require keeps_away(case, candidate, card), time <= case.moves.size
+  claim is_allowed(case, card, time, candidate.layouts[time][card])
 }
 
-proof fn trail_starts(story: History, card: Card) {
-  claim story.layouts[0][card] is :hand(seat)
+proof fn trail_starts(candidate: History, card: Card) {
+  claim candidate.layouts[0][card] is :hand(seat)
     and history.seats[seat] == seat
-    and trail_in(story, card, 0) == Trail { start: :hand(seat), place: :hand(seat) }
+    and trail_in(candidate, card, 0) == Trail { start: :hand(seat), place: :hand(seat) }
 }
 
-proof fn trail_goes_on(story: History, card: Card, time: Size) {
-  require time < story.moves.size <= max_moves
-  claim trail_in(story, card, time + 1).place == story.layouts[time + 1][card]
-  claim if story.moved_cards[time] == card {
-    trail_in(story, card, time).place == :hand(story.moves[time].from)
-      and trail_in(story, card, time + 1)
-        == trail_in(story, card, time).after(time, story.moves[time])
+proof fn trail_goes_on(candidate: History, card: Card, time: Size) {
+  require time < candidate.moves.size <= max_moves
+  claim trail_in(candidate, card, time + 1).place == candidate.layouts[time + 1][card]
+  claim if candidate.moved_cards[time] == card {
+    trail_in(candidate, card, time).place == :hand(candidate.moves[time].from)
+      and trail_in(candidate, card, time + 1)
+        == trail_in(candidate, card, time).after(time, candidate.moves[time])
   } else {
-    trail_in(story, card, time + 1) == trail_in(story, card, time)
+    trail_in(candidate, card, time + 1) == trail_in(candidate, card, time)
   }
 }
 
@@ -112,27 +112,29 @@ proof fn citing_counts_one_more(
   )
 }
 
-proof fn citing_adds_its_trail(story: History, cited: CardSet, more: CardSet, card: Card) {
+proof fn citing_adds_its_trail(candidate: History, cited: CardSet, more: CardSet, card: Card) {
   require not cited[card],
     every other in 0..deck_size { more[other] == (cited[other] or other == card) }
-  claim usage_in(story, cited).plus(trail_in(story, card, story.moves.size))
-    == usage_in(story, more)
+  claim usage_in(candidate, cited).plus(trail_in(candidate, card, candidate.moves.size))
+    == usage_in(candidate, more)
 
   prove every seat in 0..seat_count {
-    cited_count(story.layouts[0], more, seat)
-      == cited_count(story.layouts[0], cited, seat) + Int(is_in_hand(story.layouts[0][card], seat))
+    cited_count(candidate.layouts[0], more, seat)
+      == cited_count(candidate.layouts[0], cited, seat)
+        + Int(is_in_hand(candidate.layouts[0][card], seat))
   } by {
-    citing_counts_one_more(story.layouts[0], cited, more, card, seat)
+    citing_counts_one_more(candidate.layouts[0], cited, more, card, seat)
   }
 
-  if story.layouts[0][card] is :hand(seat) { hands_start_full(story, more, seat) }
+  if candidate.layouts[0][card] is :hand(seat) { hands_start_full(candidate, more, seat) }
 }
 
-proof fn hands_start_full(story: History, cited: CardSet, seat: Seat) {
-  claim cited_count(story.layouts[0], cited, seat) + uncited_count(story.layouts[0], cited, seat)
+proof fn hands_start_full(candidate: History, cited: CardSet, seat: Seat) {
+  claim cited_count(candidate.layouts[0], cited, seat)
+      + uncited_count(candidate.layouts[0], cited, seat)
     == hand_size
 
-  counts_add_up(story.layouts[0], cited, seat, deck_size)
+  counts_add_up(candidate.layouts[0], cited, seat, deck_size)
 }
 
 proof fn counts_add_up(layout: Layout, cited: CardSet, seat: Seat, size: Size) {
@@ -146,36 +148,37 @@ proof fn counts_add_up(layout: Layout, cited: CardSet, seat: Seat, size: Size) {
 
 // A move by an uncited card takes one from a hand that has one, and a cited card's changes no
 // count.
-spec fn shifts_one_card(story: History, cited: CardSet, time: Size) -> Bool {
-  time < story.moves.size and every seat in 0..seat_count { shifts_for(story, cited, time, seat) }
+spec fn shifts_one_card(candidate: History, cited: CardSet, time: Size) -> Bool {
+  time < candidate.moves.size
+    and every seat in 0..seat_count { shifts_for(candidate, cited, time, seat) }
 }
 
-spec fn shifts_for(story: History, cited: CardSet, time: Size, seat: Int) -> Bool {
-  move = story.moves.get(time) else return false
-  before = uncited_count(story.layouts[time], cited, seat)
-  after = uncited_count(story.layouts[time + 1], cited, seat)
-  if cited[story.moved_cards[time]] { return after == before }
+spec fn shifts_for(candidate: History, cited: CardSet, time: Size, seat: Int) -> Bool {
+  move = candidate.moves.get(time) else return false
+  before = uncited_count(candidate.layouts[time], cited, seat)
+  after = uncited_count(candidate.layouts[time + 1], cited, seat)
+  if cited[candidate.moved_cards[time]] { return after == before }
   after == before - Int(move.from == seat) + Int(is_in_hand(move.to, seat))
     and (move.from != seat or before > 0)
 }
 
-proof fn a_move_shifts_one_card(story: History, cited: CardSet, time: Size) {
-  require time < story.moves.size
-  claim shifts_one_card(story, cited, time)
+proof fn a_move_shifts_one_card(candidate: History, cited: CardSet, time: Size) {
+  require time < candidate.moves.size
+  claim shifts_one_card(candidate, cited, time)
 
-  prove every seat in 0..seat_count { shifts_for(story, cited, time, seat) } by {
+  prove every seat in 0..seat_count { shifts_for(candidate, cited, time, seat) } by {
     count_differs_at(
       range_list(0, deck_size),
-      story.moved_cards[time],
-      card => not cited[card] and is_in_hand(story.layouts[time + 1][card], seat),
-      card => not cited[card] and is_in_hand(story.layouts[time][card], seat),
+      candidate.moved_cards[time],
+      card => not cited[card] and is_in_hand(candidate.layouts[time + 1][card], seat),
+      card => not cited[card] and is_in_hand(candidate.layouts[time][card], seat),
     )
   }
 }
 
-proof fn an_honest_hand_has_spare_cards(case: Case, story: History, cited: CardSet) {
-  require case.is_alibi(story)
-  claim uncited_count(story.layouts[case.time], cited, case.accused)
+proof fn an_honest_hand_has_spare_cards(case: Case, candidate: History, cited: CardSet) {
+  require case.is_alibi(candidate)
+  claim uncited_count(candidate.layouts[case.time], cited, case.accused)
     <= cards.deck.count(card => not cited[card] and suit_of(card) != case.led)
 
   prove cards.deck == range_list(0, deck_size)
