@@ -6,22 +6,18 @@ pub fn Deal.accuse(edit self, accusation: Accusation) -> (Case, Finding) {
   claim if fails { self == old self }
   claim if succeeds { result.0 == (old self).case_for(accusation) }
 
+  // It's refused just when there's an objection, which is the reason that's given.
   claim succeeds == ((old self).objection_to(accusation) is none)
   claim if fails Refusal(refusal) { refusal == (old self).objection_to(accusation) }
 
-  // An accusation succeeds just when what it cites rules out honest play.
+  // One ruling is added, which is guilty just when what was cited rules out honest play. The case
+  // and the finding that are returned agree with it.
   claim if succeeds {
-    (result.1 is not :alibi(_))
-      == every candidate: History { not (old self).clears_accused(accusation, candidate) }
-  }
-
-  // The verdict is guilty just when no honest history fits the case.
-  claim if succeeds {
-    @rulings.last() is some(ruling)
-      and @rulings == old @rulings + [ruling]
-      and (ruling.accuser, ruling.accused, ruling.trick)
-        == (accusation.accuser, accusation.accused, accusation.trick)
-      and ruling.is_guilty == every candidate: History { not result.0.is_alibi(candidate) }
+    is_guilty = every candidate: History { not (old self).clears_accused(accusation, candidate) }
+    Accusation { accuser, accused, trick, .. } = accusation
+    @rulings == old @rulings + [Ruling { accuser, accused, trick, is_guilty }]
+      and result.0.rules_out_honesty() == is_guilty
+      and (result.1 is not :alibi(_)) == is_guilty
   }
 
   // A convicted winner's trick goes to the strongest card of those who haven't been convicted in
@@ -35,8 +31,6 @@ pub fn Deal.accuse(edit self, accusation: Accusation) -> (Case, Finding) {
       trick == (old @tricks)[index]
     }
   }
-
-  claim if succeeds { @rulings.last()?.is_guilty == (result.1 is not :alibi(_)) }
 
   // A fibber pays the accuser 3, and an accuser who fails pays the accused 2. Nobody else pays.
   claim every seat: Seat {

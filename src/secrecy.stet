@@ -45,7 +45,8 @@ pub proof fn a_pass_is_hidden_from_the_others(deal: Deal, twin: Deal, viewer: Se
   claim deal.passed_card(time, viewer) == twin.passed_card(time, viewer)
 }
 
-// These plays are all that an acquittal's story goes by, besides the accuser's case.
+// An acquittal's story goes by these plays. It also goes by the accuser's case and by the facts
+// that earlier convictions listed, which this proof doesn't cover.
 pub proof fn the_plays_keep_secrets(deal: Deal, twin: Deal, viewer: Seat) {
   require deal.looks_like(twin, viewer)
   claim deal.plays_so_far() == twin.plays_so_far()
@@ -61,6 +62,16 @@ proof fn plays_agree_on(deal: Deal, twin: Deal, viewer: Seat, some_cards: [Card]
   if some_cards.last() is some(card) {
     plays_agree_on(deal, twin, viewer, some_cards[..some_cards.size - 1])
     prove evidence.play_clue(deal.history, card) == evidence.play_clue(twin.history, card)
+  }
+}
+
+// `Deal.accuse` claims that this objection is the reason that it gives.
+pub proof fn a_refused_accusation_keeps_secrets(deal: Deal, twin: Deal, accusation: Accusation) {
+  require deal.looks_like(twin, accusation.accuser)
+  claim deal.objection_to(accusation) == twin.objection_to(accusation)
+
+  prove every citation in accusation.citations {
+    deal.can_cite(accusation.accuser, citation) == twin.can_cite(accusation.accuser, citation)
   }
 }
 
@@ -80,6 +91,8 @@ fn refusal_of(edit deal: Deal, seat: Seat, attempt: Attempt) -> Refusal? {
   none
 }
 
+// This is a proof too, and nothing calls it. It's an ordinary function because a move edits its
+// deal, which a proof function can't do. Its claim is that it always returns true.
 pub fn a_refused_move_keeps_secrets(
   edit deal: Deal,
   edit twin: Deal,
@@ -90,14 +103,4 @@ pub fn a_refused_move_keeps_secrets(
   claim result
 
   refusal_of(edit deal, seat, attempt) == refusal_of(edit twin, seat, attempt)
-}
-
-// `Deal.accuse` claims that this objection is the reason that it gives.
-pub proof fn a_refused_accusation_keeps_secrets(deal: Deal, twin: Deal, accusation: Accusation) {
-  require deal.looks_like(twin, accusation.accuser)
-  claim deal.objection_to(accusation) == twin.objection_to(accusation)
-
-  prove every citation in accusation.citations {
-    deal.can_cite(accusation.accuser, citation) == twin.can_cite(accusation.accuser, citation)
-  }
 }

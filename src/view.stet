@@ -81,7 +81,7 @@ fn list_plays(plays: [Play], names: [Name]) -> Text {
     .join(", ")
 }
 
-// Neither a prompt nor a look depends on a card that the viewer can't see.
+// A prompt doesn't depend on a card that the viewer can't see.
 pub proof fn a_prompt_keeps_secrets(
   deal: Deal,
   twin: Deal,
@@ -95,6 +95,9 @@ pub proof fn a_prompt_keeps_secrets(
   a_hand_hides_the_others(deal, twin, viewer)
 }
 
+// Nor does a look. This is a proof too, and nothing calls it: its claim is that it always returns
+// true. As a proof function it isn't proved, since the prover then asks for two identical histories
+// instead of following the calls.
 pub fn looking_keeps_secrets(deal: Deal, twin: Deal, names: [Name], viewer: Seat) -> Bool {
   proved require deal.looks_like(twin, viewer)
   claim result
