@@ -1,7 +1,8 @@
 import clock { FakeRandom }
 import random
 import ./deal { make_move, twin_of }
-import ./examples { any_layout, any_move, card, cards_named, players, usual_layout }
+import ./tests/helpers/draws { any_layout, any_move }
+import ./tests/helpers/sample_deals { card, cards_named, players, usual_layout }
 
 test "a stand-in wins as cheaply as it can, and otherwise throws its lowest card" {
   var deal = Deal(usual_layout(), :spades, 0)

@@ -1,6 +1,7 @@
 import random
 import ./command { Action }
-import ./examples { any_layout, any_move, card, cards_named, players, usual_layout }
+import ./tests/helpers/draws { any_layout, any_move }
+import ./tests/helpers/sample_deals { card, cards_named, players, usual_layout }
 
 // Spades are trumps, and seat 0 leads.
 fn usual_deal() -> Deal { Deal(usual_layout(), :spades, 0) }

@@ -1,11 +1,12 @@
 // Reads verdicts back as a player would, and checks each sentence against what really happened.
 import random
-import ./accusation { Accusation, Citation }
+import ./accusation { Accusation }
 import ./cards { Card }
 import ./deal { Deal, any_deal, truth_of }
-import ./examples { any_citations, players }
 import ./history { Seat }
 import ./refusal { Refusal }
+import ./tests/helpers/draws { any_citations }
+import ./tests/helpers/sample_deals { players }
 import ./trick { Play }
 
 const punctuation = ascii_set(",.")

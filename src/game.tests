@@ -1,12 +1,13 @@
 import random
 import tasks
-import ./examples { any_citations, any_move, card, cards_named, usual_layout }
+import ./tests/helpers/sample_deals {
+  card, cards_named, layout_without_diamonds_for_bob, players, usual_layout,
+}
 
-const names: List<Name> = ["ann", "bob", "cy", "di"]
 const punctuation = ascii_set(",.*")
 
 fn game_from(dealt: history.Layout) -> Game {
-  Game { names, attendance: Attendance(4), deal: Deal(dealt, :spades, 0) }
+  Game { names: players, attendance: Attendance(4), deal: Deal(dealt, :spades, 0) }
 }
 
 fn usual_game() -> Game { game_from(usual_layout()) }
@@ -17,7 +18,7 @@ fn Game.run(edit self, lines: [Str]) -> List<Text> {
     for seat in seats { _ = @take_mail(seat) }
     (name, rest) = line.cut(' ')
     :act(action) = command.parse(rest else "") else panic("not an action")
-    @act(names.find(name) else panic("not a player"), action)
+    @act(players.find(name) else panic("not a player"), action)
   }
 
   copy @mail
@@ -59,7 +60,7 @@ test "look shows the deal so far, to the player who asked" {
 }
 
 test "a game is four deals, and goes to the highest score" {
-  var game = Game(names)
+  var game = Game(players)
   for _ in 0..4 {
     game.play_out_tricks()
     for seat in seats { game.act(seat, :ready) }
@@ -70,7 +71,7 @@ test "a game is four deals, and goes to the highest score" {
   expect game.mail[0].contains("== Deal 4 of 4: clubs are trumps ==")
   last_line = game.mail[0].lines().last() else ""
   for seat in seats {
-    expect last_line.contains(names[seat]) == (scores[seat] == scores.max())
+    expect last_line.contains(players[seat]) == (scores[seat] == scores.max())
   }
 }
 
@@ -164,7 +165,7 @@ test "an acquittal tells an honest story, which needn't be the true one" {
 // Bob has no diamonds, so he's honest when he trumps the third of these tricks.
 const honest_tricks = "AC 7C 10C JC  AH 8H 10H QH  AD 9S 9D QD  9H JH KH 7H  KC 7D 8C 10D  AS 7S 10S QS  KD 8D JS JD  9C KS QC 8S"
 
-fn game_without_diamonds_for_bob() -> Game { game_from(examples.layout_without_diamonds_for_bob()) }
+fn game_without_diamonds_for_bob() -> Game { game_from(layout_without_diamonds_for_bob()) }
 
 fn Game.play_in_turn(edit self, played: [Card]) {
   for each_card in played { @act(@deal.turn() else panic("it's over"), :play(each_card)) }
@@ -460,14 +461,14 @@ test "the fibs that got away are told when the deal is over, and not before" {
 }
 
 test "nobody is shown a card that they haven't held, until it's played" (seed: u32) {
-  var rng = random.new(seed), game = Game(names)
+  var rng = random.new(seed), game = Game(players)
   var public = List<Card>()
   while game.deal.turn() is some(seat) {
     chosen = rng.choice(game.deal.hand(seat)) else panic("an empty hand")
     if game.deal.open_pass() is not none {
       game.act(seat, :pass(chosen, none))
     } else if not game.deal.has_used_pass(seat) and rng.chance(0.3) {
-      game.act(seat, :pass(chosen, names[(seat + rng.between(1, 3)) % 4]))
+      game.act(seat, :pass(chosen, players[(seat + rng.between(1, 3)) % 4]))
     } else {
       game.act(seat, :play(chosen))
       public.push(chosen)
@@ -483,78 +484,7 @@ test "nobody is shown a card that they haven't held, until it's played" (seed: u
   }
 }
 
-// The rest of this file lets other tests draw whole games.
-pub type Step =
-  | act(Seat, Action)
-  | type_a_line(Seat)
-  | run_out_of_time
-  | wait_briefly
-  | leave(Seat)
-  | drop(Seat)
-  | rejoin(Seat)
-
-pub fn take_step(edit game: Game, step: Step) {
-  match step {
-    :act(seat, action) => game.act(seat, action)
-    :type_a_line(seat) => game.note_line(seat)
-    :run_out_of_time => game.enforce_clocks(Clock.monotonic() + 2m)
-    :wait_briefly => game.enforce_clocks(Clock.monotonic() + 10s)
-    :leave(seat) => game.hand_to_stand_in(seat)
-    :drop(seat) => game.lose_connection(seat)
-    :rejoin(seat) => game.rejoin(seat)
-  }
-}
-
-// Anything that could happen next, including a command that will be refused. Seat `staying` never
-// leaves or drops.
-pub fn any_step(game: Game, staying: Seat, edit rng: random.Rng) -> Step {
-  seat = rng.choice(people_in(game)) else panic("an empty table")
-  match rng.below(107) {
-    0 if seat != staying => :leave(seat)
-    100 | 101 if seat != staying => :drop(seat)
-    102 | 103 => :rejoin(rng.below(seat_count - bots_in(game).size))
-    104..=106 => :wait_briefly
-    1..=5 => :run_out_of_time
-    6..=10 => :act(seat, :look)
-    11..=30 => :act(seat, wild_action(game, edit rng))
-    31..=50 if not game.deal.tricks.is_empty() => {
-      trick = rng.below(game.deal.tricks.size)
-      :act(seat, :accuse(game.names[rng.below(4)], trick, any_citations(game.deal, seat, edit rng)))
-    }
-    else => {
-      awaited = rng.choice(game.awaited_people()) else panic("the game waits for nobody")
-      if not people_in(game).has(awaited) {
-        return if rng.chance(0.5) { :rejoin(awaited) } else { :wait_briefly }
-      }
-
-      if game.attendance.has_timed_out[awaited] and rng.chance(0.8) { return :type_a_line(awaited) }
-      :act(awaited, any_due_action(game, awaited, edit rng))
-    }
-  }
-}
-
-// A legal play, pass or `ready` for a seat that the game is waiting for.
-pub fn any_due_action(game: Game, seat: Seat, edit rng: random.Rng) -> Action {
-  if game.deal.turn() is none { return :ready }
-  move = any_move(game.deal, seat, edit rng)
-  :pass(card, some(name)) = move else return move
-  :pass(card, game.names[names.find(name) else panic("not a player")])
-}
-
-// A command that takes no account of whose turn it is, or of where the cards are.
-fn wild_action(game: Game, edit rng: random.Rng) -> Action {
-  chosen = rng.below(32)
-  name: Name = game.names[rng.below(4)]
-  match rng.below(7) {
-    0 | 1 => :play(chosen)
-    2 => :pass(chosen, name)
-    3 => :pass(chosen, none)
-    4 => :accuse(name, rng.below(8), [:held(chosen)])
-    5 => :accuse(name, rng.below(8), [:play(chosen), :whole_trick(rng.below(8))])
-    else => :ready
-  }
-}
-
+// These let other tests see inside a game.
 pub fn people_in(game: Game) -> List<Seat> {
   seats.filter(seat => game.attendance.controls[seat] == :connected)
 }
@@ -564,6 +494,10 @@ pub fn bots_in(game: Game) -> List<Seat> {
 }
 
 pub fn awaited_in(game: Game) -> List<Seat> { game.awaited() }
+
+pub fn people_awaited_in(game: Game) -> List<Seat> { game.awaited_people() }
+
+pub fn has_timed_out(game: Game, seat: Seat) -> Bool { game.attendance.has_timed_out[seat] }
 
 pub fn deal_of(game: Game) -> Deal { game.deal }
 

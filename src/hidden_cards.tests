@@ -4,10 +4,11 @@ import clock { FakeRandom }
 import random
 import ./cards { Card }
 import ./deal { truth_of, twin_of }
-import ./examples { players }
-import ./game { Game, Step, any_step, bots_in, deal_of, mail_for, people_in, take_step, with_deal }
+import ./game { Game, bots_in, deal_of, mail_for, people_in, with_deal }
 import ./history { Move, Seat, seats }
 import ./refusal { Refusal }
+import ./tests/helpers/draws { Step, any_step, take_step }
+import ./tests/helpers/sample_deals { players }
 
 // Both games get the same luck, for their bots and their next shuffle.
 fn try_step(edit game: Game, step: Step, luck: u64) -> Refusal? {

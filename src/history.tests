@@ -1,4 +1,4 @@
-import ./examples { card, usual_layout }
+import ./tests/helpers/sample_deals { card, usual_layout }
 
 test "a history remembers who held a card at each time" {
   var history = History(usual_layout())

@@ -1,16 +1,15 @@
 // These tests run the real main on a simulated network and clock.
-import net
 import random
 import shared_state
-import tasks
 import server/scenarios { checkpoint, close, send_sigterm, wait, write_bytes, write_bytes_until }
 import ./cards { Card, suit_of }
 import ./club { replace_deal, tell_everyone }
 import ./deal { Deal }
-import ./examples { layout_without_diamonds_for_bob }
 import ./help
+import ./tests/helpers/sample_deals { layout_without_diamonds_for_bob, players }
 
 const greeting = "Welcome to Follow Suit or Fib. Type join NAME to sit down, rejoin KEY to take your seat back, or help.\n"
+
 const first_to_sit = """
   ann sits down at table main (1 of 4: ann).
   Wait for the others, or type bots to start now.
@@ -152,19 +151,17 @@ test "a player who never reads again loses their seat after a minute"
 
 test "when five join at once, four share a table and one starts the next" with scenarios {
   with_server(() => {
-    five = names + ["ed"]
+    five = players + ["ed"]
     replies = simulate(only: [], () => tasks.map(five, name => send(name, "join {name}\n")))
     expect replies.count(reply => reply.contains("(4 of 4")) == 4
     expect replies.count(reply => reply.contains("(1 of 4")) == 2
   })
 }
 
-const names: List<Text> = ["ann", "bob", "cy", "di"]
-
 // Starts a game, and returns what each player has been sent.
 fn seat_four() -> List<Text> {
-  replies = names.map(name => send(name, "join {name}\n"))
-  List.filled_by(4, seat => replies[seat] + receive(names[seat]))
+  replies = players.map(name => send(name, "join {name}\n"))
+  List.filled_by(4, seat => replies[seat] + receive(players[seat]))
 }
 
 // The cards in the last hand that a player was prompted with.
@@ -226,8 +223,8 @@ test "looking, asking for help and being refused don't buy more time" with scena
 
 // Plays a card, and returns what each seat hears.
 fn play(seat: Int, card: Str) -> List<Text> {
-  reply = send(names[seat], "{card}\n")
-  List.filled_by(4, other => if other == seat { copy reply } else { receive(names[other]) })
+  reply = send(players[seat], "{card}\n")
+  List.filled_by(4, other => if other == seat { copy reply } else { receive(players[other]) })
 }
 
 fn prompted_seat(heard: [Text]) -> Int {
@@ -241,7 +238,7 @@ test "a player whose card came too late has two minutes for their next turn" wit
     wait(125s)
     expect send("ann", "{card}\n").ends_with("{too_late}Waiting for bob.\n")
 
-    var heard = names.map(receive)
+    var heard = players.map(receive)
     while prompted_seat(heard) != 0 {
       seat = prompted_seat(heard)
       heard = play(seat, last_hand(heard[seat])[0])
@@ -266,7 +263,7 @@ fn let_di_run_out_of_time() {
   shared_state.change(Shared, (state, _) => replace_deal(edit state, deal))
   for seat, card in ["AC", "7C", "10C"] { _ = play(seat, card) }
   wait(2m)
-  for name in names {
+  for name in players {
     expect receive(name).contains("honest move.\ndi plays JC.\n")
   }
 }
@@ -348,7 +345,7 @@ fn dealt_hand(text: Str) -> List<Card> {
 
 // A line that a player might type, and that doesn't move the game on if they don't hold `card`.
 fn any_idle_line(card: Str, edit rng: random.Rng) -> Text {
-  name = names[rng.below(4)]
+  name = players[rng.below(4)]
   lines: List<Text> = [
     card,
     "pass {card}",
@@ -370,7 +367,7 @@ fn any_idle_line(card: Str, edit rng: random.Rng) -> Text {
 fn next_to_run_out_of_time() -> Int {
   reply = write_bytes_until("ann", "", 3m, reply => reply.contains(" is out of time"))
   name = reply.body.cut_text(" is out of time").0.words().last() else ""
-  names.find(name) else panic("nobody ran out of time")
+  players.find(name) else panic("nobody ran out of time")
 }
 
 test "a player has two minutes, unless they've typed nothing since they last ran out of time" (
@@ -383,7 +380,7 @@ test "a player has two minutes, unless they've typed nothing since they last ran
     is_silent[0] = true
     for _ in 0..12 {
       turn_start = checkpoint().at
-      for seat, name in names {
+      for seat, name in players {
         if rng.chance(0.75) { continue }
         card = rng.choice(hands[(seat + 1) % 4]) else panic("an empty hand")
         _ = send(name, "{any_idle_line(cards.name(card), edit rng)}\n")
@@ -406,8 +403,8 @@ test "each connection is sent just its own hand, though the seats changed before
     _ = send("ann", "join ann\n")
     _ = send("flo", "join flo attic\n")
     close("ed")
-    replies = [""] + names[1..].map(name => send(name, "join {name}\n"))
-    heard = List.filled_by(4, seat => replies[seat] + send(names[seat], "look\n"))
+    replies = [""] + players[1..].map(name => send(name, "join {name}\n"))
+    heard = List.filled_by(4, seat => replies[seat] + send(players[seat], "look\n"))
     hands = heard.map(text => Set.of(cards_in(text)))
     expect hands.all(hand => hand.size == 8)
     expect hands.flat_map(hand => hand.keys()).sorted() == cards.deck
@@ -419,7 +416,7 @@ test "a connection and a key end with their game" with scenarios {
   with_server(() => {
     heard = seat_four()
     first_heard = heard[0]
-    for name in names[1..] { close(name) }
+    for name in players[1..] { close(name) }
     wait(61s)
     var reply = write_bytes("ann", "{last_hand(first_heard)[0]}\n", 1s)
 
@@ -455,7 +452,7 @@ fn steal_first_trick() -> (Int, Card) {
       telltale = hands[thief].first_where(card => suit_of(card) == suit_of(lead)) else continue
       for seat, hand in hands {
         card = if seat == 0 { lead } else if seat == thief { trump } else { hand[7] }
-        _ = send(names[seat], "{cards.name(card)}\n")
+        _ = send(players[seat], "{cards.name(card)}\n")
       }
 
       return (thief, telltale)
@@ -463,7 +460,7 @@ fn steal_first_trick() -> (Int, Card) {
   }
 
   // A rare shuffle gives nobody the chance, so they start again.
-  for name in names { close(name) }
+  for name in players { close(name) }
   steal_first_trick()
 }
 
@@ -482,13 +479,13 @@ fn play_first_cards() {
 test "when everyone accuses every play at once, each fib is punished once" with scenarios {
   with_server(() => {
     play_first_cards()
-    accusations = names
+    accusations = players
       .flat_map(
         name => List.filled_by(8, index => "accuse {name} {index + 1} played 1 2 3 4 5 6 7 8\n")
       )
       .join("")
-    replies = simulate(only: [], () => tasks.map(names, name => send(name, accusations)))
-    for name in names[1..] { _ = send(name, "ready\n") }
+    replies = simulate(only: [], () => tasks.map(players, name => send(name, accusations)))
+    for name in players[1..] { _ = send(name, "ready\n") }
     heard = replies[0] + send("ann", "look\nready\n")
 
     expect heard.contains("GUILTY")
@@ -497,7 +494,7 @@ test "when everyone accuses every play at once, each fib is punished once" with 
       and not heard.contains("got away")
     for trick in 1..=8 {
       expect heard.count("Trick {trick} is rewound") <= 1
-      for name in names {
+      for name in players {
         expect heard.count("proved that {name} fibbed in trick {trick}.") <= 1
       }
     }
@@ -510,13 +507,13 @@ test "when everyone accuses every play at once, each fib is punished once" with 
 test "when three accuse one stolen trick at once, one of them is heard" with scenarios {
   with_server(() => {
     (thief, telltale) = steal_first_trick()
-    _ = send(names[thief], "{cards.name(telltale)}\n")
-    accusers = names.filter(name => name != names[thief])
-    accusation = "accuse {names[thief]} 1 played {cards.name(telltale)}\n"
+    _ = send(players[thief], "{cards.name(telltale)}\n")
+    accusers = players.filter(name => name != players[thief])
+    accusation = "accuse {players[thief]} 1 played {cards.name(telltale)}\n"
     replies = simulate(only: [], () => tasks.map(accusers, name => send(name, accusation)))
     expect replies.count(reply => reply.contains("Sorry, that fib has been proved already.")) == 2
 
-    heard = receive(names[thief])
+    heard = receive(players[thief])
     for once in ["GUILTY", "is rewound", " pays "] { expect heard.count(once) == 1 }
   })
 }
@@ -938,7 +935,7 @@ test "someone who keeps dropping and returning can't flood the other players" wi
 
     // Each has already been told of those who sat down after them.
     for seat in [0, 2, 3] {
-      name = names[seat]
+      name = players[seat]
       (news, prompt) = receive(name).cut_text("An honest stand-in takes over for bob.\n")
       expect prompt?.trim_end() == heard[seat].lines().last()
       lines = news.lines()

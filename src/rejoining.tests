@@ -5,9 +5,10 @@ import shared_state { Tx }
 import tasks
 import ./club { Club, empty_club, game_in }
 import ./command { Name }
-import ./examples { players }
-import ./game { Game, any_due_action, awaited_in, deal_of }
+import ./game { Game, awaited_in, deal_of }
 import ./ids { PlayerId }
+import ./tests/helpers/draws { any_due_action }
+import ./tests/helpers/sample_deals { players }
 import ./view
 
 type Presence = connected(PlayerId) | dropped(seconds: Int) | replaced | quit

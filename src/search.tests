@@ -1,6 +1,6 @@
 import random
 import ./evidence { Clue }
-import ./examples { card, cards_named, usual_layout }
+import ./tests/helpers/sample_deals { card, cards_named, usual_layout }
 
 // Makes moves such as "AH", which plays that card, and "9H>2", which passes it to seat 2.
 fn history_of(moves: Str) -> History {

@@ -2,12 +2,13 @@
 // earlier convictions said. It goes by the words that the table heard, and uses no search.
 import random
 import ./accusation { Citation }
-import ./cards { Card, suit_of }
+import ./cards { Card }
 import ./deal { Deal, truth_of }
-import ./examples { any_citations, players }
-import ./game { Game, any_due_action, awaited_in, deal_of }
+import ./game { Game, awaited_in, deal_of }
 import ./history { History, Place, Seat, seats }
 import ./refusal { Refusal }
+import ./tests/helpers/draws { any_citations, any_due_action }
+import ./tests/helpers/sample_deals { players }
 
 const punctuation = ascii_set(",.")
 

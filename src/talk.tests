@@ -1,11 +1,10 @@
 // People type lines, return and run out of time at random, through the first deal and into the
 // next.
 import random
-import tasks
 import ./cards
 import ./club { game_in }
-import ./examples { players }
 import ./game { Game, awaited_in, deal_of }
+import ./tests/helpers/sample_deals { players }
 
 const too_late = "Sorry, your time ran out and the server moved for you."
 

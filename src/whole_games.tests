@@ -2,10 +2,11 @@
 import random
 import ./cards { suit_of }
 import ./deal { truth_of }
-import ./examples { players }
-import ./game { Game, any_step, bots_in, deal_of, people_in, take_step }
+import ./game { Game, bots_in, deal_of, people_in }
 import ./history { seats }
 import ./refusal { Refusal }
+import ./tests/helpers/draws { any_step, take_step }
+import ./tests/helpers/sample_deals { players }
 
 const punctuation = ascii_set(",.!:")
 const ranks: List<Text> = ["7", "8", "9", "10", "J", "Q", "K", "A"]
