@@ -7,13 +7,8 @@ import ./history { Seat }
 import ./refusal { Refusal }
 import ./tests/helpers/draws { any_citations }
 import ./tests/helpers/sample_deals { players }
+import ./tests/helpers/transcripts { cards_in }
 import ./trick { Play }
-
-const punctuation = ascii_set(",.")
-
-fn cards_in(text: Str) -> List<Card> {
-  text.words().filter_map(word => cards.parse(word.trim_chars(punctuation)))
-}
 
 fn all_plays(deal: Deal) -> List<Play> {
   deal.tricks.flat_map(trick => trick.plays) + deal.open_trick

@@ -3,8 +3,7 @@ import tasks
 import ./tests/helpers/sample_deals {
   card, cards_named, layout_without_diamonds_for_bob, players, usual_layout,
 }
-
-const punctuation = ascii_set(",.*")
+import ./tests/helpers/transcripts { cards_in }
 
 fn game_from(dealt: history.Layout) -> Game {
   Game { names: players, attendance: Attendance(4), deal: Deal(dealt, :spades, 0) }
@@ -455,9 +454,7 @@ test "the fibs that got away are told when the deal is over, and not before" {
   expect not heard.contains("cy got away with a fib in trick 1.")
 
   // No card is named even then.
-  expect heard.cut_text("== Deal 2").0
-    .words()
-    .all(word => cards.parse(word.trim_chars(punctuation)) is none)
+  expect cards_in(heard.cut_text("== Deal 2").0).is_empty()
 }
 
 test "nobody is shown a card that they haven't held, until it's played" (seed: u32) {
@@ -477,9 +474,7 @@ test "nobody is shown a card that they haven't held, until it's played" (seed: u
     for viewer in seats {
       game.act(viewer, :look)
       known = public + game.deal.ever_held(viewer)
-      for word in game.take_mail(viewer).words() {
-        if cards.parse(word.trim_chars(punctuation)) is some(shown) { expect known.has(shown) }
-      }
+      for shown in cards_in(game.take_mail(viewer)) { expect known.has(shown) }
     }
   }
 }

@@ -7,14 +7,10 @@ import ./club { replace_deal, tell_everyone }
 import ./deal { Deal }
 import ./help
 import ./tests/helpers/sample_deals { layout_without_diamonds_for_bob, players }
-
-const greeting = "Welcome to Follow Suit or Fib. Type join NAME to sit down, rejoin KEY to take your seat back, or help.\n"
-
-const first_to_sit = """
-  ann sits down at table main (1 of 4: ann).
-  Wait for the others, or type bots to start now.
-
-  """
+import ./tests/helpers/transcripts {
+  cards_in, dealt_hand, first_to_sit, greeting, key_in, key_notice, last_hand, no_such_key,
+  prompted_seat, seat_taken, too_late, words_in,
+}
 
 fn with_server(scenario: fn()) {
   scenarios.run(main, settings: ["--listen", "0.0.0.0:8090"], scenario)
@@ -164,12 +160,6 @@ fn seat_four() -> List<Text> {
   List.filled_by(4, seat => replies[seat] + receive(players[seat]))
 }
 
-// The cards in the last hand that a player was prompted with.
-fn last_hand(text: Str) -> List<Text> {
-  line = text.lines().last_where(line => line.starts_with(">")) else ""
-  (line.cut_text("You hold ").1 else "").words().filter(word => word != "|").map(word => copy word)
-}
-
 test "the fourth player starts the game, and a card that's sent twice is played once"
     with scenarios {
   with_server(() => {
@@ -227,11 +217,6 @@ fn play(seat: Int, card: Str) -> List<Text> {
   List.filled_by(4, other => if other == seat { copy reply } else { receive(players[other]) })
 }
 
-fn prompted_seat(heard: [Text]) -> Int {
-  heard.find_where(text => text.lines().last()?.starts_with(">") == true)
-    else panic("nobody's turn")
-}
-
 test "a player whose card came too late has two minutes for their next turn" with scenarios {
   with_server(() => {
     card = last_hand(seat_four()[0])[0]
@@ -250,8 +235,6 @@ test "a player whose card came too late has two minutes for their next turn" wit
     expect receive("ann").starts_with("ann is out of time")
   })
 }
-
-const too_late = "Sorry, your time ran out and the server moved for you.\n"
 
 const di_to_follow_hearts =
   "> Your turn to follow hearts, or fib (spades are trumps). You hold AS | QH KH | QD KD | QC KC\n"
@@ -333,14 +316,6 @@ test "a card is held back after a last call's time has run out too" with scenari
     expect send("bob", "{card}\n") == "{too_late}{prompt}\n"
     expect send("bob", "{card}\n") == "bob plays {card}.\nWaiting for cy.\n"
   })
-}
-
-fn cards_in(text: Str) -> List<Card> {
-  text.words().filter_map(word => cards.parse(word.trim_chars(ascii_set(",.*"))))
-}
-
-fn dealt_hand(text: Str) -> List<Card> {
-  cards_in(text.lines().first_where(line => line.starts_with("You're dealt")) else "")
 }
 
 // A line that a player might type, and that doesn't move the game on if they don't hold `card`.
@@ -499,8 +474,8 @@ test "when everyone accuses every play at once, each fib is punished once" with 
       }
     }
 
-    scores = (heard.lines().last_where(line => line.starts_with("Deal 1 is over")) else "").words()
-    expect scores.filter_map(word => word.trim_chars(ascii_set(",.")).to_int())[1..].sum() == 48
+    scores = heard.lines().last_where(line => line.starts_with("Deal 1 is over")) else ""
+    expect words_in(scores).filter_map(word => word.to_int())[1..].sum() == 48
   })
 }
 
@@ -553,14 +528,6 @@ test "the exit code is 2 for a bad option, and 1 for a port that's in use" with 
 
     expect scenarios.run_command("--listen 0.0.0.0:8090").exit_code == 1
   })
-}
-
-const key_notice = "If you lose your connection, come back and type: rejoin "
-const no_such_key = "Sorry, no seat has that key.\n"
-const seat_taken = "Your seat was taken by another connection.\n"
-
-fn key_in(text: Str) -> Text {
-  text.lines().filter_map(line => line.strip_prefix(key_notice)).first() else panic("no key")
 }
 
 // Ann and bob start a game with bots, and ann is to lead. Returns what each has been sent.

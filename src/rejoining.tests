@@ -9,6 +9,7 @@ import ./game { Game, awaited_in, deal_of }
 import ./ids { PlayerId }
 import ./tests/helpers/draws { any_due_action }
 import ./tests/helpers/sample_deals { players }
+import ./tests/helpers/transcripts { key_in }
 import ./view
 
 type Presence = connected(PlayerId) | dropped(seconds: Int) | replaced | quit
@@ -86,11 +87,7 @@ fn start_game(person_count: Size, edit tx: Tx, edit rng: random.Rng) -> Model {
   }
 
   news: List<Text> = if person_count < 4 { [] } else { [last_arrival] }
-  for edit person in model.people {
-    key = person.listen(edit model.club, news).cut_text("type: rejoin ").1 else panic("no key")
-    person.key = key[..12]
-  }
-
+  for edit person in model.people { person.key = key_in(person.listen(edit model.club, news)) }
   model
 }
 

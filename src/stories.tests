@@ -9,8 +9,7 @@ import ./history { History, Place, Seat, seats }
 import ./refusal { Refusal }
 import ./tests/helpers/draws { any_citations, any_due_action }
 import ./tests/helpers/sample_deals { players }
-
-const punctuation = ascii_set(",.")
+import ./tests/helpers/transcripts { cards_in }
 
 // The table has been told whether the seat had the card, at each time up to a conviction.
 data Holding { card: Card, seat: Seat, times: List<Bool> }
@@ -19,10 +18,6 @@ data Holding { card: Card, seat: Seat, times: List<Bool> }
 data Conclusion { suspects: List<Card>, seat: Seat, time: Size }
 
 type Listener { holdings: List<Holding> = [], conclusions: List<Conclusion> = [] }
-
-fn cards_in(line: Str) -> List<Card> {
-  line.words().filter_map(word => cards.parse(word.trim_chars(punctuation)))
-}
 
 fn Listener.hear_conviction(edit self, truth: History, accused: Seat, time: Size, lines: [Str]) {
   for line in lines {

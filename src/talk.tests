@@ -5,15 +5,13 @@ import ./cards
 import ./club { game_in }
 import ./game { Game, awaited_in, deal_of }
 import ./tests/helpers/sample_deals { players }
-
-const too_late = "Sorry, your time ran out and the server moved for you."
+import ./tests/helpers/transcripts { key_in, too_late }
 
 data Person { name: Text, id: PlayerId, key: Text = "", prompt: Text = "", is_late: Bool = false }
 
 // Returns what has been sent since the last call.
 fn Person.listen(edit self) -> Text {
   heard = shared_state.change(Shared, (state, _) => state.take_outbox(@id)).text
-  if heard.cut_text("type: rejoin ").1 is some(key) { @key = key[..12] }
   for line in heard.lines() {
     if line.starts_with(">") or line.starts_with("Waiting for") { @prompt = line }
     if line.starts_with("{@name} is out of time") { @is_late = true }
@@ -60,7 +58,7 @@ fn check_line(edit people: List<Person>, seat: Size, edit rng: random.Rng) {
     heard = person.listen()
     if is_late and is_card {
       expect deal_of(the_game()) == before
-      expect heard == if listener == seat { "{too_late}\n{prompt}\n" } else { "" }
+      expect heard == if listener == seat { "{too_late}{prompt}\n" } else { "" }
     } else {
       expect not heard.contains(too_late)
     }
@@ -79,6 +77,7 @@ test "a card is held back just when it's the first line since its player ran out
   })
 
   _ = handle_line(people[0].id, "bots")
+  for edit person in people { person.key = key_in(person.listen()) }
   while deal_of(the_game()).trumps == :spades or deal_of(the_game()).tricks.is_empty() {
     for edit person in people { _ = person.listen() }
     seat = if rng.chance(0.5) { awaited_in(the_game())[0] } else { rng.below(people.size) }

@@ -7,8 +7,8 @@ import ./history { seats }
 import ./refusal { Refusal }
 import ./tests/helpers/draws { any_step, take_step }
 import ./tests/helpers/sample_deals { players }
+import ./tests/helpers/transcripts { words_in }
 
-const punctuation = ascii_set(",.!:")
 const ranks: List<Text> = ["7", "8", "9", "10", "J", "Q", "K", "A"]
 const trumps_in_order: List<Text> = ["spades", "hearts", "diamonds", "clubs"]
 
@@ -44,7 +44,7 @@ fn Scorekeeper.hear(edit self, line: Str) {
     return
   }
 
-  words = line.words().map(word => word.trim_chars(punctuation))
+  words = words_in(line)
   match words {
     ["You're", "dealt", ..] => @start_deal()
     ["==", "Deal", number, "of", "4", suit, ..] =>
