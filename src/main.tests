@@ -1,23 +1,26 @@
 // These tests run the real main on a simulated network and clock.
 import random
 import shared_state
-import server/scenarios { checkpoint, close, send_sigterm, wait, write_bytes, write_bytes_until }
+import server/scenarios { checkpoint, close, wait, write_bytes, write_bytes_until }
 import ./cards { Card, suit_of }
-import ./club { replace_deal, tell_everyone }
+import ./club { replace_deal }
 import ./deal { Deal }
 import ./help
 import ./tests/helpers/sample_deals { layout_without_diamonds_for_bob, players }
+import ./tests/helpers/scenes {
+  call_in, expect_timeout, play, receive, rejoin, seat_ann_alone, seat_four, seat_two, send,
+}
 import ./tests/helpers/transcripts {
   cards_in, dealt_hand, first_to_sit, greeting, key_in, key_notice, last_hand, no_such_key,
   prompted_seat, seat_taken, too_late, words_in,
 }
 
-fn with_server(scenario: fn()) {
+pub fn with_server(scenario: fn()) {
   scenarios.run(main, settings: ["--listen", "0.0.0.0:8090"], scenario)
 }
 
 // For a test that provides `Shared` itself, so that it can reach into the club.
-fn with_server_on_shared_club(scenario: fn()) {
+pub fn with_server_on_shared_club(scenario: fn()) {
   scenarios.run(
     () => {
       serve() catch _ { return 1 }
@@ -26,149 +29,6 @@ fn with_server_on_shared_club(scenario: fn()) {
     settings: ["--listen", "127.0.0.1:8090"],
     scenario,
   )
-}
-
-// Sends text on the named connection, which stays open, and returns what arrives within a second.
-fn send(connection: Str, text: Str) -> Text {
-  write_bytes(connection, text, 1s).bytes().utf8_lossy()
-}
-
-fn receive(connection: Str) -> Text { send(connection, "") }
-
-test "players see who comes to their table and who leaves" with scenarios {
-  with_server(() => {
-    expect receive("ann") == greeting
-    expect send("ann", "join ann\r\n") == first_to_sit
-    _ = send("bob", "join bob\n")
-    _ = send("cy", "join cy attic\n")
-    expect receive("ann") == "bob sits down at table main (2 of 4: ann, bob).\n"
-
-    close("bob")
-    expect receive("ann") == "bob leaves.\n"
-    expect receive("cy") == ""
-    expect write_bytes("ann", "quit\n", 1s).is_closed()
-    expect send("di", "join ann\n") == "{greeting}{first_to_sit}"
-  })
-}
-
-test "a mistake is explained, and the connection stays open" with scenarios {
-  with_server(() => {
-    expect send("ann", "\nhello\n")
-      == "{greeting}Sorry, that isn't a command, but help lists them.\n"
-    _ = send("ann", "join ann\n")
-    expect send("ann", "join bob\n") == "Sorry, you're at a table already.\n"
-    expect send("bob", "join ann\n") == "{greeting}Sorry, someone at that table has that name.\n"
-  })
-}
-
-test "names are letters in any case, and a table isn't told of a visitor who is refused"
-    with scenarios {
-  with_server(() => {
-    expect send("ann", "join Ann ATTIC\n")
-      .starts_with("{greeting}ann sits down at table attic (1 of 4: ann).\n")
-    expect send("bob", "join bob attic2\n") == "{greeting}Sorry, a name is 1 to 12 letters.\n"
-    expect send("bob", "join ANN attic\n") == "Sorry, someone at that table has that name.\n"
-    reply = write_bytes("bob", "quit\n", 1s)
-    expect reply.is_closed() and reply.bytes().is_empty()
-    expect receive("ann") == ""
-  })
-}
-
-test "help is there before and after joining" with scenarios {
-  with_server(() => {
-    expect send("ann", "help\n") == "{greeting}{help.text()}"
-    _ = send("ann", "join ann\n")
-    expect send("ann", "help\n") == help.text()
-  })
-}
-
-test "a line that's too long, or a long silence, ends the connection" with scenarios {
-  with_server(() => {
-    expect send("ann", "x".repeat(1025) + "\n") == "{greeting}That line was too long.\n"
-    _ = send("bob", "join bob\n")
-    wait(31m)
-    expect receive("bob") == "You were silent for too long.\n"
-  })
-}
-
-test "a line may have 1024 bytes, and a silence may last almost 30 minutes" with scenarios {
-  with_server(() => {
-    expect send("ann", "join ann".pad_end(1024) + "\n") == "{greeting}{first_to_sit}"
-    wait(29m)
-    expect send("ann", "help\n") == help.text()
-  })
-}
-
-// Seats ann, and tells her about this many bytes while she reads nothing. Others can't make the
-// server say that much so fast, so this goes straight to the club.
-fn crowd_ann(size: Size) -> Text {
-  _ = send("ann", "join ann conservatory\n")
-  lines = List.filled_by(size / 100, number => "{number}\n".pad_start(100))
-  for line in lines {
-    shared_state.change(Shared, (state, tx) => tell_everyone(edit state, edit tx, line))
-    wait(1ms)
-  }
-
-  lines.join("")
-}
-
-// The simulated network holds 64 KB that ann hasn't read, and then the server holds 64 KB more.
-test "a player who is less than 64 KB behind misses nothing" with scenarios, Shared = club.new() {
-  with_server_on_shared_club(() => {
-    told = crowd_ann(126 << 10)
-    expect receive("ann") == told
-    expect send("ann", "help\n") == help.text()
-  })
-}
-
-test "a player who falls further behind is cut off, and holds nobody up"
-    with scenarios, Shared = club.new() {
-  with_server_on_shared_club(() => {
-    told = crowd_ann(130 << 10)
-    reply = write_bytes("ann", "", 1s)
-    heard = reply.bytes().utf8_lossy()
-    expect reply.is_closed()
-    expect heard.strip_suffix("You fell too far behind.\n") is some(start)
-      and told.starts_with(start)
-    expect send("bob", "join bob conservatory\n").contains("(1 of 4: bob)")
-  })
-}
-
-test "a player who never reads again loses their seat after a minute"
-    with scenarios, Shared = club.new() {
-  with_server_on_shared_club(() => {
-    _ = crowd_ann(70 << 10)
-    wait(50s)
-    expect send("bob", "join bob conservatory\n").contains("(2 of 4: ann, bob)")
-    wait(15s)
-    expect receive("bob") == "ann leaves.\n"
-  })
-}
-
-test "when five join at once, four share a table and one starts the next" with scenarios {
-  with_server(() => {
-    five = players + ["ed"]
-    replies = simulate(only: [], () => tasks.map(five, name => send(name, "join {name}\n")))
-    expect replies.count(reply => reply.contains("(4 of 4")) == 4
-    expect replies.count(reply => reply.contains("(1 of 4")) == 2
-  })
-}
-
-// Starts a game, and returns what each player has been sent.
-fn seat_four() -> List<Text> {
-  replies = players.map(name => send(name, "join {name}\n"))
-  List.filled_by(4, seat => replies[seat] + receive(players[seat]))
-}
-
-test "the fourth player starts the game, and a card that's sent twice is played once"
-    with scenarios {
-  with_server(() => {
-    card = last_hand(seat_four()[0])[0]
-    expect send("bob", "{card}\n") == "Sorry, it isn't your turn.\n"
-    expect send("ann", "{card}\n{card}\n")
-      == "ann plays {card}.\nWaiting for bob.\nSorry, it isn't your turn.\n"
-    expect receive("di") == "ann plays {card}.\nWaiting for bob.\n"
-  })
 }
 
 test "the game goes on when a player's connection drops on their turn" with scenarios {
@@ -209,12 +69,6 @@ test "looking, asking for help and being refused don't buy more time" with scena
     wait(20s)
     expect receive("bob").starts_with("ann is out of time")
   })
-}
-
-// Plays a card, and returns what each seat hears.
-fn play(seat: Int, card: Str) -> List<Text> {
-  reply = send(players[seat], "{card}\n")
-  List.filled_by(4, other => if other == seat { copy reply } else { receive(players[other]) })
 }
 
 test "a player whose card came too late has two minutes for their next turn" with scenarios {
@@ -406,17 +260,6 @@ test "a connection and a key end with their game" with scenarios {
   })
 }
 
-test "bots fill a table, once" with scenarios {
-  with_server(() => {
-    _ = send("ann", "join ann\n")
-    _ = send("bob", "join bob\n")
-    expect send("bob", "bots\n").starts_with("fox, a bot, sits down.\nowl, a bot, sits down.\n")
-    expect last_hand(receive("ann")).size == 8
-    expect send("ann", "bots\n") == "Sorry, the game has started already.\n"
-    expect send("cy", "join cy\n").contains("(1 of 4: cy)")
-  })
-}
-
 // Starts a game in which someone trumps the first trick while they hold the suit that was led.
 // Returns their seat, and a card that would prove it.
 fn steal_first_trick() -> (Int, Card) {
@@ -493,55 +336,6 @@ test "when three accuse one stolen trick at once, one of them is heard" with sce
   })
 }
 
-test "there's nothing to play before the game starts" with scenarios {
-  with_server(() => {
-    expect send("ann", "7H\n") == "{greeting}Sorry, type join NAME first.\n"
-    _ = send("ann", "join ann\n")
-    expect send("ann", "7H\n") == "Sorry, the game hasn't started.\n"
-  })
-}
-
-test "a shutdown doesn't wait for an idle player" with scenarios {
-  with_server(() => {
-    _ = send("ann", "join ann\n")
-    since = checkpoint()
-    send_sigterm()
-    expect since.exit_codes() == [0]
-    expect checkpoint().at - since.at < 1000
-  })
-}
-
-test "a shutdown is announced to players and visitors alike" with scenarios {
-  with_server(() => {
-    _ = send("ann", "join ann\n")
-    _ = receive("visitor")
-    send_sigterm()
-    for name in ["ann", "visitor"] { expect receive(name) == "The server is shutting down.\n" }
-  })
-}
-
-test "the exit code is 2 for a bad option, and 1 for a port that's in use" with scenarios {
-  with_server(() => {
-    for arguments in ["", "--bogus", "--listen 0.0.0.0:8091 --bogus"] {
-      expect scenarios.run_command(arguments).exit_code == 2
-    }
-
-    expect scenarios.run_command("--listen 0.0.0.0:8090").exit_code == 1
-  })
-}
-
-// Ann and bob start a game with bots, and ann is to lead. Returns what each has been sent.
-fn seat_two() -> (Text, Text) {
-  _ = send("ann", "join ann\n")
-  _ = send("bob", "join bob\n")
-  (send("ann", "bots\n"), receive("bob"))
-}
-
-// Gives a key on a new connection, and returns what follows the greeting.
-fn rejoin(connection: Str, key: Str) -> Text {
-  send(connection, "rejoin {key}\n").strip_prefix(greeting) else panic("no greeting")
-}
-
 test "each person is told one key of 12 letters, which nobody else is sent" with scenarios {
   with_server(() => {
     heard = seat_four()
@@ -551,10 +345,6 @@ test "each person is told one key of 12 letters, which nobody else is sent" with
       for other in 0..4 { expect heard[other].contains(key) == (other == seat) }
     }
   })
-}
-
-test "the greeting and help mention rejoin" {
-  expect greeting.contains("rejoin KEY") and help.text().contains("rejoin KEY")
 }
 
 test "a second connection takes the seat from one that's still open" with scenarios {
@@ -609,14 +399,6 @@ test "a refused rejoin leaves the connection open, and a key ends with quit" wit
     expect send("laptop", "rejoin {key_in(bob)}\n") == "Sorry, you're at a table already.\n"
     expect receive("bob") == ""
   })
-}
-
-// Listens until the server moves for a player, and expects that this long after `start`. The server
-// looks at the clock once a second.
-fn expect_timeout(listener: Str, name: Str, start: Int, after: Duration) {
-  reply = write_bytes_until(listener, "", 3m, reply => reply.contains(" is out of time"))
-  expect reply.body.starts_with("{name} is out of time")
-  expect after - 500ms <= Duration.from_ms(checkpoint().at - start) <= after + 1.5s
 }
 
 test "a player who is back within a minute has the rest of their turn" with scenarios {
@@ -743,9 +525,6 @@ test "a line that's too long is a drop too" with scenarios {
   })
 }
 
-// Ann starts a game alone with bots. Returns what she has been sent.
-fn seat_ann_alone() -> Text { send("ann", "join ann\nbots\n") }
-
 test "a game that nobody is connected to is kept for 30 minutes in a row" with scenarios {
   with_server(() => {
     var heard = seat_ann_alone()
@@ -835,16 +614,6 @@ test "when several give one key at once, one of them has the seat" with scenario
     card = last_hand(ann)[0]
     expect send(devices[winner], "{card}\n") == "ann plays {card}.\nWaiting for bob.\n"
   })
-}
-
-// Connects, sends the text, reads as far as `last_words` and hangs up. That's far quicker than
-// `send`, which waits to be sure that nothing more is coming.
-fn call_in(text: Str, last_words: Str) -> Text {
-  connection = net.connect(net.any_host(scenarios.main_host().address()), scenarios.port)
-  connection.add(text)
-  var heard = List<u8>()
-  while not heard.contains(last_words) and connection.next() is some(more) { heard.append(more) }
-  heard.utf8_lossy()
 }
 
 test "someone who keeps joining and hanging up can't flood a waiting player" with scenarios {
