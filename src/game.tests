@@ -1,42 +1,14 @@
 import random
 import tasks
-import ./tests/helpers/sample_deals {
-  card, cards_named, layout_without_diamonds_for_bob, players, usual_layout,
+import ./tests/helpers/sample_deals { card, cards_named, players, usual_layout }
+import ./tests/helpers/sample_games {
+  after_fib, game_without_diamonds_for_bob, play_in_turn, play_out_tricks, run, usual_game,
 }
 import ./tests/helpers/transcripts { cards_in }
 
-fn game_from(dealt: history.Layout) -> Game {
-  Game { names: players, attendance: Attendance(4), deal: Deal(dealt, :spades, 0) }
-}
-
-fn usual_game() -> Game { game_from(usual_layout()) }
-
-// Carries out lines such as "ann play AH", and returns what the last of them tells each seat.
-fn Game.run(edit self, lines: [Str]) -> List<Text> {
-  for line in lines {
-    for seat in seats { _ = @take_mail(seat) }
-    (name, rest) = line.cut(' ')
-    :act(action) = command.parse(rest else "") else panic("not an action")
-    @act(players.find(name) else panic("not a player"), action)
-  }
-
-  copy @mail
-}
-
-fn Game.play_out_tricks(edit self) {
-  while @deal.turn() is some(seat) { @act(seat, :play(@deal.hand(seat)[0])) }
-}
-
-// Bob trumps the first trick while he holds 9H.
-fn after_fib() -> Game {
-  var game = usual_game()
-  _ = game.run(["ann AH", "bob 9S", "cy JC", "di 7H"])
-  game
-}
-
 test "a play is announced, and only the next player is shown a hand" {
   var game = usual_game()
-  mail = game.run(["ann play AH", "bob 9s"])
+  mail = run(edit game, ["ann play AH", "bob 9s"])
   announcement = "bob plays 9S, claiming to have no hearts.\n"
   expect mail[0] == "{announcement}Waiting for cy.\n"
   expect mail[2]
@@ -45,7 +17,7 @@ test "a play is announced, and only the next player is shown a hand" {
 
 test "look shows the deal so far, to the player who asked" {
   var game = usual_game()
-  mail = game.run(["ann AH", "bob 9S", "cy JC", "di 7H", "bob 9D", "ann look"])
+  mail = run(edit game, ["ann AH", "bob 9S", "cy JC", "di 7H", "bob 9D", "ann look"])
   expect mail[1..].all(text => text.is_empty())
   expect mail[0] == """
     == Deal 1 of 4: spades are trumps ==
@@ -61,14 +33,14 @@ test "look shows the deal so far, to the player who asked" {
 test "a game is four deals, and goes to the highest score" {
   var game = Game(players)
   for _ in 0..4 {
-    game.play_out_tricks()
+    play_out_tricks(edit game)
     for seat in seats { game.act(seat, :ready) }
   }
 
   scores = seats.map(seat => game.score(seat))
   expect game.is_over() and scores.sum() == 4 * 48
-  expect game.mail[0].contains("== Deal 4 of 4: clubs are trumps ==")
-  last_line = game.mail[0].lines().last() else ""
+  expect mail_for(game, 0).contains("== Deal 4 of 4: clubs are trumps ==")
+  last_line = mail_for(game, 0).lines().last() else ""
   for seat in seats {
     expect last_line.contains(players[seat]) == (scores[seat] == scores.max())
   }
@@ -76,21 +48,23 @@ test "a game is four deals, and goes to the highest score" {
 
 test "only the two players in a pass see its cards" {
   var game = usual_game()
-  expect game.run(["ann pass AH ed"]) fails :unknown_player
-  mail = game.run(["ann pass AH cy"])
+  expect run(edit game, ["ann pass AH ed"]) fails :unknown_player
+  mail = run(edit game, ["ann pass AH cy"])
   expect mail[0] == "ann passes AH face down to cy.\nWaiting for cy.\n"
   expect mail[1] == "ann passes a card face down to cy.\nWaiting for cy.\n"
   expect mail[2].contains("> Your turn to hand ann a card with pass CARD (")
 
-  expect game.run(["cy pass JC"])[3] == "cy passes a card face down to ann.\nWaiting for ann.\n"
-  expect game.run(["cy look"])[2].contains("trick 1, ann passed AH to cy, and got JC back.")
-  expect game.run(["di look"])[3].contains("trick 1, ann passed a card to cy, and got one back.")
+  expect run(edit game, ["cy pass JC"])[3]
+    == "cy passes a card face down to ann.\nWaiting for ann.\n"
+  expect run(edit game, ["cy look"])[2].contains("trick 1, ann passed AH to cy, and got JC back.")
+  expect run(edit game, ["di look"])[3]
+    .contains("trick 1, ann passed a card to cy, and got one back.")
 }
 
 test "handing a card back, even the one that was passed, doesn't use up a pass" {
   var game = game_without_diamonds_for_bob()
-  _ = game.run(["ann pass AH bob", "bob pass AH", "ann AH", "bob pass 8H cy"])
-  expect game.run(["ann look"])[0].ends_with("""
+  _ = run(edit game, ["ann pass AH bob", "bob pass AH", "ann AH", "bob pass 8H cy"])
+  expect run(edit game, ["ann look"])[0].ends_with("""
     Before playing in trick 1, ann passed AH to bob, and got AH back.
     Before playing in trick 1, bob passed a card to cy.
     Earlier you held AH
@@ -101,7 +75,7 @@ test "handing a card back, even the one that was passed, doesn't use up a pass" 
 
 test "everyone hears a verdict, and look recalls it" {
   var game = after_fib()
-  mail = game.run(["bob 9H", "di accuse bob 1 played 9H"])
+  mail = run(edit game, ["bob 9H", "di accuse bob 1 played 9H"])
   expect mail[0] == mail[1] and mail[0] == mail[3]
   expect mail[0] == """
 
@@ -116,8 +90,8 @@ test "everyone hears a verdict, and look recalls it" {
 
     """
 
-  expect game.run(["ann accuse cy 1 held KH"])[0].contains("ann pays cy a fine of 2.")
-  overview = game.run(["cy look"])[2]
+  expect run(edit game, ["ann accuse cy 1 held KH"])[0].contains("ann pays cy a fine of 2.")
+  overview = run(edit game, ["cy look"])[2]
   expect overview.contains("di 7H (6 to ann, rewound from bob)\n")
   expect overview.contains("di proved that bob fibbed in trick 1.\n")
   expect overview.contains("ann failed to prove that cy fibbed in trick 1.\n")
@@ -125,23 +99,23 @@ test "everyone hears a verdict, and look recalls it" {
 
 test "after the last trick, accusations are heard until everyone is ready" {
   var game = after_fib()
-  expect game.run(["ann ready"]) fails :still_playing
-  game.play_out_tricks()
-  mail = game.run(["ann ready", "bob ready"])
+  expect run(edit game, ["ann ready"]) fails :still_playing
+  play_out_tricks(edit game)
+  mail = run(edit game, ["ann ready", "bob ready"])
   expect mail[0] == "Waiting for cy and di.\n"
   expect mail[2] == "> Last call for accusations. Type look, accuse or ready.\n"
 
-  expect game.run(["bob ready"]) fails :already_ready
-  expect game.run(["cy ready", "di accuse bob 1 played 9H"])[0].contains("GUILTY")
-  expect game.run(["di ready"])[0].contains("== Deal 2 of 4")
-  expect game.run(["ann accuse cy 1 played 1"]) fails :trick_not_finished
+  expect run(edit game, ["bob ready"]) fails :already_ready
+  expect run(edit game, ["cy ready", "di accuse bob 1 played 9H"])[0].contains("GUILTY")
+  expect run(edit game, ["di ready"])[0].contains("== Deal 2 of 4")
+  expect run(edit game, ["ann accuse cy 1 played 1"]) fails :trick_not_finished
 }
 
 test "a conviction names just the evidence that it needs" {
   var game = after_fib()
-  _ = game.run(["bob pass 8C ann", "ann pass 7C", "bob 9H", "cy QC", "di 8H", "ann KH"])
+  _ = run(edit game, ["bob pass 8C ann", "ann pass 7C", "bob 9H", "cy QC", "di 8H", "ann KH"])
   cited = each("played 9H held 7C", "played 1 2 held QH 7C 7S")
-  expect game.run(["ann accuse bob 1 {cited}"])[2].contains("""
+  expect run(edit game, ["ann accuse bob 1 {cited}"])[2].contains("""
     enough:
       In trick 2, bob played 9H.
       ann was dealt 7C, and passed it to bob in trick 2.
@@ -152,8 +126,8 @@ test "a conviction names just the evidence that it needs" {
 
 test "an acquittal tells an honest story, which needn't be the true one" {
   var game = after_fib()
-  _ = game.run(["bob pass 8C ann", "ann pass 7C", "bob 9H"])
-  expect game.run(["di accuse bob 1 played 9H"])[2].contains("""
+  _ = run(edit game, ["bob pass 8C ann", "ann pass 7C", "bob 9H"])
+  expect run(edit game, ["di accuse bob 1 played 9H"])[2].contains("""
     NOT PROVED. Going only by what was cited, it could have gone like this:
       In trick 1, bob held 7S 8S 9S 10S JS QS AS 7D, with no hearts.
       bob got 9H from ann in trick 2, and played it in trick 2.
@@ -164,21 +138,15 @@ test "an acquittal tells an honest story, which needn't be the true one" {
 // Bob has no diamonds, so he's honest when he trumps the third of these tricks.
 const honest_tricks = "AC 7C 10C JC  AH 8H 10H QH  AD 9S 9D QD  9H JH KH 7H  KC 7D 8C 10D  AS 7S 10S QS  KD 8D JS JD  9C KS QC 8S"
 
-fn game_without_diamonds_for_bob() -> Game { game_from(layout_without_diamonds_for_bob()) }
-
-fn Game.play_in_turn(edit self, played: [Card]) {
-  for each_card in played { @act(@deal.turn() else panic("it's over"), :play(each_card)) }
-}
-
 fn after_honest_plays(count: Size) -> Game {
   var game = game_without_diamonds_for_bob()
-  game.play_in_turn(cards_named(honest_tricks)[..count])
+  play_in_turn(edit game, cards_named(honest_tricks)[..count])
   game
 }
 
 // Accuses bob of fibbing in trick 3, and returns the hand in his story, and the lines after it.
 fn Game.acquit_bob(edit self, accuser: Str, cited: Str) -> (List<Card>, List<Text>) {
-  lines = @run(["{accuser} accuse bob 3 {cited}"])[3].lines().map(line => copy line)
+  lines = run(edit self, ["{accuser} accuse bob 3 {cited}"])[3].lines().map(line => copy line)
   expect lines[2] == "NOT PROVED. Going only by what was cited, it could have gone like this:"
   held = lines[3].strip_prefix("  In trick 3, bob held ")?.strip_suffix(", with no diamonds.")
   hand = cards_named(held else panic("no hand"))
@@ -219,9 +187,10 @@ test "at the last call of a deal with no passes, a story has the real hand" {
 
 test "a story explains a cited card of the led suit by a pass" {
   var game = after_honest_plays(12)
-  _ = game.run(["bob pass 8C ann", "ann pass 7D"])
-  game.play_in_turn(
-    cards_named("9H JH KH 7H  KC 8C 9C 10D  AS 7S 10S QS  KD 8D 7D JD  QC 8S JS KS")
+  _ = run(edit game, ["bob pass 8C ann", "ann pass 7D"])
+  play_in_turn(
+    edit game,
+    cards_named("9H JH KH 7H  KC 8C 9C 10D  AS 7S 10S QS  KD 8D 7D JD  QC 8S JS KS"),
   )
   (hand, rest) = game.acquit_bob("cy", "played 7D")
   expect count_among(hand, "9S 10S JS 9H 9C") == 5 and count_among(hand, "7S 8S 7H 8C") == 1
@@ -234,27 +203,28 @@ test "a story explains a cited card of the led suit by a pass" {
 
 test "an acquittal shows no hand if the plays that weren't cited prove the fib" {
   var game = game_without_diamonds_for_bob()
-  game.play_in_turn(cards_named("AC 9S 10C JC  7C"))
-  expect game.run(["di accuse bob 1 played JC"])[0].contains("""
+  play_in_turn(edit game, cards_named("AC 9S 10C JC  7C"))
+  expect run(edit game, ["di accuse bob 1 played JC"])[0].contains("""
     while holding clubs.
     NOT PROVED. Going only by what was cited, it could have been honest.
     di pays bob a fine of 2. Scores: ann 0, bob 8, cy 0, di -2.
     """)
-  expect game.run(["ann accuse bob 1 played 7C"])[0].contains("GUILTY")
+  expect run(edit game, ["ann accuse bob 1 played 7C"])[0].contains("GUILTY")
 }
 
 // Bob has fibbed in two tricks, and has just handed 9H to di.
 fn after_two_fibs_and_a_pass() -> Game {
   var game = game_without_diamonds_for_bob()
-  game.play_in_turn(cards_named("AH 7C 10H QH  7H 8C JH KH"))
-  _ = game.run(["di pass KC bob", "bob pass 9H"])
+  play_in_turn(edit game, cards_named("AH 7C 10H QH  7H 8C JH KH"))
+  _ = run(edit game, ["di pass KC bob", "bob pass 9H"])
   game
 }
 
 test "an acquittal shows no hand if an earlier conviction's facts prove the fib" {
   var game = after_two_fibs_and_a_pass()
-  expect game.run(["di accuse bob 2 held 9H"])[0].contains("bob must have held 9H in trick 2.")
-  expect game.run(["cy accuse bob 1 played 2"])[0].contains("""
+  expect run(edit game, ["di accuse bob 2 held 9H"])[0]
+    .contains("bob must have held 9H in trick 2.")
+  expect run(edit game, ["cy accuse bob 1 played 2"])[0].contains("""
     NOT PROVED. Going only by what was cited, it could have been honest.
     cy pays bob a fine of 2. Scores: ann 7, bob -1, cy -2, di 8.
     """)
@@ -263,15 +233,15 @@ test "an acquittal shows no hand if an earlier conviction's facts prove the fib"
 // Bob is honest in trick 1, and is convicted in trick 3 by the 9H that he hands to ann.
 fn after_conviction_by_a_held_card(cited: Str) -> Game {
   var game = game_without_diamonds_for_bob()
-  game.play_in_turn(cards_named("AD 9S 9D QD  7C 10C JC AC  AH 8C 10H QH"))
-  expect game.run(["ann pass 7D bob", "bob pass 9H", "ann accuse bob 3 {cited}"])[0]
+  play_in_turn(edit game, cards_named("AD 9S 9D QD  7C 10C JC AC  AH 8C 10H QH"))
+  expect run(edit game, ["ann pass 7D bob", "bob pass 9H", "ann accuse bob 3 {cited}"])[0]
     .contains("ann got 9H from bob in trick 4, and still holds it.")
   game
 }
 
 // Returns the hand in the story, and the lines after it.
 fn Game.acquit_bob_in_trick_1(edit self) -> (List<Card>, List<Text>) {
-  lines = @run(["cy accuse bob 1 played 1"])[3].lines().map(line => copy line)
+  lines = run(edit self, ["cy accuse bob 1 played 1"])[3].lines().map(line => copy line)
   held = lines[3].strip_prefix("  In trick 1, bob held ")?.strip_suffix(", with no diamonds.")
   (cards_named(held else panic("no hand")), copy lines[4..])
 }
@@ -286,7 +256,7 @@ test "a story fits the held card that an earlier conviction listed" {
 
 test "a listed card may have moved on since its conviction" {
   var game = after_conviction_by_a_held_card("held 9H")
-  game.play_in_turn(cards_named(each("9H", "7H")))
+  play_in_turn(edit game, cards_named(each("9H", "7H")))
   expect game.acquit_bob_in_trick_1().0.has(card("9H"))
 }
 
@@ -303,8 +273,8 @@ test "a held card that was cited and not listed has no bearing on a later story"
 
 test "a conviction lists no play that wasn't cited" {
   var game = game_without_diamonds_for_bob()
-  game.play_in_turn(cards_named("AC 9S 10C JC  7C"))
-  expect game.run(["ann accuse bob 1 played 7C"])[0].contains("""
+  play_in_turn(edit game, cards_named("AC 9S 10C JC  7C"))
+  expect run(edit game, ["ann accuse bob 1 played 7C"])[0].contains("""
     GUILTY. No honest history fits the evidence, of which this much is enough:
       In trick 2, bob played 7C.
       With no pass to hide behind, bob must have held 7C in trick 1.
@@ -315,10 +285,10 @@ test "a conviction lists no play that wasn't cited" {
 
 test "a pass explains only one of two cards, and a fib that lost its trick rewinds nothing" {
   var game = game_without_diamonds_for_bob()
-  game.play_in_turn(cards_named("AH 7C 10H QH"))
-  _ = game.run(["ann pass 7D bob", "bob pass 8C"])
-  game.play_in_turn(cards_named("7H 8H JH KH  KD 8D 9H 9D"))
-  expect game.run(["cy accuse bob 1 played 8H 9H"]).all(heard => heard.contains("""
+  play_in_turn(edit game, cards_named("AH 7C 10H QH"))
+  _ = run(edit game, ["ann pass 7D bob", "bob pass 8C"])
+  play_in_turn(edit game, cards_named("7H 8H JH KH  KD 8D 9H 9D"))
+  expect run(edit game, ["cy accuse bob 1 played 8H 9H"]).all(heard => heard.contains("""
     GUILTY. No honest history fits the evidence, of which this much is enough:
       In trick 2, bob played 8H.
       In trick 3, bob played 9H.
@@ -329,11 +299,11 @@ test "a pass explains only one of two cards, and a fib that lost its trick rewin
 
 test "a conviction by counting gives the count" {
   var game = usual_game()
-  _ = game.run(["ann 7S", "bob 9S", "cy JS", "di AS", "di AD", "ann 7D", "bob 9D", "cy JD"])
-  _ = game.run(["di AC", "ann 7C", "bob 8C", "cy JC", "di KC", "ann 8D", "bob 9C", "cy QC"])
-  _ = game.run(["di 7H", "ann 8S", "bob 10S", "cy QS", "cy KS", "di 8H", "ann QH", "bob 10C"])
-  _ = game.run(["cy QD", "di 10H", "ann KH", "bob 10D", "cy KD", "di JH", "ann AH", "bob 9H"])
-  expect game.run(["cy accuse bob 5 played 1 2 3 4 6 10S QS 8S QD 10D KD"])[0].contains("""
+  _ = run(edit game, ["ann 7S", "bob 9S", "cy JS", "di AS", "di AD", "ann 7D", "bob 9D", "cy JD"])
+  _ = run(edit game, ["di AC", "ann 7C", "bob 8C", "cy JC", "di KC", "ann 8D", "bob 9C", "cy QC"])
+  _ = run(edit game, ["di 7H", "ann 8S", "bob 10S", "cy QS", "cy KS", "di 8H", "ann QH", "bob 10C"])
+  _ = run(edit game, ["cy QD", "di 10H", "ann KH", "bob 10D", "cy KD", "di JH", "ann AH", "bob 9H"])
+  expect run(edit game, ["cy accuse bob 5 played 1 2 3 4 6 10S QS 8S QD 10D KD"])[0].contains("""
       In trick 8, cy played KD.
       That leaves 4 cards of bob's hand to account for, and the rest of the deck has 3 outside hearts.
     bob pays cy
@@ -345,63 +315,28 @@ test "the table hears the same from a real fib as from an honest play with the s
   var layout = usual_layout()
   layout.swap(card("9H"), card("QC"))
   var honest = game_from(layout)
-  _ = honest.run(["ann AH", "bob 9S", "cy JC", "di 7H", "bob pass 8C cy", "cy pass 9H", "bob 9H"])
+  _ = run(edit honest, [
+    "ann AH", "bob 9S", "cy JC", "di 7H", "bob pass 8C cy", "cy pass 9H", "bob 9H",
+  ])
   var fibbed = after_fib()
-  _ = fibbed.run(["bob pass 8C cy", "cy pass QC", "bob 9H"])
+  _ = run(edit fibbed, ["bob pass 8C cy", "cy pass QC", "bob 9H"])
 
   for line in ["di accuse bob 1 played 1 9H held 8H 10H JH", "ann accuse bob 1 held QH KH"] {
-    heard = fibbed.run([line])
-    expect heard[0].contains("NOT PROVED") and heard[0] == honest.run([line])[0]
+    heard = run(edit fibbed, [line])
+    expect heard[0].contains("NOT PROVED") and heard[0] == run(edit honest, [line])[0]
   }
 }
 
 test "a stand-in answers a pass that was waiting for the leaver, and doesn't hold up the last call" {
   var game = usual_game()
-  _ = game.run(["ann pass AH cy"])
+  _ = run(edit game, ["ann pass AH cy"])
   game.hand_to_stand_in(2)
-  expect game.mail[0].contains("takes over for cy.\ncy passes JD face down to ann.\n> Your turn")
+  expect mail_for(game, 0)
+    .contains("takes over for cy.\ncy passes JD face down to ann.\n> Your turn")
 
-  game.play_out_tricks()
-  expect game.run(["ann ready", "bob ready"])[0] == "Waiting for di.\n"
-  expect game.run(["di ready"])[0].contains("== Deal 2 of 4")
-}
-
-test "a player who ran out of time gets less of it, until they type something" {
-  var game = usual_game()
-  expect game.out_of_time(Clock.monotonic() + 119s).is_empty()
-  game.enforce_clocks(Clock.monotonic() + 2m)
-  expect game.mail[1].starts_with(
-    "ann is out of time, so the server makes an honest move.\nann plays AH."
-  )
-
-  _ = game.run(["bob 9H", "cy JC", "di 7H"])
-  expect game.out_of_time(Clock.monotonic() + 10s) == [0]
-  game.note_line(0)
-  expect game.out_of_time(Clock.monotonic() + 119s).is_empty()
-}
-
-test "an accusation that's heard starts the clock again, whoever makes it" {
-  var game = after_fib()
-  _ = tasks.sleep(1m)
-  _ = game.run(["{each("bob", "di")} accuse cy 1 played 1"])
-  expect game.out_of_time(Clock.monotonic() + 119s).is_empty()
-  expect game.out_of_time(Clock.monotonic() + 2m) == [1]
-}
-
-test "the last call can't be dragged out by looking, or by others getting ready" {
-  var game = usual_game()
-  game.play_out_tricks()
-  _ = tasks.sleep(1m)
-  _ = game.run(["ann ready", "bob look"])
-  expect game.out_of_time(Clock.monotonic() + 1m) == [1, 2, 3]
-  game.enforce_clocks(Clock.monotonic() + 1m)
-  expect game.deals_finished == 1 and game.out_of_time(Clock.monotonic() + 9s).is_empty()
-}
-
-test "the last person at a table has no time limit" {
-  var game = usual_game()
-  for seat in 1..4 { game.hand_to_stand_in(seat) }
-  expect game.out_of_time(Clock.monotonic() + 24h).is_empty()
+  play_out_tricks(edit game)
+  expect run(edit game, ["ann ready", "bob ready"])[0] == "Waiting for di.\n"
+  expect run(edit game, ["di ready"])[0].contains("== Deal 2 of 4")
 }
 
 test "a return starts the clock only if one person was left, and ends the short limit" {
@@ -413,23 +348,23 @@ test "a return starts the clock only if one person was left, and ends the short 
   game.rejoin(0)
   game.rejoin(1)
   time_left = if leavers == 3 { 2m } else { 1m }
-  expect game.out_of_time(Clock.monotonic() + time_left - 1s).is_empty()
-  expect game.out_of_time(Clock.monotonic() + time_left) == [0]
+  expect out_of_time_after(game, time_left - 1s).is_empty()
+  expect out_of_time_after(game, time_left) == [0]
 }
 
 test "a player who returns for the last call is asked, unless they were ready" {
   var game = usual_game()
-  game.play_out_tricks()
-  _ = game.run(["ann ready"])
+  play_out_tricks(edit game)
+  _ = run(edit game, ["ann ready"])
   for seat in 0..2 {
     game.hand_to_stand_in(seat)
     game.rejoin(seat)
   }
 
-  expect game.mail[1].ends_with("> Last call for accusations. Type look, accuse or ready.\n")
+  expect mail_for(game, 1).ends_with("> Last call for accusations. Type look, accuse or ready.\n")
   game.rejoin(0)
-  expect game.mail[0].ends_with("You hold nothing\nWaiting for bob and cy and di.\n")
-  expect game.run(["ann ready"]) fails :already_ready
+  expect mail_for(game, 0).ends_with("You hold nothing\nWaiting for bob and cy and di.\n")
+  expect run(edit game, ["ann ready"]) fails :already_ready
 }
 
 test "bots play whole games, and never convict a person who follows suit" {
@@ -438,18 +373,19 @@ test "bots play whole games, and never convict a person who follows suit" {
     expect game.names == ["owl", "fox", "rook", "stoat"]
     while not game.is_over() { game.act(0, bot.honest_action(game.deal, 0)) }
     expect seats.sum(seat => game.score(seat)) == 4 * 48
-    expect not game.mail[0].contains("accuses owl")
+    expect not mail_for(game, 0).contains("accuses owl")
   }
 }
 
 test "the fibs that got away are told when the deal is over, and not before" {
   var game = after_fib()
-  game.play_out_tricks()
+  play_out_tricks(edit game)
   is_caught = each(true, false)
-  if is_caught { _ = game.run(["di accuse bob 1 played 9H"]) }
-  expect not game.run(["ann ready", "bob ready", "cy ready", "ann look"])[0].contains("got away")
+  if is_caught { _ = run(edit game, ["di accuse bob 1 played 9H"]) }
+  expect not run(edit game, ["ann ready", "bob ready", "cy ready", "ann look"])[0]
+    .contains("got away")
 
-  heard = game.run(["di ready"])[0]
+  heard = run(edit game, ["di ready"])[0]
   expect heard.contains("bob got away with a fib in trick 1.") == not is_caught
   expect not heard.contains("cy got away with a fib in trick 1.")
 
@@ -499,3 +435,13 @@ pub fn deal_of(game: Game) -> Deal { game.deal }
 pub fn mail_for(game: Game, seat: Seat) -> Text { game.mail[seat] }
 
 pub fn with_deal(game: Game, take deal: Deal) -> Game { Game { ..game, deal } }
+
+pub fn game_from(dealt: history.Layout) -> Game {
+  Game { names: players, attendance: Attendance(4), deal: Deal(dealt, :spades, 0) }
+}
+
+pub fn out_of_time_after(game: Game, wait: Duration) -> List<Seat> {
+  game.out_of_time(Clock.monotonic() + wait)
+}
+
+pub fn deals_finished_in(game: Game) -> Size { game.deals_finished }

@@ -1,18 +1,14 @@
 // These tests run the real main on a simulated network and clock.
-import random
-import shared_state
-import server/scenarios { checkpoint, close, wait, write_bytes, write_bytes_until }
+import server/scenarios { checkpoint, close, wait, write_bytes }
 import ./cards { Card, suit_of }
-import ./club { replace_deal }
-import ./deal { Deal }
 import ./help
-import ./tests/helpers/sample_deals { layout_without_diamonds_for_bob, players }
+import ./tests/helpers/sample_deals { players }
 import ./tests/helpers/scenes {
   call_in, expect_timeout, play, receive, rejoin, seat_ann_alone, seat_four, seat_two, send,
 }
 import ./tests/helpers/transcripts {
   cards_in, dealt_hand, first_to_sit, greeting, key_in, key_notice, last_hand, no_such_key,
-  prompted_seat, seat_taken, too_late, words_in,
+  prompted_seat, seat_taken, words_in,
 }
 
 pub fn with_server(scenario: fn()) {
@@ -42,186 +38,6 @@ test "the game goes on when a player's connection drops on their turn" with scen
     heard = receive("bob")
     expect heard.starts_with("An honest stand-in takes over for ann.\nann plays ")
     expect last_hand(heard).size == 8
-  })
-}
-
-test "a deal ends even if nobody types anything" with scenarios {
-  with_server(() => {
-    _ = seat_four()
-    wait(100s)
-    expect receive("bob") == ""
-    wait(20s)
-    expect receive("bob").starts_with("ann is out of time")
-    for _ in 0..2 { wait(8m) }
-    expect receive("bob").contains("Deal 1 is over.")
-  })
-}
-
-test "looking, asking for help and being refused don't buy more time" with scenarios {
-  with_server(() => {
-    _ = seat_four()
-    for _ in 0..3 {
-      wait(35s)
-      _ = send("ann", "look\nhelp\nready\npass 7S\naccuse bob 1 held 7S\n")
-    }
-
-    expect receive("bob") == ""
-    wait(20s)
-    expect receive("bob").starts_with("ann is out of time")
-  })
-}
-
-test "a player whose card came too late has two minutes for their next turn" with scenarios {
-  with_server(() => {
-    card = last_hand(seat_four()[0])[0]
-    wait(125s)
-    expect send("ann", "{card}\n").ends_with("{too_late}Waiting for bob.\n")
-
-    var heard = players.map(receive)
-    while prompted_seat(heard) != 0 {
-      seat = prompted_seat(heard)
-      heard = play(seat, last_hand(heard[seat])[0])
-    }
-
-    wait(115s)
-    expect receive("ann") == ""
-    wait(10s)
-    expect receive("ann").starts_with("ann is out of time")
-  })
-}
-
-const di_to_follow_hearts =
-  "> Your turn to follow hearts, or fib (spades are trumps). You hold AS | QH KH | QD KD | QC KC\n"
-
-// The server plays JC for di at the end of the first trick, which ann wins.
-fn let_di_run_out_of_time() {
-  _ = seat_four()
-  deal = Deal(layout_without_diamonds_for_bob(), :spades, 0)
-  shared_state.change(Shared, (state, _) => replace_deal(edit state, deal))
-  for seat, card in ["AC", "7C", "10C"] { _ = play(seat, card) }
-  wait(2m)
-  for name in players {
-    expect receive(name).contains("honest move.\ndi plays JC.\n")
-  }
-}
-
-fn lead_hearts_round_to_di() {
-  for seat, card in ["AH", "8H", "10H"] { _ = play(seat, card) }
-}
-
-test "a card that comes after its turn ran out isn't played in the next trick"
-    with scenarios, Shared = club.new() {
-  with_server_on_shared_club(() => {
-    let_di_run_out_of_time()
-    lead_hearts_round_to_di()
-    expect play(3, each("KC", "play QH", "7S")) == ["", "", "", "{too_late}{di_to_follow_hearts}"]
-    wait(30s)
-    expect play(3, "QH").all(heard => heard.starts_with("di plays QH.\n"))
-  })
-}
-
-test "a late pass is refused once" with scenarios, Shared = club.new() {
-  with_server_on_shared_club(() => {
-    let_di_run_out_of_time()
-    lead_hearts_round_to_di()
-    expect play(3, "pass QD ann") == ["", "", "", "{too_late}{di_to_follow_hearts}"]
-    expect send("di", "pass QD ann\n") == "di passes QD face down to ann.\nWaiting for ann.\n"
-  })
-}
-
-test "after any other first line, a card is played at the first try"
-    with scenarios, Shared = club.new() {
-  with_server_on_shared_club(() => {
-    let_di_run_out_of_time()
-    lead_hearts_round_to_di()
-    (line, answer) = each(
-      ("look", "== Deal 1 of 4"),
-      ("ready", "Sorry, the last trick"),
-      ("play 6S", "Sorry, a card is written"),
-      ("", "di plays"),
-    )
-    heard = send("di", "{line}\nQH\n")
-    expect heard.starts_with(answer) and heard.contains("di plays QH.\n")
-  })
-}
-
-test "a late card is refused as late on someone else's turn too"
-    with scenarios, Shared = club.new() {
-  with_server_on_shared_club(() => {
-    let_di_run_out_of_time()
-    expect play(3, "KC") == ["", "", "", "{too_late}Waiting for ann.\n"]
-    expect send("di", "KC\n") == "Sorry, it isn't your turn.\n"
-  })
-}
-
-test "a card is held back after a last call's time has run out too" with scenarios {
-  with_server(() => {
-    var heard = seat_four()
-    for _ in 0..32 {
-      seat = prompted_seat(heard)
-      heard = play(seat, last_hand(heard[seat])[0])
-    }
-
-    wait(2m)
-    told = receive("bob")
-    prompt = told.lines().last() else ""
-    expect told.contains("== Deal 2 of 4") and prompt.starts_with("> Your turn to lead")
-    card = last_hand(told)[0]
-    expect send("bob", "{card}\n") == "{too_late}{prompt}\n"
-    expect send("bob", "{card}\n") == "bob plays {card}.\nWaiting for cy.\n"
-  })
-}
-
-// A line that a player might type, and that doesn't move the game on if they don't hold `card`.
-fn any_idle_line(card: Str, edit rng: random.Rng) -> Text {
-  name = players[rng.below(4)]
-  lines: List<Text> = [
-    card,
-    "pass {card}",
-    "pass {card} {name}",
-    "accuse {name} {rng.between(0, 9)} held {card}",
-    "join {name}",
-    "ready",
-    "look",
-    "help",
-    "bots",
-    "play 6S",
-    "wait for me",
-    "",
-  ]
-  rng.choice(lines) else panic("no lines")
-}
-
-// Listens on ann's connection until the server moves for someone, and returns their seat.
-fn next_to_run_out_of_time() -> Int {
-  reply = write_bytes_until("ann", "", 3m, reply => reply.contains(" is out of time"))
-  name = reply.body.cut_text(" is out of time").0.words().last() else ""
-  players.find(name) else panic("nobody ran out of time")
-}
-
-test "a player has two minutes, unless they've typed nothing since they last ran out of time" (
-  seed: u32,
-) with scenarios {
-  with_server(() => {
-    var rng = random.new(seed), is_silent = [false; 4]
-    hands = seat_four().map(dealt_hand)
-    _ = next_to_run_out_of_time()
-    is_silent[0] = true
-    for _ in 0..12 {
-      turn_start = checkpoint().at
-      for seat, name in players {
-        if rng.chance(0.75) { continue }
-        card = rng.choice(hands[(seat + 1) % 4]) else panic("an empty hand")
-        _ = send(name, "{any_idle_line(cards.name(card), edit rng)}\n")
-        is_silent[seat] = false
-      }
-
-      late = next_to_run_out_of_time()
-      seconds = (checkpoint().at - turn_start + 500) / 1000
-      limit = if is_silent[late] { 10 } else { 120 }
-      expect limit <= seconds <= limit + 1  // The server looks at the clock once a second.
-      is_silent[late] = true
-    }
   })
 }
 
