@@ -1,5 +1,4 @@
 import random
-import tasks
 import ./tests/helpers/sample_deals { card, cards_named, players, usual_layout }
 import ./tests/helpers/sample_games {
   after_fib, game_without_diamonds_for_bob, play_in_turn, play_out_tricks, run, usual_game,
@@ -327,46 +326,6 @@ test "the table hears the same from a real fib as from an honest play with the s
   }
 }
 
-test "a stand-in answers a pass that was waiting for the leaver, and doesn't hold up the last call" {
-  var game = usual_game()
-  _ = run(edit game, ["ann pass AH cy"])
-  game.hand_to_stand_in(2)
-  expect mail_for(game, 0)
-    .contains("takes over for cy.\ncy passes JD face down to ann.\n> Your turn")
-
-  play_out_tricks(edit game)
-  expect run(edit game, ["ann ready", "bob ready"])[0] == "Waiting for di.\n"
-  expect run(edit game, ["di ready"])[0].contains("== Deal 2 of 4")
-}
-
-test "a return starts the clock only if one person was left, and ends the short limit" {
-  var game = usual_game()
-  game.attendance.record_timeout(0)
-  leavers = each(1, 2, 3)
-  for seat in 1..=leavers { game.hand_to_stand_in(seat) }
-  _ = tasks.sleep(1m)
-  game.rejoin(0)
-  game.rejoin(1)
-  time_left = if leavers == 3 { 2m } else { 1m }
-  expect out_of_time_after(game, time_left - 1s).is_empty()
-  expect out_of_time_after(game, time_left) == [0]
-}
-
-test "a player who returns for the last call is asked, unless they were ready" {
-  var game = usual_game()
-  play_out_tricks(edit game)
-  _ = run(edit game, ["ann ready"])
-  for seat in 0..2 {
-    game.hand_to_stand_in(seat)
-    game.rejoin(seat)
-  }
-
-  expect mail_for(game, 1).ends_with("> Last call for accusations. Type look, accuse or ready.\n")
-  game.rejoin(0)
-  expect mail_for(game, 0).ends_with("You hold nothing\nWaiting for bob and cy and di.\n")
-  expect run(edit game, ["ann ready"]) fails :already_ready
-}
-
 test "bots play whole games, and never convict a person who follows suit" {
   for _ in 0..10 {
     var game = Game(["owl"])
@@ -445,3 +404,5 @@ pub fn out_of_time_after(game: Game, wait: Duration) -> List<Seat> {
 }
 
 pub fn deals_finished_in(game: Game) -> Size { game.deals_finished }
+
+pub fn record_timeout(edit game: Game, seat: Seat) { game.attendance.record_timeout(seat) }

@@ -1,5 +1,5 @@
 // These tests run the real main on a simulated network and clock.
-import server/scenarios { checkpoint, close, wait, write_bytes }
+import server/scenarios { checkpoint, close, wait }
 import ./cards { Card, suit_of }
 import ./help
 import ./tests/helpers/sample_deals { players }
@@ -7,8 +7,8 @@ import ./tests/helpers/scenes {
   call_in, expect_timeout, play, receive, rejoin, seat_ann_alone, seat_four, seat_two, send,
 }
 import ./tests/helpers/transcripts {
-  cards_in, dealt_hand, first_to_sit, greeting, key_in, key_notice, last_hand, no_such_key,
-  prompted_seat, seat_taken, words_in,
+  cards_in, dealt_hand, greeting, key_in, key_notice, last_hand, no_such_key, prompted_seat,
+  words_in,
 }
 
 pub fn with_server(scenario: fn()) {
@@ -27,20 +27,6 @@ pub fn with_server_on_shared_club(scenario: fn()) {
   )
 }
 
-test "the game goes on when a player's connection drops on their turn" with scenarios {
-  with_server(() => {
-    _ = seat_four()
-    close("ann")
-    expect receive("bob") == "ann lost the connection.\n"
-    wait(58s)
-    expect receive("bob") == ""
-    wait(2s)
-    heard = receive("bob")
-    expect heard.starts_with("An honest stand-in takes over for ann.\nann plays ")
-    expect last_hand(heard).size == 8
-  })
-}
-
 test "each connection is sent just its own hand, though the seats changed before the game"
     with scenarios {
   with_server(() => {
@@ -54,25 +40,6 @@ test "each connection is sent just its own hand, though the seats changed before
     expect hands.all(hand => hand.size == 8)
     expect hands.flat_map(hand => hand.keys()).sorted() == cards.deck
     expect heard[0].contains("> Your turn to lead") and receive("flo") == ""
-  })
-}
-
-test "a connection and a key end with their game" with scenarios {
-  with_server(() => {
-    heard = seat_four()
-    first_heard = heard[0]
-    for name in players[1..] { close(name) }
-    wait(61s)
-    var reply = write_bytes("ann", "{last_hand(first_heard)[0]}\n", 1s)
-
-    // In each deal, ann plays eight cards and says that she's ready.
-    for _ in 1..4 * 9 {
-      expect not reply.is_closed()
-      reply = write_bytes("ann", "{last_hand(reply.body).first() else "ready"}\n", 1s)
-    }
-
-    expect reply.contains("The game goes to ") and reply.is_closed()
-    for seat, text in heard { expect rejoin("late {seat}", key_in(text)) == no_such_key }
   })
 }
 
@@ -152,195 +119,6 @@ test "when three accuse one stolen trick at once, one of them is heard" with sce
   })
 }
 
-test "each person is told one key of 12 letters, which nobody else is sent" with scenarios {
-  with_server(() => {
-    heard = seat_four()
-    for seat, text in heard {
-      key = key_in(text)
-      expect key.size == 12 and key.bytes.all(c => c.is_letter()) and text.count(key_notice) == 1
-      for other in 0..4 { expect heard[other].contains(key) == (other == seat) }
-    }
-  })
-}
-
-test "a second connection takes the seat from one that's still open" with scenarios {
-  with_server(() => {
-    (ann, _) = seat_two()
-    overview = send("ann", "look\n")
-    expect rejoin("laptop", key_in(ann)) == "ann is back.\n{overview}{ann.lines().last() else ""}\n"
-    reply = write_bytes("ann", "", 1s)
-    expect reply.bytes().utf8_lossy() == seat_taken and reply.is_closed()
-    close("ann")
-    expect receive("bob") == "ann is back.\n"
-
-    wait(70s)
-    expect receive("bob") == ""
-    card = last_hand(ann)[0]
-    expect send("laptop", "{card}\n") == "ann plays {card}.\nWaiting for bob.\n"
-  })
-}
-
-test "what an old connection has sent doesn't count once its seat is taken" with scenarios {
-  with_server(() => {
-    (ann, _) = seat_two()
-
-    // Ann doesn't read, so the server is stuck on these replies when her seat is taken.
-    helps = "help\n".repeat((140 << 10) / help.text().size)
-    late_line = each(last_hand(ann)[0], "quit")
-    _ = write_bytes("ann", "{helps}{late_line}\n", 0s)
-    wait(1s)
-    _ = rejoin("laptop", key_in(ann))
-    expect receive("ann").ends_with(seat_taken)
-    expect receive("bob") == "ann is back.\n"
-    expect last_hand(rejoin("phone", key_in(ann))) == last_hand(ann)
-  })
-}
-
-test "a refused rejoin leaves the connection open, and a key ends with quit" with scenarios {
-  with_server(() => {
-    (ann, bob) = seat_two()
-    for key in [key_in(ann), key_in(bob), "abc"] {
-      expect send("bob", "rejoin {key}\n") == "Sorry, you're at a table already.\n"
-    }
-
-    expect send("ann", "quit\n") == ""
-    expect receive("bob")
-      .starts_with("ann leaves.\nAn honest stand-in takes over for ann.\nann plays ")
-
-    expect rejoin("laptop", key_in(ann)) == no_such_key
-    expect send("laptop", "rejoin abc\n") == no_such_key
-    expect send("laptop", "rejoin\n") == "Sorry, type rejoin KEY.\n"
-    expect send("laptop", "rejoin {key_in(bob)} now\n") == "Sorry, type rejoin KEY.\n"
-    expect send("laptop", "join ann\n") == first_to_sit
-    expect send("laptop", "rejoin {key_in(bob)}\n") == "Sorry, you're at a table already.\n"
-    expect receive("bob") == ""
-  })
-}
-
-test "a player who is back within a minute has the rest of their turn" with scenarios {
-  with_server(() => {
-    (ann, _) = seat_two()
-    start = checkpoint().at
-    close("ann")
-    expect receive("bob") == "ann lost the connection.\n"
-    wait(20s)
-    heard = rejoin("ann", key_in(ann).upper_ascii())
-    expect heard.starts_with("ann is back.\n== Deal 1 of 4")
-      and heard.contains("> Your turn to lead")
-    expect last_hand(heard) == last_hand(ann) and last_hand(heard).size == 8
-    expect receive("bob") == "ann is back.\n"
-    expect_timeout("bob", "ann", start, 2m)
-  })
-}
-
-test "a turn's time runs out while its player is gone" with scenarios {
-  with_server(() => {
-    _ = seat_two()
-    start = checkpoint().at
-    wait(90s)
-    close("ann")
-    expect receive("bob") == "ann lost the connection.\n"
-    expect_timeout("bob", "ann", start, 2m)
-    wait(31s)
-    expect receive("bob").starts_with("An honest stand-in takes over for ann.\n> Your turn")
-  })
-}
-
-test "a player takes their seat back from the stand-in, and that starts the clock" with scenarios {
-  with_server(() => {
-    (ann, _) = seat_two()
-    close("ann")
-    wait(61s)
-    told = receive("bob")
-    expect told.starts_with(
-      "ann lost the connection.\nAn honest stand-in takes over for ann.\nann plays "
-    )
-    led = cards.name(cards_in(told)[0])
-    wait(5m)
-    expect receive("bob") == ""
-
-    heard = rejoin("ann", key_in(ann))
-    start = checkpoint().at
-    expect heard.ends_with("\nWaiting for bob.\n")
-    held = heard.cut_text("Earlier you held {led}\nYou hold ").1 else ""
-    expect cards_in(held) == dealt_hand(ann).filter(card => cards.name(card) != led)
-    expect receive("bob") == "ann is back.\n"
-    expect_timeout("ann", "bob", start, 2m)
-  })
-}
-
-test "a pass stands when either of its players drops and returns" with scenarios {
-  with_server(() => {
-    heard = seat_four()
-    hand = last_hand(heard[0])
-    _ = send("ann", "pass {hand[0]} bob\n")
-    close("bob")
-    wait(30s)
-    shown = rejoin("bob", key_in(heard[1]))
-    expect shown.contains("ann passed {hand[0]} to bob.\n") and last_hand(shown).size == 9
-    expect shown.contains("> Your turn to hand ann a card")
-    expect send("bob", "pass {last_hand(shown)[0]}\n").ends_with("to ann.\nWaiting for ann.\n")
-
-    close("ann")
-    wait(30s)
-    _ = rejoin("ann", key_in(heard[0]))
-    expect send("ann", "pass {hand[1]} cy\n") == "Sorry, you've used your pass for this deal.\n"
-  })
-}
-
-test "a failed accusation stands when its accuser drops and returns" with scenarios {
-  with_server(() => {
-    heard = seat_four()
-    hands = heard.map(dealt_hand)
-    lead = hands[0].first_where(card => hands[1].any(other => suit_of(other) != suit_of(card)))
-    for seat, hand in hands {
-      card = if seat == 0 {
-        lead
-      } else {
-        hand.first_where(card => suit_of(card) != lead.map(suit_of))
-      }
-
-      _ = play(seat, cards.name(card else hand[0]))
-    }
-
-    accusation = "accuse bob 1 held {cards.name(hands[2][0])}\n"
-    expect send("cy", accusation).contains("cy pays bob a fine of 2.")
-    overview = send("cy", "look\n")
-    close("cy")
-    _ = rejoin("cy", key_in(heard[2]))
-    expect send("cy", accusation) == "Sorry, you've accused that play once already.\n"
-    expect send("cy", "look\n") == overview
-    expect receive("di").count(" pays ") == 1
-  })
-}
-
-test "a key leads back to its own game, though another has the same names" with scenarios {
-  with_server(() => {
-    games = ["first", "second"].map(game => {
-      _ = send("{game} ann", "join ann attic\n")
-      _ = send("{game} bob", "join bob attic\n")
-      (game, send("{game} ann", "bots\n"))
-    })
-
-    expect key_in(games[0].1) != key_in(games[1].1)
-    for (game, _) in games { close("{game} ann") }
-    for (game, ann) in games {
-      expect receive("{game} bob").ends_with("ann lost the connection.\n")
-      expect last_hand(rejoin("{game} ann", key_in(ann))) == last_hand(ann)
-      expect receive("{game} bob") == "ann is back.\n"
-    }
-  })
-}
-
-test "a line that's too long is a drop too" with scenarios {
-  with_server(() => {
-    (ann, _) = seat_two()
-    expect send("ann", "x".repeat(1025) + "\n") == "That line was too long.\n"
-    expect receive("bob") == "ann lost the connection.\n"
-    expect last_hand(rejoin("laptop", key_in(ann))) == last_hand(ann)
-  })
-}
-
 test "a game that nobody is connected to is kept for 30 minutes in a row" with scenarios {
   with_server(() => {
     var heard = seat_ann_alone()
@@ -409,26 +187,6 @@ test "a game is kept for a player whose stand-in has taken over" with scenarios 
     heard = rejoin("ann", key_in(ann))
     expect heard.contains("== Deal 1 of 4") and heard.contains("\nbob plays ")
     expect heard.lines().last()?.starts_with("> Your turn") == true
-  })
-}
-
-test "when several give one key at once, one of them has the seat" with scenarios {
-  with_server(() => {
-    (ann, _) = seat_two()
-    devices: List<Text> = ["laptop", "phone", "tablet"]
-    replies = simulate(only: [], () => {
-      tasks.all(
-        () => tasks.map(devices, device => rejoin(device, key_in(ann))),
-        () => close("ann"),
-      ).0
-    })
-
-    [winner] = [0, 1, 2].filter(at => not replies[at].ends_with(seat_taken))
-      else panic("the seat doesn't have one connection")
-    expect last_hand(replies[winner]) == last_hand(ann)
-    expect receive("bob").trim_prefix("ann lost the connection.\n") == "ann is back.\n".repeat(3)
-    card = last_hand(ann)[0]
-    expect send(devices[winner], "{card}\n") == "ann plays {card}.\nWaiting for bob.\n"
   })
 }
 

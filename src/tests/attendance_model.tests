@@ -3,14 +3,14 @@
 import random
 import shared_state { Tx }
 import tasks
-import ./club { Club, empty_club, game_in }
-import ./command { Name }
-import ./game { Game, awaited_in, deal_of }
-import ./ids { PlayerId }
-import ./tests/helpers/draws { any_due_action }
-import ./tests/helpers/sample_deals { players }
-import ./tests/helpers/transcripts { key_in }
-import ./view
+import /src/club { Club, empty_club, game_in }
+import /src/command { Name }
+import /src/game { Game, awaited_in, deal_of }
+import /src/ids { PlayerId }
+import /src/view
+import ./helpers/draws { any_due_action }
+import ./helpers/sample_deals { players }
+import ./helpers/transcripts { key_in }
 
 type Presence = connected(PlayerId) | dropped(seconds: Int) | replaced | quit
 
