@@ -1,13 +1,13 @@
 // Plays drawn games to their end, with bots, accusations, timeouts, leavers and returns.
 import random
-import ./cards { suit_of }
-import ./deal { truth_of }
-import ./game { Game, bots_in, deal_of, people_in }
-import ./history { seats }
-import ./refusal { Refusal }
-import ./tests/helpers/draws { any_step, take_step }
-import ./tests/helpers/sample_deals { players }
-import ./tests/helpers/transcripts { words_in }
+import /src/cards { suit_of }
+import /src/deal { truth_of }
+import /src/game { Game, bots_in, deal_of, people_in }
+import /src/history { seats }
+import /src/refusal { Refusal }
+import ./helpers/draws { any_step, take_step }
+import ./helpers/sample_deals { players }
+import ./helpers/transcripts { words_in }
 
 const ranks: List<Text> = ["7", "8", "9", "10", "J", "Q", "K", "A"]
 const trumps_in_order: List<Text> = ["spades", "hearts", "diamonds", "clubs"]
