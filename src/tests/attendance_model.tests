@@ -33,6 +33,7 @@ fn Person.counts(self) -> Bool { @presence is :connected(_) | :dropped(_) }
 
 const comings_and_goings: List<Text> = ["sits down at", " leaves.", "lost the", "is back"]
 const news_phrases: List<Text> = comings_and_goings + ["takes over", "out of time"]
+const last_arrival = "di sits down at table main (4 of 4: ann, bob, cy, di)."
 
 fn Person.is_about_another_coming_or_going(self, line: Str) -> Bool {
   not line.starts_with("{@name} ") and comings_and_goings.any(phrase => line.contains(phrase))
@@ -90,8 +91,6 @@ fn start_game(person_count: Size, edit tx: Tx, edit rng: random.Rng) -> Model {
   for edit person in model.people { person.key = key_in(person.listen(edit model.club, news)) }
   model
 }
-
-const last_arrival = "di sits down at table main (4 of 4: ann, bob, cy, di)."
 
 fn Model.arrival_of(self, name: Str) -> Text {
   seated = @people.map(person => person.name) + [name]
@@ -238,6 +237,19 @@ fn Model.check_step(edit self, before: Game, news: [Text]) {
   }
 }
 
+// How often each kind of step is drawn, relative to the others. Drops outnumber returns, so that
+// games get paused. Quitting is rare because it's for good, and a restless spell because it lasts
+// for hundreds of steps.
+table StepKind       | weight: F64 {
+  move               | 69.0
+  drop               | 43.0
+  let_time_pass      | 40.0
+  rejoin             | 35.0
+  use_old_connection | 10.0
+  quit               | 3.0
+  restless_spell     | 2.0
+}
+
 fn check_drawn_game(edit rng: random.Rng) {
   var tx = Tx.for_test()
   var model = start_game(rng.between(1, 4), edit tx, edit rng)
@@ -256,21 +268,22 @@ fn check_drawn_game(edit rng: random.Rng) {
         else => model.rejoin(edit tx, seat)
       }
     } else {
-      match rng.below(202) {
-        0..=2 => model.disconnect(edit tx, seat, true)
-        3..=45 => model.disconnect(edit tx, seat, false)
-        46..=80 => model.rejoin(edit tx, seat)
-        81..=90 => model.use_old_connection(edit tx, edit rng)
-        91..=130 => {
+      drawn = rng.weighted(StepKind.all.map(kind => kind.weight)) else panic("no weights")
+      match StepKind.all[drawn] {
+        :move => model.move(edit tx, seat, edit rng)
+        :drop => model.disconnect(edit tx, seat, false)
+        :let_time_pass => {
           longest = if model.is_paused() and rng.chance(0.05) { 40 * 60 } else { 130 }
           seconds_to_pass = rng.below(longest)
           []
         }
-        200..=201 => {
+        :rejoin => model.rejoin(edit tx, seat)
+        :use_old_connection => model.use_old_connection(edit tx, edit rng)
+        :quit => model.disconnect(edit tx, seat, true)
+        :restless_spell => {
           restless_steps = rng.below(500)
           []
         }
-        else => model.move(edit tx, seat, edit rng)
       }
     }
 

@@ -53,35 +53,50 @@ pub fn take_step(edit game: Game, step: Step) {
   }
 }
 
+// How often each kind of step is drawn, relative to the others. Nearly half are moves, so that a
+// game gets to its end. Departures are rare, so that most steps have several people at the table.
+table StepKind    | weight: F64 {
+  due_move        | 49.0
+  accusation      | 20.0
+  wild_command    | 20.0
+  look            | 5.0
+  run_out_of_time | 5.0
+  wait_briefly    | 3.0
+  drop            | 2.0
+  rejoin          | 2.0
+  leave           | 1.0
+}
+
 // Anything that could happen next, including a command that will be refused. Seat `staying` never
 // leaves or drops.
 pub fn any_step(game: Game, staying: Seat, edit rng: random.Rng) -> Step {
   seat = rng.choice(people_in(game)) else panic("an empty table")
-  match rng.below(107) {
-    0 if seat != staying => :leave(seat)
-    100 | 101 if seat != staying => :drop(seat)
-    102 | 103 => :rejoin(rng.below(seat_count - bots_in(game).size))
-    104..=106 => :wait_briefly
-    1..=5 => :run_out_of_time
-    6..=10 => :act(seat, :look)
-    11..=30 => :act(seat, wild_action(game, edit rng))
-    31..=50 if not deal_of(game).tricks.is_empty() => {
+  drawn = rng.weighted(StepKind.all.map(kind => kind.weight)) else panic("no weights")
+  match StepKind.all[drawn] {
+    :accusation if not deal_of(game).tricks.is_empty() => {
       trick = rng.below(deal_of(game).tricks.size)
-      :act(
-        seat,
-        :accuse(game.name_of(rng.below(4)), trick, any_citations(deal_of(game), seat, edit rng)),
-      )
+      citations = any_citations(deal_of(game), seat, edit rng)
+      :act(seat, :accuse(game.name_of(rng.below(4)), trick, citations))
     }
-    else => {
-      awaited = rng.choice(people_awaited_in(game)) else panic("the game waits for nobody")
-      if not people_in(game).has(awaited) {
-        return if rng.chance(0.5) { :rejoin(awaited) } else { :wait_briefly }
-      }
-
-      if has_timed_out(game, awaited) and rng.chance(0.8) { return :type_a_line(awaited) }
-      :act(awaited, any_due_action(game, awaited, edit rng))
-    }
+    :wild_command => :act(seat, wild_action(game, edit rng))
+    :look => :act(seat, :look)
+    :run_out_of_time => :run_out_of_time
+    :wait_briefly => :wait_briefly
+    :drop if seat != staying => :drop(seat)
+    :rejoin => :rejoin(rng.below(seat_count - bots_in(game).size))
+    :leave if seat != staying => :leave(seat)
+    :due_move | :accusation | :drop | :leave => step_towards_a_move(game, edit rng)
   }
+}
+
+fn step_towards_a_move(game: Game, edit rng: random.Rng) -> Step {
+  awaited = rng.choice(people_awaited_in(game)) else panic("the game waits for nobody")
+  if not people_in(game).has(awaited) {
+    return if rng.chance(0.5) { :rejoin(awaited) } else { :wait_briefly }
+  }
+
+  if has_timed_out(game, awaited) and rng.chance(0.8) { return :type_a_line(awaited) }
+  :act(awaited, any_due_action(game, awaited, edit rng))
 }
 
 // A legal play, pass or `ready` for a seat that the game is waiting for.
