@@ -105,7 +105,7 @@ fn obey(player: PlayerId?, typed: Command) -> Outcome {
 }
 
 // A player's reply goes through their outbox, so that it follows what happened before their line.
-fn reply(player: PlayerId?, text: Str) -> Outcome {
+fn reply(player: PlayerId?, take text: Text) -> Outcome {
   id = player else return :send(text)
   shared_state.change(Shared, (state, tx) => state.reply(edit tx, id, text))
   :carry_on
