@@ -92,7 +92,7 @@ Two of these are checked on every call: before an accusation fails, and before a
 - The shuffle is fair, a trick is worth what's said above, and the four deals add up to the right winner.
 - Announcements and verdicts give no hidden card away, and a bot's choice doesn't depend on the other hands.
 - Timeouts, stand-ins, pauses and the other limits take effect at the right time, for the right player or game.
-- A key leads to its own seat, and only that seat's latest connection can act for it or see its hand.
+- Each person gets a seat of their own, their key leads back to it, and only their latest connection can act for it or see its hand.
 - Players can join, accuse and return at the same moment, and a slow reader holds nobody up.
 
 ## Where things are

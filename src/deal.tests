@@ -122,7 +122,7 @@ test "an accusation has to name a real suspect, and cite what its accuser knows"
   expect deal.rulings.is_empty()
 }
 
-// Only a higher trump could have beaten 8S, and seat 1 went on to lead. See NOTES.md.
+// Only a higher trump could have beaten 8S, and seat 1 went on to lead. See README.md.
 test "winning a trick is no evidence, until the winning card is cited" {
   var deal = usual_deal()
   deal.play_in_turn("7S 9D JS AS  AD 8S 9S JD  8C")

@@ -1,5 +1,5 @@
-// Handles one connection: it reads each line, and sends what's in the player's outbox. Its
-// `player` is none while it's a visitor, who has no seat yet.
+// Handles one connection: it reads each line, and sends what's in the player's outbox. Below,
+// `player` is none for a visitor, who has no seat yet.
 import net
 import shared_state
 import tasks

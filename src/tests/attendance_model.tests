@@ -1,5 +1,5 @@
 // People join, drop, quit and return at random at one table, at times hundreds of times a minute. A
-// plain model of the rules in NOTES.md says what each connection has to be told.
+// plain model of the rules in README.md and NOTES.md says what each connection has to be told.
 import random
 import shared_state { Tx }
 import tasks
